@@ -1,0 +1,43 @@
+// Points, and the straight lines that join them. The functions here expect points in order of time.
+
+// The limit keeps the distance between two times, or a time plus a length, inside an Int.
+pub const last_time = (1 << 62) - 1
+pub const first_time = -last_time
+
+// A position on the timeline, in whole ticks. The caller chooses what a tick is, such as an audio
+// sample or a millisecond.
+pub type Time = Int where first_time <= it <= last_time
+
+pub data Point { time: Time, value: F64 }
+
+// Each point is later than all of those before it.
+pub spec fn in_order(points: [Point]) -> Bool {
+  every j in 0..points.size {
+    every i in 0..j { points[i].time < points[j].time }
+  }
+}
+
+// Returns how many of the points are earlier than a time.
+pub fn count_before(points: [Point], time: Int) -> Size {
+  points.partition_point(point => point.time < time)
+}
+
+// Returns the value on the lines that join the points. It's level before the first and after the
+// last.
+pub fn value_at(points: [Point], time: Time) -> F64 {
+  require not points.is_empty()
+
+  index = count_before(points, time)
+  next = points.get(index) else return points[index - 1].value
+  if index == 0 or next.time == time { next.value } else { on_line(points[index - 1], next, time) }
+}
+
+// Returns the value on the line from one point to another, at a time between them.
+pub fn on_line(from: Point, to: Point, time: Time) -> F64 {
+  fraction = F64(time - from.time) / F64(to.time - from.time)
+
+  // Weighing the two ends can't overflow, as subtracting them could. The clamp only takes off
+  // rounding, so that a level line is exactly level and no line overshoots its ends.
+  weighed = from.value * (1.0 - fraction) + to.value * fraction
+  weighed.clamp(min(from.value, to.value), max(from.value, to.value))
+}

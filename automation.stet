@@ -9,3 +9,5 @@ pub type Time = points.Time
 pub type Point = points.Point
 pub type Curve = curves.Curve
 pub type BadCurve = curves.BadCurve
+pub type Edit = curves.Edit
+pub type StaleEdit = curves.StaleEdit

@@ -1,6 +1,8 @@
 // A value's timeline.
 
-import ./points as lines { Point, Time, in_order }
+part edits
+
+import ./points as lines { Point, Time, count_before, first_time, in_order, last_time }
 
 // Points joined by straight lines, with at most one point at each tick. A jump is two points that
 // are one tick apart.

@@ -1,5 +1,4 @@
 import ./helpers { curve_of, points_of }
-import ./points { first_time, last_time }
 
 test "a curve runs straight between its points, and is level beyond them" {
   curve = curve_of([(10, 1.0), (14, 3.0), (15, -2.0)])

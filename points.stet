@@ -10,6 +10,9 @@ pub type Time = Int where first_time <= it <= last_time
 
 pub data Point { time: Time, value: F64 }
 
+// Unlike ==, this tells 0.0 from -0.0.
+pub fn is_same(a: Point, b: Point) -> Bool { a.time == b.time and a.value.bits() == b.value.bits() }
+
 // Each point is later than all of those before it.
 pub spec fn in_order(points: [Point]) -> Bool {
   every j in 0..points.size {

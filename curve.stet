@@ -2,7 +2,7 @@
 
 part edits
 
-import ./points as lines { Point, Time, count_before, first_time, in_order, last_time }
+import ./points as lines { Point, Time, count_before, first_time, in_order, last_time, rank }
 
 // Points joined by straight lines, with at most one point at each tick. A jump is two points that
 // are one tick apart.

@@ -11,7 +11,11 @@ pub type Time = Int where first_time <= it <= last_time
 pub data Point { time: Time, value: F64 }
 
 // Unlike ==, this tells 0.0 from -0.0.
-pub fn is_same(a: Point, b: Point) -> Bool { a.time == b.time and a.value.bits() == b.value.bits() }
+pub fn is_same(a: Point, b: Point) -> Bool {
+  claim result == identical(a, b)
+
+  a.time == b.time and a.value.bits() == b.value.bits()
+}
 
 // Each point is later than all of those before it.
 pub spec fn in_order(points: [Point]) -> Bool {
@@ -20,8 +24,20 @@ pub spec fn in_order(points: [Point]) -> Bool {
   }
 }
 
+// How many of the points come before the first one that's at a time or later.
+pub spec fn rank(points: [Point], time: Int) -> Int {
+  claim 0 <= result <= points.size
+  claim every i in 0..result { points[i].time < time }
+  claim result == points.size or points[result].time >= time
+
+  points.find_where(point => point.time >= time) else points.size
+}
+
 // Returns how many of the points are earlier than a time.
 pub fn count_before(points: [Point], time: Int) -> Size {
+  claim result <= points.size
+  claim if in_order(points) { result == rank(points, time) }
+
   points.partition_point(point => point.time < time)
 }
 

@@ -2,7 +2,9 @@
 
 part edits
 
-import ./points as lines { Point, Time, count_before, first_time, in_order, last_time, rank }
+import ./points as lines {
+  Point, Time, count_before, first_time, in_order, last_time, rank, has_point, spans,
+}
 
 // Points joined by straight lines, with at most one point at each tick. A jump is two points that
 // are one tick apart.
@@ -40,4 +42,37 @@ pub fn Curve.new(take points: List<Point>, fallback: F64 = 0.0) -> Curve fails B
 // The curve is level before its first point and after its last.
 pub fn Curve.value_at(self, time: Time) -> F64 {
   if @points.is_empty() { @fallback } else { lines.value_at(@points, time) }
+}
+
+// Replaces the curve with a stroke, from the stroke's first point to its last. At every other tick
+// the curve keeps its value, apart from rounding on a line that the stroke cuts.
+internal fn Curve.overwrite(edit self, stroke: [Point]) {
+  proved require in_order(stroke)
+
+  // No point outside the stroke is lost, and any that's added there has the old curve's value.
+  claim every point in old @points { spans(stroke, point.time) or has_point(@points, point) }
+  claim every point in @points {
+    spans(stroke, point.time) or identical(point.value, (old self).value_at(point.time))
+  }
+
+  // The stroke's own span has its points and no others.
+  claim every point in stroke { has_point(@points, point) }
+  claim every point in @points {
+    if spans(stroke, point.time) { has_point(stroke, point) }
+  }
+
+  first = stroke.first() else return
+  last = stroke[stroke.size - 1]
+  patch = @anchor(first, first.time - 1) + stroke + @anchor(last, last.time + 1)
+  from = count_before(@points, patch[0].time)
+  to = count_before(@points, patch[patch.size - 1].time + 1)
+  @points.replace_range(from, to, patch)
+}
+
+// Returns a point that pins the curve at the tick beside a stroke's end, since the line from the
+// neighboring point would otherwise swing to meet the stroke. An end that's on the curve needs
+// none.
+fn Curve.anchor(self, end: Point, beside: Int) -> List<Point> {
+  time = Time.of(beside) else return []
+  if end.value == @value_at(end.time) { [] } else { [Point { time, value: @value_at(time) }] }
 }

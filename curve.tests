@@ -1,4 +1,4 @@
-import ./helpers { curve_of, points_of }
+import ./helpers { Notch, Tick, any_curve, curve_of, points_of }
 
 test "a curve runs straight between its points, and is level beyond them" {
   curve = curve_of([(10, 1.0), (14, 3.0), (15, -2.0)])
@@ -25,4 +25,40 @@ test "points must be in order, with finite values" {
   expect Curve.new(points_of([(1, 0.0), (2, 0.0), (2, 1.0)])) fails :out_of_order(2)
   expect Curve.new(points_of([(1, each(F64.nan(), F64.infinity()))])) fails :not_finite(0)
   expect Curve.new([], F64.nan()) fails :fallback_not_finite
+}
+
+test "a stroke is pinned to the old curve one tick away on each side" {
+  var curve = curve_of([(0, 0.0), (5, 5.0), (16, 16.0), (32, 0.0)])
+  curve.overwrite(points_of([(6, 1.0), (19, 2.0)]))
+  expect curve == curve_of([(0, 0.0), (5, 5.0), (6, 1.0), (19, 2.0), (20, 12.0), (32, 0.0)])
+}
+
+test "a stroke that starts and ends on the curve needs no other points" {
+  var curve = curve_of([(0, 0.0), (16, 16.0)])
+  curve.overwrite(points_of([(4, 4.0), (6, 0.0), (8, 8.0)]))
+  expect curve == curve_of([(0, 0.0), (4, 4.0), (6, 0.0), (8, 8.0), (16, 16.0)])
+}
+
+test "a stroke can reach both ends of time" {
+  var curve = curve_of([(0, 0.0)])
+  curve.overwrite(points_of([(first_time, 1.0), (last_time, 2.0)]))
+  expect curve == curve_of([(first_time, 1.0), (last_time, 2.0)])
+}
+
+test "a stroke changes only its own ticks" (a: List<(Tick, Notch)>, b: List<(Tick, Notch)>) {
+  before = any_curve(a)
+  stroke = any_curve(b)
+  var after = copy before
+  after.overwrite(stroke.points)
+
+  for time in -3..43 {
+    is_inside = stroke.points.any(point => point.time <= time)
+      and stroke.points.any(point => point.time >= time)
+
+    if is_inside {
+      expect after.value_at(time) == stroke.value_at(time)
+    } else {
+      expect after.value_at(time).is_near(before.value_at(time), 1e-14)
+    }
+  }
 }

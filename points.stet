@@ -24,6 +24,15 @@ pub spec fn in_order(points: [Point]) -> Bool {
   }
 }
 
+pub spec fn has_point(points: [Point], point: Point) -> Bool {
+  any each in points { identical(each, point) }
+}
+
+// Whether a time is between the first point and the last, both included.
+pub spec fn spans(points: [Point], time: Int) -> Bool {
+  points.size > 0 and points[0].time <= time <= points[points.size - 1].time
+}
+
 // How many of the points come before the first one that's at a time or later.
 pub spec fn rank(points: [Point], time: Int) -> Int {
   claim 0 <= result <= points.size

@@ -54,6 +54,7 @@ pub fn count_before(points: [Point], time: Int) -> Size {
 // last.
 pub fn value_at(points: [Point], time: Time) -> F64 {
   require not points.is_empty()
+  claim if in_order(points) { identical(result, height(points, time)) }
 
   index = count_before(points, time)
   next = points.get(index) else return points[index - 1].value
@@ -68,4 +69,13 @@ pub fn on_line(from: Point, to: Point, time: Time) -> F64 {
   // rounding, so that a level line is exactly level and no line overshoots its ends.
   weighed = from.value * (1.0 - fraction) + to.value * fraction
   weighed.clamp(min(from.value, to.value), max(from.value, to.value))
+}
+
+// What value_at returns, for the lists that only proofs build.
+pub spec fn height(points: [Point], time: Time) -> F64 {
+  index = rank(points, time)
+  if points.size == 0 { return 0.0 }
+  if index == points.size { return points[index - 1].value }
+  if index == 0 or points[index].time == time { return points[index].value }
+  on_line(points[index - 1], points[index], time)
 }

@@ -1,0 +1,113 @@
+// Drops the samples that a curve can do without.
+
+import ./points { Point, Time, has_point, height, in_order, on_line, rank, value_at }
+
+// How far the curve may be from a recorded sample, in the value's own units.
+pub type Tolerance = F64 where it >= 0.0
+
+// Returns some of the samples, whose lines pass within the tolerance of all the others.
+//
+// This is Douglas and Peucker's method, which splits a line at its worst sample, and so keeps peaks
+// and corners where they were. It can take time quadratic in the number of samples.
+pub fn thin(samples: [Point], tolerance: Tolerance) -> List<Point> {
+  proved require in_order(samples)
+  claim in_order(result) and every point in result { has_point(samples, point) }
+  claim identical(result.first(), samples.first()) and identical(result.last(), samples.last())
+  claim every sample in samples { is_close(value_at(result, sample.time), sample, tolerance) }
+
+  if samples.is_empty() { return [] }
+  var kept: List<Point> = [samples[0]], start = 0
+
+  // The samples that are still to be reached, with the nearest last.
+  var ends: List<Int> = [samples.size - 1]
+  while start < samples.size - 1 {
+    invariant 0 <= start < samples.size
+    invariant if start < samples.size - 1 { ends.size > 0 and ends[0] == samples.size - 1 }
+    invariant if start < samples.size - 1 {
+      every index in ends { start < index < samples.size }
+    }
+
+    invariant every j in 0..ends.size {
+      every i in 0..j { ends[i] > ends[j] }
+    }
+
+    invariant kept.size > 0
+      and identical(kept[0], samples[0])
+      and identical(kept[kept.size - 1], samples[start])
+    invariant in_order(kept) and every point in kept { has_point(samples, point) }
+    invariant every i in 0..start + 1 {
+      is_close(height(kept, samples[i].time), samples[i], tolerance)
+    }
+
+    decreases (samples.size - start, if ends.size > 0 { ends[ends.size - 1] } else { 0 })
+
+    end = ends[ends.size - 1]
+    if worst_misfit(samples, start, end, tolerance) is some(index) {
+      ends.push(index)
+    } else {
+      prove every i in 0..end + 1 {
+        is_close(height(kept + [samples[end]], samples[i].time), samples[i], tolerance)
+      } by {
+        extended(kept, samples[end], samples[i].time)
+      }
+
+      kept.push(samples[end])
+      start = end
+      ends.pop()
+    }
+  }
+
+  kept
+}
+
+// Finds the sample between two others that's furthest from their line, unless all are close enough.
+fn worst_misfit(samples: [Point], start: Int, end: Int, tolerance: Tolerance) -> Int? {
+  proved require 0 <= start < end < samples.size
+  claim if result is some(index) { start < index < end }
+  claim if result is none {
+    every i in start + 1..end {
+      is_close(on_line(samples[start], samples[end], samples[i].time), samples[i], tolerance)
+    }
+  }
+
+  var worst: Int? = none, worst_error: F64 = tolerance
+  for index in start + 1..end {
+    invariant if worst is some(found) { start < found < end }
+    invariant if worst is none {
+      identical(worst_error, tolerance) and every i in start + 1..index {
+        is_close(on_line(samples[start], samples[end], samples[i].time), samples[i], tolerance)
+      }
+    }
+
+    sample = samples[index]
+    error = (on_line(samples[start], samples[end], sample.time) - sample.value).abs()
+    if not (error <= worst_error) {  // Written this way, a NaN can't pass as close enough.
+      worst = index
+      worst_error = error
+    }
+  }
+
+  worst
+}
+
+spec fn is_close(value: F64, sample: Point, tolerance: F64) -> Bool {
+  identical(value, sample.value) or (value - sample.value).abs() <= tolerance
+}
+
+// Adding a point leaves the earlier lines alone, and draws one more.
+proof fn extended(points: [Point], next: Point, time: Time) {
+  require points.size > 0,
+    in_order(points),
+    points[points.size - 1].time < next.time,
+    time <= next.time
+  claim identical(
+    height(points + [next], time),
+    if time <= points[points.size - 1].time {
+      height(points, time)
+    } else if time == next.time {
+      next.value
+    } else {
+      on_line(points[points.size - 1], next, time)
+    },
+  )
+}

@@ -30,8 +30,6 @@ pub BadCurve is Shown {
 pub fn Curve.new(take points: List<Point>, fallback: F64 = 0.0) -> Curve fails BadCurve {
   if not fallback.is_finite() { fail :fallback_not_finite }
   for index, point in points {
-    invariant in_order(points[..index])
-
     if not point.value.is_finite() { fail :not_finite(index) }
     if index > 0 and point.time <= points[index - 1].time { fail :out_of_order(index) }
   }

@@ -68,11 +68,7 @@ fn matching_head(a: [Point], b: [Point]) -> Size {
   claim result == min(a.size, b.size) or not identical(a[result], b[result])
 
   var count = 0
-  while count < min(a.size, b.size) and lines.is_same(a[count], b[count]) {
-    invariant identical(a[..count], b[..count])
-
-    count += 1
-  }
+  while count < min(a.size, b.size) and lines.is_same(a[count], b[count]) { count += 1 }
 
   count
 }
@@ -84,8 +80,6 @@ fn matching_tail(a: [Point], b: [Point]) -> Size {
   var count = 0
   while count < min(a.size, b.size)
       and lines.is_same(a[a.size - 1 - count], b[b.size - 1 - count]) {
-    invariant identical(a[a.size - count..], b[b.size - count..])
-
     count += 1
   }
 

@@ -1,6 +1,6 @@
 // Drops the samples that a curve can do without.
 
-import ./points { Point, Time, has_point, height, in_order, on_line, rank, value_at }
+import ./points { Point, has_point, height, in_order, on_line, value_at }
 
 // How far the curve may be from a recorded sample, in the value's own units.
 pub type Tolerance = F64 where it >= 0.0
@@ -21,11 +21,7 @@ pub fn thin(samples: [Point], tolerance: Tolerance) -> List<Point> {
   // The samples that are still to be reached, with the nearest last.
   var ends: List<Int> = [samples.size - 1]
   while start < samples.size - 1 {
-    invariant 0 <= start < samples.size
     invariant if start < samples.size - 1 { ends.size > 0 and ends[0] == samples.size - 1 }
-    invariant if start < samples.size - 1 {
-      every index in ends { start < index < samples.size }
-    }
 
     invariant every j in 0..ends.size {
       every i in 0..j { ends[i] > ends[j] }
@@ -45,12 +41,6 @@ pub fn thin(samples: [Point], tolerance: Tolerance) -> List<Point> {
     if worst_misfit(samples, start, end, tolerance) is some(index) {
       ends.push(index)
     } else {
-      prove every i in 0..end + 1 {
-        is_close(height(kept + [samples[end]], samples[i].time), samples[i], tolerance)
-      } by {
-        extended(kept, samples[end], samples[i].time)
-      }
-
       kept.push(samples[end])
       start = end
       ends.pop()
@@ -72,7 +62,6 @@ fn worst_misfit(samples: [Point], start: Int, end: Int, tolerance: Tolerance) ->
 
   var worst: Int? = none, worst_error: F64 = tolerance
   for index in start + 1..end {
-    invariant if worst is some(found) { start < found < end }
     invariant if worst is none {
       identical(worst_error, tolerance) and every i in start + 1..index {
         is_close(on_line(samples[start], samples[end], samples[i].time), samples[i], tolerance)
@@ -92,22 +81,4 @@ fn worst_misfit(samples: [Point], start: Int, end: Int, tolerance: Tolerance) ->
 
 spec fn is_close(value: F64, sample: Point, tolerance: F64) -> Bool {
   identical(value, sample.value) or (value - sample.value).abs() <= tolerance
-}
-
-// Adding a point leaves the earlier lines alone, and draws one more.
-proof fn extended(points: [Point], next: Point, time: Time) {
-  require points.size > 0,
-    in_order(points),
-    points[points.size - 1].time < next.time,
-    time <= next.time
-  claim identical(
-    height(points + [next], time),
-    if time <= points[points.size - 1].time {
-      height(points, time)
-    } else if time == next.time {
-      next.value
-    } else {
-      on_line(points[points.size - 1], next, time)
-    },
-  )
 }

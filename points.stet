@@ -8,6 +8,9 @@ pub const first_time = -last_time
 // sample or a millisecond.
 pub type Time = Int where first_time <= it <= last_time
 
+// A length of time.
+pub type Ticks = Int where 0 <= it <= last_time
+
 pub data Point { time: Time, value: F64 }
 
 // Unlike ==, this tells 0.0 from -0.0.
@@ -59,6 +62,13 @@ pub fn value_at(points: [Point], time: Time) -> F64 {
   index = count_before(points, time)
   next = points.get(index) else return points[index - 1].value
   if index == 0 or next.time == time { next.value } else { on_line(points[index - 1], next, time) }
+}
+
+// Returns the part of the lines up to a time, ending with a point at that time. It's empty if they
+// start later.
+pub fn through(points: [Point], time: Int) -> List<Point> {
+  if points.is_empty() or time < points[0].time { return [] }
+  points[..count_before(points, time)] + [Point { time, value: value_at(points, time) }]
 }
 
 // Returns the value on the line from one point to another, at a time between them.

@@ -1,0 +1,53 @@
+// The record of a control's moves, from a touch onward.
+
+import ./points { Point, Ticks, Time, in_order, through }
+import ./thinning { Tolerance, thin }
+
+// Samples are thinned this many at a time, so that a long gesture needs little memory and no long
+// pause at its end. That costs at most one spare point for each batch.
+const batch_size = 256
+
+// The points before `fresh` have been thinned. The rest are samples as they came, and are thinned
+// only once, since errors would add up.
+pub type Gesture { points: List<Point>, fresh: Size, smoothing: Ticks, tolerance: Tolerance }
+  where fresh < points.size
+
+pub fn Gesture.new(first: Point, smoothing: Ticks, tolerance: Tolerance) -> Gesture {
+  Gesture { points: [first], fresh: 0, smoothing, tolerance }
+}
+
+// Returns the last sample.
+pub fn Gesture.latest(self) -> Point { @points[@points.size - 1] }
+
+// Records a move. Of several at one tick, the last counts.
+pub fn Gesture.add(edit self, sample: Point) {
+  require sample.time >= @latest().time
+
+  previous = @latest()
+  if sample.time == previous.time {
+    @points[@points.size - 1] = sample
+    return
+  }
+
+  if @points.size - @fresh >= batch_size {
+    @points.replace_range(@fresh, @points.size, thin(@points[@fresh..], @tolerance))
+    @fresh = @points.size - 1
+  }
+
+  // A control that's at rest sends nothing, so a pause has to be drawn as level, and not as a slow
+  // slope toward the next move.
+  rest_end = sample.time - max(@smoothing, 1)
+  if rest_end > previous.time {
+    @points.push(Point { time: rest_end, value: previous.value })
+  }
+
+  @points.push(sample)
+}
+
+// Returns the thinned gesture, from its start up to and including a time. That may be the tick
+// before the last sample, for a move that came just as the playhead left.
+pub fn Gesture.through(self, time: Int) -> List<Point> {
+  require time >= @latest().time - 1
+
+  @points[..@fresh] + thin(through(@points[@fresh..], time), @tolerance)
+}

@@ -1,13 +1,192 @@
 // Records a live control over a value's timeline.
+//
+// Tell a Recorder where the playhead goes and what the control does, in the order that they happen.
+// It gives back the value to use now, and an edit at the end of each pass.
 
 pub module
 
 import ./curve as curves
-import ./points
+import ./gesture { Gesture }
+import ./points { last_time, through, value_at }
+import ./thinning
 
 pub type Time = points.Time
+pub type Ticks = points.Ticks
 pub type Point = points.Point
 pub type Curve = curves.Curve
 pub type BadCurve = curves.BadCurve
 pub type Edit = curves.Edit
 pub type StaleEdit = curves.StaleEdit
+pub type Tolerance = thinning.Tolerance
+
+pub data Settings {
+  // How long the value takes to return to the old curve. With 0, it jumps back.
+  glide: Ticks,
+
+  // The longest that a move is spread over, as a slope that leads up to it. A little more than the
+  // time between a control's events joins them smoothly. With 0, each move is a step.
+  smoothing: Ticks,
+
+  // How far thinning may take the curve from a recorded sample.
+  tolerance: Tolerance,
+}
+
+// Why a call was refused. A refused call changes nothing.
+pub type Refusal = not_playing | backward | not_held | bad_value
+
+pub Refusal is Shown {
+  fn text(self) -> Text {
+    match self {
+      :not_playing => "the playhead can't advance while it's stopped"
+      :backward => "the playhead can't advance to an earlier time"
+      :not_held => "the control has to be touched before it's moved"
+      :bad_value => "the control's value isn't finite"
+    }
+  }
+}
+
+// What decides the live value. A glide holds the whole stroke that it ends, which isn't written
+// until the glide is over, since a touch may cut it short.
+type Control = reading | held(Gesture) | gliding(List<Point>)
+
+pub type Recorder {
+  pub readonly settings: Settings,
+
+  // The next tick to be played. Control events take effect at it.
+  pub readonly playhead: Time,
+
+  // Where the current pass began, or none while stopped.
+  pass_start: Time? = none,
+
+  // The curve as the last pass left it.
+  committed: Frozen<Curve>,
+
+  // The same with this pass's finished strokes, if it has any.
+  draft: Frozen<Curve>? = none,
+  control: Control = :reading,
+}
+
+// A new recorder is stopped.
+pub fn Recorder.new(take curve: Curve, settings: Settings, playhead: Time = 0) -> Recorder {
+  Recorder { settings, playhead, committed: Frozen.of(curve) }
+}
+
+// Returns the live value: what the listener should hear, or the viewer see, at the playhead.
+pub fn Recorder.value(self) -> F64 {
+  match @control {
+    :reading => @current().value_at(@playhead)
+    :held(gesture) => gesture.latest().value
+    :gliding(stroke) => value_at(stroke, @playhead)
+  }
+}
+
+// Returns the curve with every finished pass, and nothing of the current one.
+pub fn Recorder.curve(self) -> read Curve { @committed.value }
+
+pub fn Recorder.is_playing(self) -> Bool { @pass_start is not none }
+
+// Starts a pass at the playhead, unless one is under way.
+pub fn Recorder.play(edit self) {
+  if not @is_playing() { @pass_start = @playhead }
+}
+
+// Plays the ticks from the playhead up to, but not including, a time. How playback is divided into
+// calls makes no difference to what's recorded.
+pub fn Recorder.advance(edit self, to: Time) fails Refusal {
+  if not @is_playing() { fail :not_playing }
+  if to < @playhead { fail :backward }
+
+  @playhead = to
+  if @control is :gliding(stroke) and stroke[stroke.size - 1].time < to {
+    @write(stroke)
+    @control = :reading
+  }
+}
+
+// Ends the pass, and returns its edit if it changed the curve. Whatever was being written glides
+// back to the old curve, past the playhead.
+pub fn Recorder.stop(edit self) -> Edit? {
+  @write(@closing_stroke())
+  @pass_start = none
+  @restart_at(@playhead)
+  @commit()
+}
+
+// Takes hold of the control, which is at this value. If it's held already, this is a move.
+pub fn Recorder.touch(edit self, value: F64) fails Refusal {
+  if @control is :held(_) { return @move(value) }
+  if not value.is_finite() { fail :bad_value }
+
+  @write(@played_stroke())
+  @control = :held(@gesture_from(value))
+}
+
+// Moves the held control. Without a touch this is refused, since no release would end the writing.
+pub fn Recorder.move(edit self, value: F64) fails Refusal {
+  if not value.is_finite() { fail :bad_value }
+  :held(gesture) = edit @control else fail :not_held
+  gesture.add(Point { time: @playhead, value })
+}
+
+// Lets go of the control, if it's held.
+pub fn Recorder.release(edit self) {
+  if @control is :held(gesture) {
+    @control = if @is_playing() { :gliding(@with_glide(gesture)) } else { :reading }
+  }
+}
+
+fn Recorder.current(self) -> read Curve {
+  if @draft is some(draft) { draft.value } else { @committed.value }
+}
+
+fn Recorder.gesture_from(self, value: F64) -> Gesture {
+  Gesture.new(Point { time: @playhead, value }, @settings.smoothing, @settings.tolerance)
+}
+
+// Returns a gesture's points, followed by a glide from the playhead to the old curve.
+fn Recorder.with_glide(self, gesture: Gesture) -> List<Point> {
+  end = min(@playhead + @settings.glide, last_time)
+  landing = Point { time: end, value: @current().value_at(end) }
+  gesture.through(min(@playhead, end - 1)) + [landing]
+}
+
+// Returns the part of the unfinished stroke that has been played.
+fn Recorder.played_stroke(self) -> List<Point> {
+  match @control {
+    :reading => []
+    :held(gesture) => gesture.through(@playhead - 1)
+    :gliding(stroke) => through(stroke, @playhead - 1)
+  }
+}
+
+// Returns the unfinished stroke with all of its glide. A pass that played nothing writes nothing.
+fn Recorder.closing_stroke(self) -> List<Point> {
+  if (@pass_start else @playhead) == @playhead { return [] }
+  match @control {
+    :reading => []
+    :held(gesture) => @with_glide(gesture)
+    :gliding(stroke) => stroke
+  }
+}
+
+fn Recorder.write(edit self, stroke: [Point]) {
+  if stroke.is_empty() { return }
+  var draft = @draft.take() else @committed
+  draft.edit_value(curve => curve.overwrite(stroke))
+  @draft = draft
+}
+
+// Moves the playhead and drops the unfinished stroke. A held control starts a new one there.
+fn Recorder.restart_at(edit self, time: Time) {
+  @playhead = time
+  @control = match @control {
+    :held(gesture) => :held(@gesture_from(gesture.latest().value))
+    :reading | :gliding(_) => :reading
+  }
+}
+
+fn Recorder.commit(edit self) -> Edit? {
+  draft = try @draft.take()
+  before = replace(edit @committed, draft)
+  Edit.between(before.value, @committed.value)
+}

@@ -20,3 +20,6 @@ pub fn any_curve(pairs: [(Tick, Notch)]) -> Curve {
   points.dedup_by(point => point.time)
   Curve.new(points, fallback: 0.5)
 }
+
+// A line that climbs by 1 each tick, from 0 to 128.
+pub fn slope() -> Curve { curve_of([(0, 0.0), (128, 128.0)]) }

@@ -103,6 +103,16 @@ pub fn Recorder.advance(edit self, to: Time) fails Refusal {
   }
 }
 
+// Jumps to a time. If playing, that ends the pass and starts another, and returns the edit if the
+// pass changed the curve. Nothing is written past the last tick that was played, so a glide is cut
+// off. A held control goes on writing from the new time.
+pub fn Recorder.seek(edit self, to: Time) -> Edit? {
+  @write(@played_stroke())
+  if @is_playing() { @pass_start = to }
+  @restart_at(to)
+  @commit()
+}
+
 // Ends the pass, and returns its edit if it changed the curve. Whatever was being written glides
 // back to the old curve, past the playhead.
 pub fn Recorder.stop(edit self) -> Edit? {

@@ -19,7 +19,13 @@ pub type Edit = curves.Edit
 pub type StaleEdit = curves.StaleEdit
 pub type Tolerance = thinning.Tolerance
 
+// In touch mode, the control is written while it's held. In latch mode, its last value goes on
+// being written after it's released, until a stop, a seek or a call of unlatch.
+pub type Mode = touch | latch
+
 pub data Settings {
+  mode: Mode,
+
   // How long the value takes to return to the old curve. With 0, it jumps back.
   glide: Ticks,
 
@@ -47,7 +53,7 @@ pub Refusal is Shown {
 
 // What decides the live value. A glide holds the whole stroke that it ends, which isn't written
 // until the glide is over, since a touch may cut it short.
-type Control = reading | held(Gesture) | gliding(List<Point>)
+type Control = reading | held(Gesture) | latched(Gesture) | gliding(List<Point>)
 
 pub type Recorder {
   pub readonly settings: Settings,
@@ -75,7 +81,7 @@ pub fn Recorder.new(take curve: Curve, settings: Settings, playhead: Time = 0) -
 pub fn Recorder.value(self) -> F64 {
   match @control {
     :reading => @current().value_at(@playhead)
-    :held(gesture) => gesture.latest().value
+    :held(gesture) | :latched(gesture) => gesture.latest().value
     :gliding(stroke) => value_at(stroke, @playhead)
   }
 }
@@ -113,6 +119,16 @@ pub fn Recorder.seek(edit self, to: Time) -> Edit? {
   @commit()
 }
 
+// Jumps like a seek, but a latch carries on. Call it after advancing to the loop's end, which is
+// the first tick outside the loop.
+pub fn Recorder.loop_to(edit self, start: Time) -> Edit? {
+  :latched(gesture) = @control else return @seek(start)
+  value = gesture.latest().value
+  change = @seek(start)
+  @control = :latched(@gesture_from(value))
+  change
+}
+
 // Ends the pass, and returns its edit if it changed the curve. Whatever was being written glides
 // back to the old curve, past the playhead.
 pub fn Recorder.stop(edit self) -> Edit? {
@@ -122,13 +138,20 @@ pub fn Recorder.stop(edit self) -> Edit? {
   @commit()
 }
 
-// Takes hold of the control, which is at this value. If it's held already, this is a move.
+// Takes hold of the control, which is at this value. If it's held or latched, this is a move.
 pub fn Recorder.touch(edit self, value: F64) fails Refusal {
-  if @control is :held(_) { return @move(value) }
   if not value.is_finite() { fail :bad_value }
 
-  @write(@played_stroke())
-  @control = :held(@gesture_from(value))
+  match @control {
+    :held(gesture) | :latched(gesture) => {
+      @control = :held(gesture)
+      @move(value)
+    }
+    :reading | :gliding(_) => {
+      @write(@played_stroke())
+      @control = :held(@gesture_from(value))
+    }
+  }
 }
 
 // Moves the held control. Without a touch this is refused, since no release would end the writing.
@@ -140,9 +163,19 @@ pub fn Recorder.move(edit self, value: F64) fails Refusal {
 
 // Lets go of the control, if it's held.
 pub fn Recorder.release(edit self) {
-  if @control is :held(gesture) {
-    @control = if @is_playing() { :gliding(@with_glide(gesture)) } else { :reading }
+  :held(gesture) = @control else return
+  @control = if not @is_playing() {
+    :reading  // A nudge while stopped mustn't latch, and overwrite all that's played next.
+  } else if @settings.mode is :latch {
+    :latched(gesture)
+  } else {
+    :gliding(@with_glide(gesture))
   }
+}
+
+// Ends a latch, if there is one, and glides back while playback goes on.
+pub fn Recorder.unlatch(edit self) {
+  if @control is :latched(gesture) { @control = :gliding(@with_glide(gesture)) }
 }
 
 fn Recorder.current(self) -> read Curve {
@@ -164,7 +197,7 @@ fn Recorder.with_glide(self, gesture: Gesture) -> List<Point> {
 fn Recorder.played_stroke(self) -> List<Point> {
   match @control {
     :reading => []
-    :held(gesture) => gesture.through(@playhead - 1)
+    :held(gesture) | :latched(gesture) => gesture.through(@playhead - 1)
     :gliding(stroke) => through(stroke, @playhead - 1)
   }
 }
@@ -174,7 +207,7 @@ fn Recorder.closing_stroke(self) -> List<Point> {
   if (@pass_start else @playhead) == @playhead { return [] }
   match @control {
     :reading => []
-    :held(gesture) => @with_glide(gesture)
+    :held(gesture) | :latched(gesture) => @with_glide(gesture)
     :gliding(stroke) => stroke
   }
 }
@@ -191,7 +224,7 @@ fn Recorder.restart_at(edit self, time: Time) {
   @playhead = time
   @control = match @control {
     :held(gesture) => :held(@gesture_from(gesture.latest().value))
-    :reading | :gliding(_) => :reading
+    :reading | :latched(_) | :gliding(_) => :reading
   }
 }
 

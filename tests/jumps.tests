@@ -2,7 +2,8 @@ import automation { Recorder, Settings }
 import ../helpers { curve_of, slope }
 
 fn touched_at(time: Int) -> Recorder {
-  var recorder = Recorder.new(slope(), Settings { glide: 8, smoothing: 4, tolerance: 0.0 }, time)
+  var recorder =
+    Recorder.new(slope(), Settings { mode: :touch, glide: 8, smoothing: 4, tolerance: 0.0 }, time)
   recorder.play()
   recorder.touch(100.0)
   recorder

@@ -1,7 +1,7 @@
 import automation { Curve, Recorder, Settings }
 import ../helpers { curve_of, slope }
 
-const settings = Settings { glide: 8, smoothing: 0, tolerance: 0.0 }
+const settings = Settings { mode: :touch, glide: 8, smoothing: 0, tolerance: 0.0 }
 
 // Returns a recorder whose control has been held at 100 from tick 16 to the playhead, at 32.
 fn holding(chosen: Settings = settings) -> Recorder {

@@ -7,6 +7,7 @@ pub module
 
 import ./curve as curves
 import ./gesture { Gesture }
+import ./hold { Hold }
 import ./points { last_time, through, value_at }
 import ./thinning
 
@@ -19,9 +20,10 @@ pub type Edit = curves.Edit
 pub type StaleEdit = curves.StaleEdit
 pub type Tolerance = thinning.Tolerance
 
-// In touch mode, the control is written while it's held. In latch mode, its last value goes on
-// being written after it's released, until a stop, a seek or a call of unlatch.
-pub type Mode = touch | latch
+// - Touch writes the control's value while it's held.
+// - Latch goes on writing its last value after it's released, until a stop, a seek or an unlatch.
+// - Trim adds how far the control has moved since it was touched to the curve, while it's held.
+pub type Mode = touch | latch | trim
 
 pub data Settings {
   mode: Mode,
@@ -46,14 +48,14 @@ pub Refusal is Shown {
       :not_playing => "the playhead can't advance while it's stopped"
       :backward => "the playhead can't advance to an earlier time"
       :not_held => "the control has to be touched before it's moved"
-      :bad_value => "the control's value isn't finite"
+      :bad_value => "the control's value isn't finite, or would trim by more than 1e290"
     }
   }
 }
 
 // What decides the live value. A glide holds the whole stroke that it ends, which isn't written
 // until the glide is over, since a touch may cut it short.
-type Control = reading | held(Gesture) | latched(Gesture) | gliding(List<Point>)
+type Control = reading | held(Hold) | latched(Hold) | gliding(List<Point>)
 
 pub type Recorder {
   pub readonly settings: Settings,
@@ -81,7 +83,7 @@ pub fn Recorder.new(take curve: Curve, settings: Settings, playhead: Time = 0) -
 pub fn Recorder.value(self) -> F64 {
   match @control {
     :reading => @current().value_at(@playhead)
-    :held(gesture) | :latched(gesture) => gesture.latest().value
+    :held(hold) | :latched(hold) => hold.value_at(@playhead)
     :gliding(stroke) => value_at(stroke, @playhead)
   }
 }
@@ -122,10 +124,10 @@ pub fn Recorder.seek(edit self, to: Time) -> Edit? {
 // Jumps like a seek, but a latch carries on. Call it after advancing to the loop's end, which is
 // the first tick outside the loop.
 pub fn Recorder.loop_to(edit self, start: Time) -> Edit? {
-  :latched(gesture) = @control else return @seek(start)
-  value = gesture.latest().value
+  :latched(hold) = @control else return @seek(start)
+  carried = hold.restarted_at(start)
   change = @seek(start)
-  @control = :latched(@gesture_from(value))
+  @control = :latched(carried)
   change
 }
 
@@ -143,13 +145,14 @@ pub fn Recorder.touch(edit self, value: F64) fails Refusal {
   if not value.is_finite() { fail :bad_value }
 
   match @control {
-    :held(gesture) | :latched(gesture) => {
-      @control = :held(gesture)
+    :held(hold) | :latched(hold) => {
+      @control = :held(hold)
       @move(value)
     }
     :reading | :gliding(_) => {
+      hold = @hold_at(value) else fail :bad_value
       @write(@played_stroke())
-      @control = :held(@gesture_from(value))
+      @control = :held(hold)
     }
   }
 }
@@ -157,47 +160,57 @@ pub fn Recorder.touch(edit self, value: F64) fails Refusal {
 // Moves the held control. Without a touch this is refused, since no release would end the writing.
 pub fn Recorder.move(edit self, value: F64) fails Refusal {
   if not value.is_finite() { fail :bad_value }
-  :held(gesture) = edit @control else fail :not_held
-  gesture.add(Point { time: @playhead, value })
+  :held(hold) = edit @control else fail :not_held
+  if not hold.move(@playhead, value) { fail :bad_value }
 }
 
 // Lets go of the control, if it's held.
 pub fn Recorder.release(edit self) {
-  :held(gesture) = @control else return
+  :held(hold) = @control else return
   @control = if not @is_playing() {
     :reading  // A nudge while stopped mustn't latch, and overwrite all that's played next.
   } else if @settings.mode is :latch {
-    :latched(gesture)
+    :latched(hold)
   } else {
-    :gliding(@with_glide(gesture))
+    :gliding(@with_glide(hold))
   }
 }
 
 // Ends a latch, if there is one, and glides back while playback goes on.
 pub fn Recorder.unlatch(edit self) {
-  if @control is :latched(gesture) { @control = :gliding(@with_glide(gesture)) }
+  if @control is :latched(hold) { @control = :gliding(@with_glide(hold)) }
 }
 
-fn Recorder.current(self) -> read Curve {
-  if @draft is some(draft) { draft.value } else { @committed.value }
+fn Recorder.current(self) -> read Frozen<Curve> {
+  if @draft is some(draft) { draft } else { @committed }
+}
+
+// Starts a hold for a control that's touched at this value. A trim takes over whatever is left of
+// a glide, so that touching it never makes the value jump.
+fn Recorder.hold_at(self, value: F64) -> Hold? {
+  match @settings.mode {
+    :touch | :latch => Hold.absolute(@gesture_from(value))
+    :trim => {
+      offset = @value() - @current().value_at(@playhead)
+      Hold.trimming(@gesture_from(offset), @current(), value)
+    }
+  }
 }
 
 fn Recorder.gesture_from(self, value: F64) -> Gesture {
   Gesture.new(Point { time: @playhead, value }, @settings.smoothing, @settings.tolerance)
 }
 
-// Returns a gesture's points, followed by a glide from the playhead to the old curve.
-fn Recorder.with_glide(self, gesture: Gesture) -> List<Point> {
-  end = min(@playhead + @settings.glide, last_time)
-  landing = Point { time: end, value: @current().value_at(end) }
-  gesture.through(min(@playhead, end - 1)) + [landing]
+// Returns a hold's stroke, followed by a glide from the playhead to the old curve.
+fn Recorder.with_glide(self, hold: Hold) -> List<Point> {
+  hold.with_glide(@current().value, @playhead, min(@playhead + @settings.glide, last_time))
 }
 
 // Returns the part of the unfinished stroke that has been played.
 fn Recorder.played_stroke(self) -> List<Point> {
   match @control {
     :reading => []
-    :held(gesture) | :latched(gesture) => gesture.through(@playhead - 1)
+    :held(hold) | :latched(hold) => hold.through(@playhead - 1)
     :gliding(stroke) => through(stroke, @playhead - 1)
   }
 }
@@ -207,7 +220,7 @@ fn Recorder.closing_stroke(self) -> List<Point> {
   if (@pass_start else @playhead) == @playhead { return [] }
   match @control {
     :reading => []
-    :held(gesture) | :latched(gesture) => @with_glide(gesture)
+    :held(hold) | :latched(hold) => @with_glide(hold)
     :gliding(stroke) => stroke
   }
 }
@@ -223,7 +236,7 @@ fn Recorder.write(edit self, stroke: [Point]) {
 fn Recorder.restart_at(edit self, time: Time) {
   @playhead = time
   @control = match @control {
-    :held(gesture) => :held(@gesture_from(gesture.latest().value))
+    :held(hold) => :held(hold.restarted_at(time))
     :reading | :latched(_) | :gliding(_) => :reading
   }
 }

@@ -16,6 +16,11 @@ pub fn Gesture.new(first: Point, smoothing: Ticks, tolerance: Tolerance) -> Gest
   Gesture { points: [first], fresh: 0, smoothing, tolerance }
 }
 
+// Returns a new gesture that starts at a time, with this one's last value.
+pub fn Gesture.restarted_at(self, time: Time) -> Gesture {
+  Gesture.new(Point { time, value: @latest().value }, @smoothing, @tolerance)
+}
+
 // Returns the last sample.
 pub fn Gesture.latest(self) -> Point { @points[@points.size - 1] }
 

@@ -1,0 +1,98 @@
+// Turns a gesture into strokes for the curve, either as it is or as a trim.
+
+import ./curve { Curve }
+import ./gesture { Gesture }
+import ./points { Point, Time, count_before, in_order, on_line, value_at }
+
+// Adding no more than this to a finite number can't make it infinite.
+const max_offset = 1e290
+
+// A control that's overriding the curve. In a trim, the gesture's values are offsets.
+pub type Hold { gesture: Gesture, trim: Trim? }
+
+// The offset is added to the curve as it was at the touch. If it were added to what the last lap
+// wrote, a hand that's resting through a loop would raise the value again on every lap.
+type Trim { reference: Frozen<Curve>, touched_value: F64, first_offset: F64 }
+
+pub fn Hold.absolute(take gesture: Gesture) -> Hold { Hold { gesture, trim: none } }
+
+// Starts a trim whose gesture has just its first offset. Returns none if that's too large.
+pub fn Hold.trimming(
+  take gesture: Gesture,
+  take reference: Frozen<Curve>,
+  touched_value: F64,
+) -> Hold? {
+  first_offset = try checked_offset(gesture.latest().value)
+  Hold { gesture, trim: Trim { reference, touched_value, first_offset } }
+}
+
+// Records the control's new value. Returns false, and changes nothing, if the offset is too large.
+pub fn Hold.move(edit self, time: Time, value: F64) -> Bool {
+  var level = value
+  if @trim is some(trim) {
+    level = checked_offset(trim.first_offset + (value - trim.touched_value)) else return false
+  }
+
+  @gesture.add(Point { time, value: level })
+  true
+}
+
+// Returns the same hold, with nothing recorded yet, at another place on the timeline.
+pub fn Hold.restarted_at(self, time: Time) -> Hold {
+  Hold { gesture: @gesture.restarted_at(time), trim: @trim }
+}
+
+// Returns the value at a time after the last move.
+pub fn Hold.value_at(self, time: Time) -> F64 {
+  level = @gesture.latest().value
+  if @trim is some(trim) { trim.reference.value_at(time) + level } else { level }
+}
+
+// Returns the stroke up to and including a time. Only a trim's offsets are thinned, so the curve
+// under it keeps every point, however often it's trimmed.
+pub fn Hold.through(self, time: Int) -> List<Point> {
+  levels = @gesture.through(time)
+  trim = @trim else return levels
+  first = levels.first() else return []
+  times =
+    merged(levels.map(point => point.time), times_between(trim.reference.value, first.time, time))
+  times.map(at => Point { time: at, value: trim.reference.value_at(at) + value_at(levels, at) })
+}
+
+// Returns the stroke, followed by a glide from one time that lands on the curve at another. A trim
+// fades out along the curve's shape, and any other glide is straight.
+pub fn Hold.with_glide(self, curve: Curve, from: Time, to: Time) -> List<Point> {
+  var stroke = @through(min(from, to - 1))
+  if @trim is some(trim) {
+    for time in merged(
+      times_between(trim.reference.value, from, to),
+      times_between(curve, from, to),
+    ) {
+      held = Point { time: from, value: @value_at(time) }
+      released = Point { time: to, value: curve.value_at(time) }
+      stroke.push(Point { time, value: on_line(held, released, time) })
+    }
+  }
+
+  stroke.push(Point { time: to, value: curve.value_at(to) })
+  stroke
+}
+
+fn checked_offset(offset: F64) -> F64? {
+  if offset.abs() <= max_offset { offset } else { none }
+}
+
+// Returns the times of a curve's points that are strictly between two others.
+fn times_between(curve: Curve, from: Int, to: Int) -> List<Time> {
+  start = count_before(curve.points, from + 1)
+  end = max(start, count_before(curve.points, to))
+  curve.points[start..end].map(point => point.time)
+}
+
+// Returns the times that are in either list, in order and once each.
+fn merged(a: [Time], b: [Time]) -> List<Time> {
+  var times = a + b
+  times.sort()
+  times.dedup()
+  times
+}

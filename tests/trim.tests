@@ -1,0 +1,76 @@
+import automation { Curve, Recorder, Settings }
+import ../helpers { curve_of, slope }
+
+const settings = Settings { mode: :trim, glide: 8, smoothing: 0, tolerance: 0.0 }
+
+// Returns a recorder whose control was touched at tick 16 and raised by 10.
+fn raised(curve: Curve, chosen: Settings = settings) -> Recorder {
+  var recorder = Recorder.new(curve, chosen, playhead: 16)
+  recorder.play()
+  recorder.touch(500.0)
+  expect recorder.value() == curve.value_at(16)
+  recorder.move(510.0)
+  recorder
+}
+
+test "a trim adds the control's movement to the curve, and fades out along its shape" {
+  var recorder = raised(curve_of([(0, 0.0), (16, 0.0), (24, 8.0), (32, 0.0), (36, 4.0), (40, 0.0)]))
+  recorder.advance(20)
+  expect recorder.value() == 14.0
+  recorder.advance(32)
+  recorder.release()
+  recorder.advance(36)
+  expect recorder.value() == 9.0
+  _ = recorder.stop()
+  expect recorder.curve()
+    == curve_of([(0, 0.0), (15, 0.0), (16, 10.0), (24, 18.0), (32, 10.0), (36, 9.0), (40, 0.0)])
+}
+
+test "a trim keeps details of the curve that are smaller than the tolerance" {
+  curve = curve_of([(20, 0.0), (21, 0.25), (22, 0.0)])
+  var recorder = raised(curve, Settings { ..settings, tolerance: 1.0 })
+  recorder.advance(32)
+  _ = recorder.stop()
+  expect [20, 21, 22].map(time => recorder.curve().value_at(time)) == [10.0, 10.25, 10.0]
+}
+
+test "a trim that's held through a loop doesn't add up" {
+  var recorder = raised(slope())
+  for _ in 0..5 {
+    expect recorder.value() == 26.0
+    recorder.advance(32)
+    _ = recorder.loop_to(16)
+  }
+
+  expect recorder.curve().value_at(16) == 26.0
+}
+
+test "a new touch trims what the last pass wrote" {
+  var recorder = raised(slope())
+  recorder.advance(32)
+  recorder.release()
+  _ = recorder.loop_to(16)
+  recorder.touch(0.0)
+  recorder.move(10.0)
+  expect recorder.value() == 36.0
+}
+
+test "a touch during a glide takes over the offset that's left" {
+  var recorder = raised(slope())
+  recorder.advance(32)
+  recorder.release()
+  recorder.advance(36)
+  recorder.touch(-3.0)
+  expect recorder.value() == 41.0
+  recorder.advance(64)
+  expect recorder.value() == 69.0
+}
+
+test "a trim can't make a value infinite" {
+  var recorder = raised(curve_of([(0, F64.max_value())]))
+  expect recorder.move(F64.max_value()) fails :bad_value
+  recorder.move(1e290)
+  recorder.advance(32)
+  _ = recorder.stop()
+  expect recorder.curve().points.all(point => point.value.is_finite())
+}

@@ -40,7 +40,7 @@ pub data Settings {
 }
 
 // Why a call was refused. A refused call changes nothing.
-pub type Refusal = not_playing | backward | not_held | bad_value
+pub type Refusal = not_playing | backward | not_held | bad_value | recording
 
 pub Refusal is Shown {
   fn text(self) -> Text {
@@ -49,6 +49,8 @@ pub Refusal is Shown {
       :backward => "the playhead can't advance to an earlier time"
       :not_held => "the control has to be touched before it's moved"
       :bad_value => "the control's value isn't finite, or would trim by more than 1e290"
+      :recording =>
+        "that can't be done while the control is in use or a pass has unfinished changes"
     }
   }
 }
@@ -90,6 +92,16 @@ pub fn Recorder.value(self) -> F64 {
 
 // Returns the curve with every finished pass, and nothing of the current one.
 pub fn Recorder.curve(self) -> read Curve { @committed.value }
+
+// Returns the curve as it would be after a stop right now, for drawing. This copies the curve.
+pub fn Recorder.preview(self) -> Curve {
+  var curve = copy @current().value
+  curve.overwrite(@closing_stroke())
+  curve
+}
+
+// Whether the live value comes from the control or its glide, and not from the curve.
+pub fn Recorder.is_overriding(self) -> Bool { @control is not :reading }
 
 pub fn Recorder.is_playing(self) -> Bool { @pass_start is not none }
 
@@ -179,6 +191,22 @@ pub fn Recorder.release(edit self) {
 // Ends a latch, if there is one, and glides back while playback goes on.
 pub fn Recorder.unlatch(edit self) {
   if @control is :latched(hold) { @control = :gliding(@with_glide(hold)) }
+}
+
+// Takes back a pass. This works during playback too, until the current pass starts to write.
+pub fn Recorder.undo(edit self, change: Edit) fails Refusal | StaleEdit { @redo(change.reversed()) }
+
+// Makes a pass's edit again.
+pub fn Recorder.redo(edit self, change: Edit) fails Refusal | StaleEdit {
+  // The pass's own edit would put back the points that this one replaces.
+  if @is_overriding() or @draft is not none { fail Refusal.recording }
+  @committed.edit_value(curve => curve.apply(change))
+}
+
+// Changes the settings, between one use of the control and the next.
+pub fn Recorder.configure(edit self, settings: Settings) fails Refusal {
+  if @is_overriding() { fail :recording }
+  @settings = settings
 }
 
 fn Recorder.current(self) -> read Frozen<Curve> {

@@ -63,14 +63,13 @@ pub fn Hold.through(self, time: Int) -> List<Point> {
 // fades out along the curve's shape, and any other glide is straight.
 pub fn Hold.with_glide(self, curve: Curve, from: Time, to: Time) -> List<Point> {
   var stroke = @through(min(from, to - 1))
-  if @trim is some(trim) {
-    for time in merged(
-      times_between(trim.reference.value, from, to),
-      times_between(curve, from, to),
-    ) {
-      held = Point { time: from, value: @value_at(time) }
-      released = Point { time: to, value: curve.value_at(time) }
-      stroke.push(Point { time, value: on_line(held, released, time) })
+
+  // The gap isn't always the offset, since an earlier lap may have changed the curve. One that's
+  // too large to add safely gets a straight glide.
+  if @trim is not none and checked_offset(@value_at(from) - curve.value_at(from)) is some(gap) {
+    for time in times_between(curve, from, to) {
+      remaining = on_line(Point { time: from, value: gap }, Point { time: to, value: 0.0 }, time)
+      stroke.push(Point { time, value: curve.value_at(time) + remaining })
     }
   }
 

@@ -74,3 +74,15 @@ test "a trim can't make a value infinite" {
   _ = recorder.stop()
   expect recorder.curve().points.all(point => point.value.is_finite())
 }
+
+test "a trim that's let go on a later lap closes its gap to what the last lap wrote" {
+  var recorder = raised(curve_of([(16, 0.0), (20, 8.0), (24, 0.0)]))
+  recorder.advance(32)
+  _ = recorder.loop_to(16)
+  recorder.move(514.0)
+  recorder.release()
+  for (time, value) in [(16, 14.0), (18, 17.0), (20, 20.0), (24, 10.0)] {
+    recorder.advance(time)
+    expect recorder.value() == value
+  }
+}

@@ -7,7 +7,7 @@ pub module
 
 import ./curve as curves
 import ./gesture { Gesture }
-import ./hold { Hold }
+import ./hold { Hold, is_safe_offset }
 import ./points { last_time, through, value_at }
 import ./thinning
 
@@ -161,11 +161,7 @@ pub fn Recorder.touch(edit self, value: F64) fails Refusal {
       @control = :held(hold)
       @move(value)
     }
-    :reading | :gliding(_) => {
-      hold = @hold_at(value) else fail :bad_value
-      @write(@played_stroke())
-      @control = :held(hold)
-    }
+    :reading | :gliding(_) => @start_hold(value)
   }
 }
 
@@ -213,16 +209,17 @@ fn Recorder.current(self) -> read Frozen<Curve> {
   if @draft is some(draft) { draft } else { @committed }
 }
 
-// Starts a hold for a control that's touched at this value. A trim takes over whatever is left of
-// a glide, so that touching it never makes the value jump.
-fn Recorder.hold_at(self, value: F64) -> Hold? {
-  match @settings.mode {
+// A trim takes over whatever is left of a glide, so that touching it never makes the value jump.
+fn Recorder.start_hold(edit self, value: F64) fails Refusal {
+  offset = @value() - @current().value_at(@playhead)
+  if @settings.mode is :trim and not is_safe_offset(offset) { fail :bad_value }
+
+  // This comes first, so that the curve under a trim includes it on the next lap.
+  @write(@played_stroke())
+  @control = :held(match @settings.mode {
     :touch | :latch => Hold.absolute(@gesture_from(value))
-    :trim => {
-      offset = @value() - @current().value_at(@playhead)
-      Hold.trimming(@gesture_from(offset), @current(), value)
-    }
-  }
+    :trim => Hold.trimming(@gesture_from(offset), @current(), value)
+  })
 }
 
 fn Recorder.gesture_from(self, value: F64) -> Gesture {

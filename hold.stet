@@ -5,7 +5,7 @@ import ./gesture { Gesture }
 import ./points { Point, Time, count_before, in_order, on_line, value_at }
 
 // Adding no more than this to a finite number can't make it infinite.
-const max_offset = 1e290
+pub fn is_safe_offset(offset: F64) -> Bool { offset.abs() <= 1e290 }
 
 // A control that's overriding the curve. In a trim, the gesture's values are offsets.
 pub type Hold { gesture: Gesture, trim: Trim? }
@@ -16,13 +16,13 @@ type Trim { reference: Frozen<Curve>, touched_value: F64, first_offset: F64 }
 
 pub fn Hold.absolute(take gesture: Gesture) -> Hold { Hold { gesture, trim: none } }
 
-// Starts a trim whose gesture has just its first offset. Returns none if that's too large.
+// Starts a trim whose gesture has just its first offset.
 pub fn Hold.trimming(
   take gesture: Gesture,
   take reference: Frozen<Curve>,
   touched_value: F64,
-) -> Hold? {
-  first_offset = try checked_offset(gesture.latest().value)
+) -> Hold {
+  first_offset = gesture.latest().value
   Hold { gesture, trim: Trim { reference, touched_value, first_offset } }
 }
 
@@ -30,7 +30,8 @@ pub fn Hold.trimming(
 pub fn Hold.move(edit self, time: Time, value: F64) -> Bool {
   var level = value
   if @trim is some(trim) {
-    level = checked_offset(trim.first_offset + (value - trim.touched_value)) else return false
+    level = trim.first_offset + (value - trim.touched_value)
+    if not is_safe_offset(level) { return false }
   }
 
   @gesture.add(Point { time, value: level })
@@ -66,7 +67,8 @@ pub fn Hold.with_glide(self, curve: Curve, from: Time, to: Time) -> List<Point> 
 
   // The gap isn't always the offset, since an earlier lap may have changed the curve. One that's
   // too large to add safely gets a straight glide.
-  if @trim is not none and checked_offset(@value_at(from) - curve.value_at(from)) is some(gap) {
+  gap = @value_at(from) - curve.value_at(from)
+  if @trim is not none and is_safe_offset(gap) {
     for time in times_between(curve, from, to) {
       remaining = on_line(Point { time: from, value: gap }, Point { time: to, value: 0.0 }, time)
       stroke.push(Point { time, value: curve.value_at(time) + remaining })
@@ -75,10 +77,6 @@ pub fn Hold.with_glide(self, curve: Curve, from: Time, to: Time) -> List<Point> 
 
   stroke.push(Point { time: to, value: curve.value_at(to) })
   stroke
-}
-
-fn checked_offset(offset: F64) -> F64? {
-  if offset.abs() <= max_offset { offset } else { none }
 }
 
 // Returns the times of a curve's points that are strictly between two others.

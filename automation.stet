@@ -101,7 +101,13 @@ pub fn Recorder.preview(self) -> Curve {
 }
 
 // Whether the live value comes from the control or its glide, and not from the curve.
-pub fn Recorder.is_overriding(self) -> Bool { @control is not :reading }
+pub fn Recorder.is_overriding(self) -> Bool {
+  match @control {
+    :reading => false
+    :held(_) | :latched(_) => true
+    :gliding(stroke) => @playhead < stroke[stroke.size - 1].time
+  }
+}
 
 pub fn Recorder.is_playing(self) -> Bool { @pass_start is not none }
 
@@ -195,7 +201,7 @@ pub fn Recorder.undo(edit self, change: Edit) fails Refusal | StaleEdit { @redo(
 // Makes a pass's edit again.
 pub fn Recorder.redo(edit self, change: Edit) fails Refusal | StaleEdit {
   // The pass's own edit would put back the points that this one replaces.
-  if @is_overriding() or @draft is not none { fail Refusal.recording }
+  if @control is not :reading or @draft is not none { fail Refusal.recording }
   @committed.edit_value(curve => curve.apply(change))
 }
 

@@ -53,7 +53,7 @@ test "a stop writes the whole glide, whether or not the control was let go" {
 test "with no glide, the value jumps back at the release" {
   var recorder = holding(Settings { ..settings, glide: 0 })
   recorder.release()
-  expect recorder.value() == 32.0
+  expect recorder.value() == 32.0 and not recorder.is_overriding()
   _ = recorder.stop()
   expect recorder.curve()
     == curve_of([(0, 0.0), (15, 15.0), (16, 100.0), (31, 100.0), (32, 32.0), (128, 128.0)])

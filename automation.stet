@@ -10,6 +10,7 @@ import ./gesture { Gesture }
 import ./hold { Hold, is_safe_offset }
 import ./points { last_time, through, value_at }
 import ./thinning
+import ./track { Track }
 
 pub type Time = points.Time
 pub type Ticks = points.Ticks
@@ -59,6 +60,14 @@ pub Refusal is Shown {
 // until the glide is over, since a touch may cut it short.
 type Control = reading | held(Hold) | latched(Hold) | gliding(List<Point>)
 
+// Drops the unfinished stroke. Only a control that's held starts a new one.
+fn Control.restarted_at(self, time: Time) -> Control {
+  match self {
+    :held(hold) => :held(hold.restarted_at(time))
+    :reading | :latched(_) | :gliding(_) => :reading
+  }
+}
+
 pub type Recorder {
   pub readonly settings: Settings,
 
@@ -67,35 +76,30 @@ pub type Recorder {
 
   // Where the current pass began, or none while stopped.
   pass_start: Time? = none,
-
-  // The curve as the last pass left it.
-  committed: Frozen<Curve>,
-
-  // The same with this pass's finished strokes, if it has any.
-  draft: Frozen<Curve>? = none,
+  track: Track,
   control: Control = :reading,
 }
 
 // A new recorder is stopped.
 pub fn Recorder.new(take curve: Curve, settings: Settings, playhead: Time = 0) -> Recorder {
-  Recorder { settings, playhead, committed: Frozen.of(curve) }
+  Recorder { settings, playhead, track: Track.new(curve) }
 }
 
 // Returns the live value: what the listener should hear, or the viewer see, at the playhead.
 pub fn Recorder.value(self) -> F64 {
   match @control {
-    :reading => @current().value_at(@playhead)
+    :reading => @track.current().value_at(@playhead)
     :held(hold) | :latched(hold) => hold.value_at(@playhead)
     :gliding(stroke) => value_at(stroke, @playhead)
   }
 }
 
 // Returns the curve with every finished pass, and nothing of the current one.
-pub fn Recorder.curve(self) -> read Curve { @committed.value }
+pub fn Recorder.curve(self) -> read Curve { @track.committed.value }
 
 // Returns the curve as it would be after a stop right now, for drawing. This copies the curve.
 pub fn Recorder.preview(self) -> Curve {
-  var curve = copy @current().value
+  var curve = copy @track.current().value
   curve.overwrite(@closing_stroke())
   curve
 }
@@ -124,7 +128,7 @@ pub fn Recorder.advance(edit self, to: Time) fails Refusal {
 
   @playhead = to
   if @control is :gliding(stroke) and stroke[stroke.size - 1].time < to {
-    @write(stroke)
+    @track.write(stroke)
     @control = :reading
   }
 }
@@ -133,10 +137,11 @@ pub fn Recorder.advance(edit self, to: Time) fails Refusal {
 // pass changed the curve. Nothing is written past the last tick that was played, so a glide is cut
 // off. A held control goes on writing from the new time.
 pub fn Recorder.seek(edit self, to: Time) -> Edit? {
-  @write(@played_stroke())
+  @track.write(@played_stroke())
   if @is_playing() { @pass_start = to }
-  @restart_at(to)
-  @commit()
+  @playhead = to
+  @control = @control.restarted_at(to)
+  @track.commit()
 }
 
 // Jumps like a seek, but a latch carries on. Call it after advancing to the loop's end, which is
@@ -152,10 +157,10 @@ pub fn Recorder.loop_to(edit self, start: Time) -> Edit? {
 // Ends the pass, and returns its edit if it changed the curve. Whatever was being written glides
 // back to the old curve, past the playhead.
 pub fn Recorder.stop(edit self) -> Edit? {
-  @write(@closing_stroke())
+  @track.write(@closing_stroke())
   @pass_start = none
-  @restart_at(@playhead)
-  @commit()
+  @control = @control.restarted_at(@playhead)
+  @track.commit()
 }
 
 // Takes hold of the control, which is at this value. If it's held or latched, this is a move.
@@ -201,8 +206,8 @@ pub fn Recorder.undo(edit self, change: Edit) fails Refusal | StaleEdit { @redo(
 // Makes a pass's edit again.
 pub fn Recorder.redo(edit self, change: Edit) fails Refusal | StaleEdit {
   // The pass's own edit would put back the points that this one replaces.
-  if @control is not :reading or @draft is not none { fail Refusal.recording }
-  @committed.edit_value(curve => curve.apply(change))
+  if @control is not :reading or @track.draft is not none { fail Refusal.recording }
+  @track.apply(change)
 }
 
 // Changes the settings, between one use of the control and the next.
@@ -211,20 +216,16 @@ pub fn Recorder.configure(edit self, settings: Settings) fails Refusal {
   @settings = settings
 }
 
-fn Recorder.current(self) -> read Frozen<Curve> {
-  if @draft is some(draft) { draft } else { @committed }
-}
-
 // A trim takes over whatever is left of a glide, so that touching it never makes the value jump.
 fn Recorder.start_hold(edit self, value: F64) fails Refusal {
-  offset = @value() - @current().value_at(@playhead)
+  offset = @value() - @track.current().value_at(@playhead)
   if @settings.mode is :trim and not is_safe_offset(offset) { fail :bad_value }
 
   // This comes first, so that the curve under a trim includes it on the next lap.
-  @write(@played_stroke())
+  @track.write(@played_stroke())
   @control = :held(match @settings.mode {
     :touch | :latch => Hold.absolute(@gesture_from(value))
-    :trim => Hold.trimming(@gesture_from(offset), @current(), value)
+    :trim => Hold.trimming(@gesture_from(offset), @track.current(), value)
   })
 }
 
@@ -234,7 +235,7 @@ fn Recorder.gesture_from(self, value: F64) -> Gesture {
 
 // Returns a hold's stroke, followed by a glide from the playhead to the old curve.
 fn Recorder.with_glide(self, hold: Hold) -> List<Point> {
-  hold.with_glide(@current().value, @playhead, min(@playhead + @settings.glide, last_time))
+  hold.with_glide(@track.current().value, @playhead, min(@playhead + @settings.glide, last_time))
 }
 
 // Returns the part of the unfinished stroke that has been played.
@@ -254,26 +255,4 @@ fn Recorder.closing_stroke(self) -> List<Point> {
     :held(hold) | :latched(hold) => @with_glide(hold)
     :gliding(stroke) => stroke
   }
-}
-
-fn Recorder.write(edit self, stroke: [Point]) {
-  if stroke.is_empty() { return }
-  var draft = @draft.take() else @committed
-  draft.edit_value(curve => curve.overwrite(stroke))
-  @draft = draft
-}
-
-// Moves the playhead and drops the unfinished stroke. A held control starts a new one there.
-fn Recorder.restart_at(edit self, time: Time) {
-  @playhead = time
-  @control = match @control {
-    :held(hold) => :held(hold.restarted_at(time))
-    :reading | :latched(_) | :gliding(_) => :reading
-  }
-}
-
-fn Recorder.commit(edit self) -> Edit? {
-  draft = try @draft.take()
-  before = replace(edit @committed, draft)
-  Edit.between(before.value, @committed.value)
 }

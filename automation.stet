@@ -8,9 +8,9 @@ pub module
 import ./curve as curves
 import ./gesture { Gesture }
 import ./hold { Hold, is_safe_offset }
-import ./points { last_time, through, value_at }
+import ./points { last_time, lies_in, same_outside, through, value_at }
 import ./thinning
-import ./track { Track }
+import ./track { Track, leads }
 
 pub type Time = points.Time
 pub type Ticks = points.Ticks
@@ -79,6 +79,38 @@ pub type Recorder {
   track: Track,
   control: Control = :reading,
 }
+  claim @start() <= @playhead
+
+  // All that a pass has written, or has yet to write, is in the time that it played, or in a glide.
+  claim if @track.draft is some(draft) {
+    @start() < @playhead
+      and same_outside(@track.committed.points, draft.points, @start(), @playhead)
+  }
+  claim match @control {
+    :reading => true
+    :held(hold) => hold.is_within(@start(), @playhead)
+    :latched(hold) => @pass_start is not none and hold.is_within(@start(), @playhead)
+    :gliding(stroke) => @pass_start is not none
+      and stroke.size > 0
+      and lies_in(stroke, @start(), @playhead + @settings.glide + 1)
+  }
+  claim every pub method {
+    if fails { identical(self, old self) }
+  }
+
+  // Only the calls that end a pass move its start, and only they and undo change the curve.
+  claim every pub method except [seek, loop_to, stop] { @start() == (old self).start() }
+  claim every pub method except [seek, loop_to, stop, undo, redo] {
+    identical(@curve().points, (old self).curve().points)
+  }
+
+// Where the pass began, or the playhead while stopped.
+pub spec fn Recorder.start(self) -> Int { @pass_start else @playhead }
+
+// Whether a jump from this recorder's playhead could leave a curve with these points.
+pub spec fn Recorder.wrote_only_played(self, after: [Point]) -> Bool {
+  same_outside(@curve().points, after, @start(), @playhead)
+}
 
 // A new recorder is stopped.
 pub fn Recorder.new(take curve: Curve, settings: Settings, playhead: Time = 0) -> Recorder {
@@ -137,6 +169,10 @@ pub fn Recorder.advance(edit self, to: Time) fails Refusal {
 // pass changed the curve. Nothing is written past the last tick that was played, so a glide is cut
 // off. A held control goes on writing from the new time.
 pub fn Recorder.seek(edit self, to: Time) -> Edit? {
+  claim @start() == to and @playhead == to
+  claim (old self).wrote_only_played(@curve().points)
+  claim leads(result, (old self).curve().points, @curve().points)
+
   @track.write(@played_stroke())
   if @is_playing() { @pass_start = to }
   @playhead = to
@@ -147,6 +183,10 @@ pub fn Recorder.seek(edit self, to: Time) -> Edit? {
 // Jumps like a seek, but a latch carries on. Call it after advancing to the loop's end, which is
 // the first tick outside the loop.
 pub fn Recorder.loop_to(edit self, start: Time) -> Edit? {
+  claim @start() == start and @playhead == start
+  claim (old self).wrote_only_played(@curve().points)
+  claim leads(result, (old self).curve().points, @curve().points)
+
   :latched(hold) = @control else return @seek(start)
   carried = hold.restarted_at(start)
   change = @seek(start)
@@ -157,6 +197,16 @@ pub fn Recorder.loop_to(edit self, start: Time) -> Edit? {
 // Ends the pass, and returns its edit if it changed the curve. Whatever was being written glides
 // back to the old curve, past the playhead.
 pub fn Recorder.stop(edit self) -> Edit? {
+  claim not @is_playing() and @playhead == old @playhead
+  claim identical(@curve().points, (old self).preview().points)
+  claim same_outside(
+    (old self).curve().points,
+    @curve().points,
+    (old self).start(),
+    @playhead + @settings.glide + 1,
+  )
+  claim leads(result, (old self).curve().points, @curve().points)
+
   @track.write(@closing_stroke())
   @pass_start = none
   @control = @control.restarted_at(@playhead)
@@ -167,13 +217,9 @@ pub fn Recorder.stop(edit self) -> Edit? {
 pub fn Recorder.touch(edit self, value: F64) fails Refusal {
   if not value.is_finite() { fail :bad_value }
 
-  match @control {
-    :held(hold) | :latched(hold) => {
-      @control = :held(hold)
-      @move(value)
-    }
-    :reading | :gliding(_) => @start_hold(value)
-  }
+  :held(hold) | :latched(hold) = edit @control else return @start_hold(value)
+  if not hold.move(@playhead, value) { fail :bad_value }
+  if @control is :latched(moved) { @control = :held(moved) }
 }
 
 // Moves the held control. Without a touch this is refused, since no release would end the writing.
@@ -235,6 +281,8 @@ fn Recorder.gesture_from(self, value: F64) -> Gesture {
 
 // Returns a hold's stroke, followed by a glide from the playhead to the old curve.
 fn Recorder.with_glide(self, hold: Hold) -> List<Point> {
+  proved require hold.start() <= @playhead
+
   hold.with_glide(@track.current().value, @playhead, min(@playhead + @settings.glide, last_time))
 }
 

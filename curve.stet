@@ -3,7 +3,7 @@
 part edits
 
 import ./points as lines {
-  Point, Time, count_before, first_time, in_order, last_time, rank, has_point, spans,
+  Point, Time, count_before, first_time, in_order, last_time, rank, has_point, spans, same_outside,
 }
 
 // Points joined by straight lines, with at most one point at each tick. A jump is two points that
@@ -51,6 +51,10 @@ internal fn Curve.overwrite(edit self, stroke: [Point]) {
   claim every point in old @points { spans(stroke, point.time) or has_point(@points, point) }
   claim every point in @points {
     spans(stroke, point.time) or identical(point.value, (old self).value_at(point.time))
+  }
+
+  claim if stroke.size > 0 {
+    same_outside(old @points, @points, stroke[0].time, stroke[stroke.size - 1].time + 1)
   }
 
   // The stroke's own span has its points and no others.

@@ -1,6 +1,6 @@
 // The record of a control's moves, from a touch onward.
 
-import ./points { Point, Ticks, Time, in_order, through }
+import ./points { Point, Ticks, Time, in_order, lies_in, through }
 import ./thinning { Tolerance, thin }
 
 // Samples are thinned this many at a time, so that a long gesture needs little memory and no long
@@ -11,6 +11,7 @@ const batch_size = 256
 // only once, since errors would add up.
 pub type Gesture { points: List<Point>, fresh: Size, smoothing: Ticks, tolerance: Tolerance }
   where fresh < points.size
+  claim in_order(@points) and (@fresh == 0 or @fresh < @points.size - 1)
 
 pub fn Gesture.new(first: Point, smoothing: Ticks, tolerance: Tolerance) -> Gesture {
   Gesture { points: [first], fresh: 0, smoothing, tolerance }
@@ -21,12 +22,15 @@ pub fn Gesture.restarted_at(self, time: Time) -> Gesture {
   Gesture.new(Point { time, value: @latest().value }, @smoothing, @tolerance)
 }
 
+pub spec fn Gesture.start(self) -> Int { @points[0].time }
+
 // Returns the last sample.
 pub fn Gesture.latest(self) -> Point { @points[@points.size - 1] }
 
 // Records a move. Of several at one tick, the last counts.
 pub fn Gesture.add(edit self, sample: Point) {
   require sample.time >= @latest().time
+  claim @start() == (old self).start() and identical(@latest(), sample)
 
   previous = @latest()
   if sample.time == previous.time {
@@ -53,6 +57,7 @@ pub fn Gesture.add(edit self, sample: Point) {
 // before the last sample, for a move that came just as the playhead left.
 pub fn Gesture.through(self, time: Int) -> List<Point> {
   require time >= @latest().time - 1
+  claim lies_in(result, @start(), time + 1)
 
   @points[..@fresh] + thin(through(@points[@fresh..], time), @tolerance)
 }

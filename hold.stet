@@ -2,7 +2,7 @@
 
 import ./curve { Curve }
 import ./gesture { Gesture }
-import ./points { Point, Time, count_before, in_order, on_line, value_at }
+import ./points { Point, Time, count_before, in_order, lies_in, on_line, value_at }
 
 // Adding no more than this to a finite number can't make it infinite.
 pub fn is_safe_offset(offset: F64) -> Bool { offset.abs() <= 1e290 }
@@ -13,6 +13,13 @@ pub type Hold { gesture: Gesture, trim: Trim? }
 // The offset is added to the curve as it was at the touch. If it were added to what the last lap
 // wrote, a hand that's resting through a loop would raise the value again on every lap.
 type Trim { reference: Frozen<Curve>, touched_value: F64, first_offset: F64 }
+
+// Whether it was all recorded from one time to another, both included.
+pub spec fn Hold.is_within(self, from: Int, to: Int) -> Bool {
+  from <= @start() and @gesture.latest().time <= to
+}
+
+pub spec fn Hold.start(self) -> Int { @gesture.start() }
 
 pub fn Hold.absolute(take gesture: Gesture) -> Hold { Hold { gesture, trim: none } }
 
@@ -28,6 +35,9 @@ pub fn Hold.trimming(
 
 // Records the control's new value. Returns false, and changes nothing, if the offset is too large.
 pub fn Hold.move(edit self, time: Time, value: F64) -> Bool {
+  claim @start() == (old self).start()
+  claim if result { @is_within(@start(), time) } else { identical(self, old self) }
+
   var level = value
   if @trim is some(trim) {
     level = trim.first_offset + (value - trim.touched_value)
@@ -52,6 +62,8 @@ pub fn Hold.value_at(self, time: Time) -> F64 {
 // Returns the stroke up to and including a time. Only a trim's offsets are thinned, so the curve
 // under it keeps every point, however often it's trimmed.
 pub fn Hold.through(self, time: Int) -> List<Point> {
+  claim lies_in(result, @start(), time + 1)
+
   levels = @gesture.through(time)
   trim = @trim else return levels
   first = levels.first() else return []
@@ -63,6 +75,9 @@ pub fn Hold.through(self, time: Int) -> List<Point> {
 // Returns the stroke, followed by a glide from one time that lands on the curve at another. A trim
 // fades out along the curve's shape, and any other glide is straight.
 pub fn Hold.with_glide(self, curve: Curve, from: Time, to: Time) -> List<Point> {
+  proved require @start() <= from <= to
+  claim result.size > 0 and lies_in(result, @start(), to + 1)
+
   var stroke = @through(min(from, to - 1))
 
   // The gap isn't always the offset, since an earlier lap may have changed the curve. One that's
@@ -81,6 +96,8 @@ pub fn Hold.with_glide(self, curve: Curve, from: Time, to: Time) -> List<Point> 
 
 // Returns the times of a curve's points that are strictly between two others.
 fn times_between(curve: Curve, from: Int, to: Int) -> List<Time> {
+  claim is_rising(result) and every time in result { from < time < to }
+
   start = count_before(curve.points, from + 1)
   end = max(start, count_before(curve.points, to))
   curve.points[start..end].map(point => point.time)
@@ -88,8 +105,16 @@ fn times_between(curve: Curve, from: Int, to: Int) -> List<Time> {
 
 // Returns the times that are in either list, in order and once each.
 fn merged(a: [Time], b: [Time]) -> List<Time> {
+  claim is_rising(result) and every time in result { a.has(time) or b.has(time) }
+
   var times = a + b
   times.sort()
   times.dedup()
   times
+}
+
+spec fn is_rising(times: [Time]) -> Bool {
+  every j in 0..times.size {
+    every i in 0..j { times[i] < times[j] }
+  }
 }

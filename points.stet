@@ -36,6 +36,18 @@ pub spec fn spans(points: [Point], time: Int) -> Bool {
   points.size > 0 and points[0].time <= time <= points[points.size - 1].time
 }
 
+// Whether the points are in order, and all from one time up to but not including another.
+pub spec fn lies_in(points: [Point], from: Int, to: Int) -> Bool {
+  in_order(points) and every point in points { from <= point.time < to }
+}
+
+// Whether the points outside a range of time are untouched. The tick on each side of the range may
+// have gained a point, to pin the curve there.
+pub spec fn same_outside(before: [Point], after: [Point], from: Int, to: Int) -> Bool {
+  (every point in before { from <= point.time < to or has_point(after, point) })
+    and every point in after { from - 1 <= point.time <= to or has_point(before, point) }
+}
+
 // How many of the points come before the first one that's at a time or later.
 pub spec fn rank(points: [Point], time: Int) -> Int {
   claim 0 <= result <= points.size
@@ -67,6 +79,12 @@ pub fn value_at(points: [Point], time: Time) -> F64 {
 // Returns the part of the lines up to a time, ending with a point at that time. It's empty if they
 // start later.
 pub fn through(points: [Point], time: Int) -> List<Point> {
+  proved require in_order(points)
+  claim in_order(result) and (result.size == 0) == (points.size == 0 or time < points[0].time)
+  claim if result.size > 0 {
+    result[0].time == points[0].time and result[result.size - 1].time == time
+  }
+
   if points.is_empty() or time < points[0].time { return [] }
   points[..count_before(points, time)] + [Point { time, value: value_at(points, time) }]
 }

@@ -1,7 +1,7 @@
 // A curve that collects a pass's strokes, and turns them into one edit.
 
 import ./curve { Curve, Edit, StaleEdit }
-import ./points { Point, in_order }
+import ./points { Point, in_order, lies_in, same_outside }
 
 // The curves are Frozen so that a trim can keep one without copying it.
 pub type Track {
@@ -20,6 +20,17 @@ pub fn Track.current(self) -> read Frozen<Curve> {
 
 pub fn Track.write(edit self, stroke: [Point]) {
   proved require in_order(stroke)
+  claim identical(@committed, old @committed)
+  claim if stroke.size == 0 {
+    identical(self, old self)
+  } else {
+    same_outside(
+      (old self).current().points,
+      @current().points,
+      stroke[0].time,
+      stroke[stroke.size - 1].time + 1,
+    )
+  }
 
   if stroke.is_empty() { return }
   var draft = @draft.take() else @committed
@@ -29,6 +40,9 @@ pub fn Track.write(edit self, stroke: [Point]) {
 
 // Ends the pass, and returns its edit if it changed the curve.
 pub fn Track.commit(edit self) -> Edit? {
+  claim @draft is none and identical(@committed.points, (old self).current().points)
+  claim leads(result, old @committed.points, @committed.points)
+
   draft = try @draft.take()
   before = replace(edit @committed, draft)
   Edit.between(before.value, @committed.value)
@@ -38,4 +52,9 @@ pub fn Track.apply(edit self, change: Edit) fails StaleEdit {
   require @draft is none
 
   @committed.edit_value(curve => curve.apply(change))
+}
+
+// Whether this is the edit from one list of points to another, or is none and they're the same.
+pub spec fn leads(change: Edit?, before: [Point], after: [Point]) -> Bool {
+  if change is some(made) { made.turns(before, after) } else { identical(before, after) }
 }

@@ -5,6 +5,9 @@
 
 pub module
 
+// A panic in the middle of a pass would cost someone their performance.
+must only panic explicitly
+
 import ./curve as curves
 import ./gesture { Gesture }
 import ./hold { Hold, is_safe_offset }
@@ -281,7 +284,7 @@ fn Recorder.gesture_from(self, value: F64) -> Gesture {
 
 // Returns a hold's stroke, followed by a glide from the playhead to the old curve.
 fn Recorder.with_glide(self, hold: Hold) -> List<Point> {
-  proved require hold.start() <= @playhead
+  proved require hold.is_within(hold.start(), @playhead)
 
   hold.with_glide(@track.current().value, @playhead, min(@playhead + @settings.glide, last_time))
 }

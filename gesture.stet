@@ -1,6 +1,6 @@
 // The record of a control's moves, from a touch onward.
 
-import ./points { Point, Ticks, Time, in_order, lies_in, through }
+import ./points { Point, Ticks, Time, in_order, last_time, lies_in, through }
 import ./thinning { Tolerance, thin }
 
 // Samples are thinned this many at a time, so that a long gesture needs little memory and no long
@@ -57,6 +57,7 @@ pub fn Gesture.add(edit self, sample: Point) {
 // before the last sample, for a move that came just as the playhead left.
 pub fn Gesture.through(self, time: Int) -> List<Point> {
   require time >= @latest().time - 1
+  proved require time <= last_time
   claim lies_in(result, @start(), time + 1)
 
   @points[..@fresh] + thin(through(@points[@fresh..], time), @tolerance)

@@ -2,7 +2,7 @@
 
 import ./curve { Curve }
 import ./gesture { Gesture }
-import ./points { Point, Time, count_before, in_order, lies_in, on_line, value_at }
+import ./points { Point, Time, count_before, in_order, last_time, lies_in, on_line, value_at }
 
 // Adding no more than this to a finite number can't make it infinite.
 pub fn is_safe_offset(offset: F64) -> Bool { offset.abs() <= 1e290 }
@@ -35,6 +35,7 @@ pub fn Hold.trimming(
 
 // Records the control's new value. Returns false, and changes nothing, if the offset is too large.
 pub fn Hold.move(edit self, time: Time, value: F64) -> Bool {
+  proved require @is_within(@start(), time)
   claim @start() == (old self).start()
   claim if result { @is_within(@start(), time) } else { identical(self, old self) }
 
@@ -62,6 +63,7 @@ pub fn Hold.value_at(self, time: Time) -> F64 {
 // Returns the stroke up to and including a time. Only a trim's offsets are thinned, so the curve
 // under it keeps every point, however often it's trimmed.
 pub fn Hold.through(self, time: Int) -> List<Point> {
+  proved require @is_within(@start(), time + 1) and time <= last_time
   claim lies_in(result, @start(), time + 1)
 
   levels = @gesture.through(time)
@@ -75,7 +77,7 @@ pub fn Hold.through(self, time: Int) -> List<Point> {
 // Returns the stroke, followed by a glide from one time that lands on the curve at another. A trim
 // fades out along the curve's shape, and any other glide is straight.
 pub fn Hold.with_glide(self, curve: Curve, from: Time, to: Time) -> List<Point> {
-  proved require @start() <= from <= to
+  proved require @is_within(@start(), from) and from <= to
   claim result.size > 0 and lies_in(result, @start(), to + 1)
 
   var stroke = @through(min(from, to - 1))
@@ -95,7 +97,7 @@ pub fn Hold.with_glide(self, curve: Curve, from: Time, to: Time) -> List<Point> 
 }
 
 // Returns the times of a curve's points that are strictly between two others.
-fn times_between(curve: Curve, from: Int, to: Int) -> List<Time> {
+fn times_between(curve: Curve, from: Time, to: Int) -> List<Time> {
   claim is_rising(result) and every time in result { from < time < to }
 
   start = count_before(curve.points, from + 1)

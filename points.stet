@@ -79,7 +79,7 @@ pub fn value_at(points: [Point], time: Time) -> F64 {
 // Returns the part of the lines up to a time, ending with a point at that time. It's empty if they
 // start later.
 pub fn through(points: [Point], time: Int) -> List<Point> {
-  proved require in_order(points)
+  proved require in_order(points) and time <= last_time
   claim in_order(result) and (result.size == 0) == (points.size == 0 or time < points[0].time)
   claim if result.size > 0 {
     result[0].time == points[0].time and result[result.size - 1].time == time

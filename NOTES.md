@@ -13,5 +13,18 @@ SPEC.md doesn't settle these. Each has the answer that the package gives today.
 2. Every value that I performed plays back within the tolerance that I chose.
 3. A loop or a seek never writes to time that I didn't play.
 4. Undoing a pass gives me back exactly the points that I had.
-5. The value doesn't jump when I let go, and it's back on the old curve when the glide ends.
+5. Given a glide, the value doesn't jump when I let go, and it's back on the old curve when the glide ends.
 6. The preview is what I get if I stop now.
+
+## Other rules
+- While stopped, a held control is heard but not written, and letting it go doesn't latch. If it's still held at the next play, writing starts there.
+- A pass that played no ticks writes nothing, not even a glide.
+- Each pass records over what the last one wrote, and glides back to that.
+- A touch cuts a glide short. In trim mode it takes over the offset that's left, so the value doesn't jump.
+- A touch of a control that's held or latched is a move. A move with no touch is refused, and a release with no touch does nothing.
+- Of several values at one tick, the last is the recorded sample.
+- The live value follows each move at once. Smoothing shapes only what's recorded.
+- A trim thins only its own offsets, so the old curve keeps every corner. An offset beyond 1e290 is refused, since it could make a value infinite.
+- Thinning works on 256 samples at a time, and may keep one spare point for each batch.
+- Undo and redo are refused while the control is overriding, or once the current pass has started to write. An edit is also refused if the points that it replaces, or their nearest neighbors, have changed.
+- A curve with no points has its fallback value, which is 0 unless the caller gives another.

@@ -1,3 +1,79 @@
 # automation
 
-A Stet package that records a live control over a value's timeline. SPEC.md says what it's for, and NOTES.md has its rules.
+A Stet package for recording a live control, such as a fader, over a value's timeline. You give it a curve, the playhead's movement and the control's events. It gives you the live value, a preview, and one reversible edit for each pass. It does no input or output, and reads no clock.
+
+Add it to your project with `stet add DIR scope/automation`, where DIR is this folder.
+
+```stet
+import scope/automation { Curve, Point, Recorder, Settings }
+
+fn main() {
+  // A tick is whatever you choose. Here it's a millisecond.
+  curve = Curve.new([Point { time: 0, value: 0.0 }, Point { time: 4000, value: 1.0 }])
+  settings = Settings { mode: :touch, glide: 1000, smoothing: 20, tolerance: 0.001 }
+  var recorder = Recorder.new(curve, settings)
+
+  recorder.play()
+  recorder.advance(1000)
+  recorder.touch(0.9)
+  recorder.advance(1500)
+  recorder.move(1.0)
+  recorder.advance(2000)
+  recorder.release()
+  recorder.advance(2500)
+  Console.print("{recorder.value()}")  // 0.875, halfway back to the old curve
+
+  change = recorder.stop() else return
+  Console.print("{recorder.curve().value_at(1750)}")  // 1
+  recorder.undo(change)
+  Console.print("{recorder.curve() == curve}")  // true
+}
+```
+
+demo/main.stet is a host that runs frame by frame, and draws the same move in each mode.
+
+## Modes
+| Mode | While the control is held | After it's released |
+|-|-|-|
+| `:touch` | Writes its value | Glides straight back to the old curve |
+| `:latch` | Writes its value | Goes on writing it, through loops, until `stop`, `seek` or `unlatch` |
+| `:trim` | Adds how far it has moved since the touch to the old curve | Fades that offset out |
+
+`glide` is how many ticks the return takes. `smoothing` is the longest slope that may lead up to a move: set it a little above the time between your control's events, or to 0 to record each move as a step. `tolerance` is how far thinning may take the curve from a recorded value.
+
+## Calls
+A *pass* is one unbroken run of playback. The playhead is the next tick to be played, and the control's events take effect there, so advance to an event's time before you report it.
+
+| Call | What it does |
+|-|-|
+| `play()`, `advance(to)` | Start a pass, and play up to but not including a tick. |
+| `stop()` | Ends the pass, and writes its glide past the playhead. |
+| `seek(to)`, `loop_to(start)` | End the pass with no glide, and start another. For a loop, first advance to the first tick outside it. |
+| `touch(value)`, `move(value)`, `release()` | Report the control. |
+| `unlatch()` | Ends a latch with a glide, while playback goes on. |
+| `value()`, `is_overriding()` | The live value, and whether it comes from the control or its glide. |
+| `preview()` | The curve that a stop would leave right now. |
+| `curve()` | The curve with every finished pass. |
+| `undo(change)`, `redo(change)` | Take a pass back, or make it again. |
+| `configure(settings)` | Changes the settings while the control isn't in use. |
+
+The three calls that end a pass return its `Edit`, or none if the curve didn't change. Keep those as your undo history. To keep a curve of your own in step, call `curve.apply(change)` or `curve.apply(change.reversed())`. In other storage, replace the points from `change.start` to `change.end`, both included, with `change.after`.
+
+A curve is points joined by straight lines, level beyond its ends, with at most one point at a tick. A jump is two points one tick apart, so choose ticks as fine as you'll ever read the curve. Times are within ±(2^62 − 1), and values are finite. Check a time from outside with `Time.of`.
+
+A move takes well under a microsecond on average. Writing a finished stroke (which `advance` does when a glide ends), ending a pass and `preview` take time in proportion to the curve: about 50 ms with three million points. They allocate, so keep the recorder off a hard real-time audio thread.
+
+## What's proved
+- The edit from a stop, a seek or a loop leads from the points before the pass to those after it. Its reverse always fits the result, and restores the points bit for bit.
+- A pass that ends in a seek or a loop changes no point outside the time that it played, and adds none there, except on the one tick at each side that pins the old curve. After a stop, that range runs on past the playhead by the length of a glide.
+- Writing one stroke keeps every point outside it, and any point that it adds outside has the old curve's value.
+- Thinning a batch of samples keeps its ends, and leaves each sample within the tolerance.
+- The preview has exactly the points that a stop leaves.
+- A curve's points stay in order, a refused call changes nothing, and no index or integer arithmetic in the package can panic.
+
+## What's only tested
+- That each mode and glide gives the right live value and writes the right strokes. Generated sessions are compared with a plain tape that has one value for each tick.
+- That the values between points stay the same outside those strokes, and that a whole pass plays back within the tolerance. Both hold up to floating-point rounding, which comes in where a sloping line is cut or an offset is added.
+- That values stay finite, and that how often you call `advance` makes no difference.
+
+NOTES.md has the decisions that SPEC.md left open.

@@ -11,6 +11,7 @@ pub type Tolerance = F64 where it >= 0.0
 // and corners where they were. It can take time quadratic in the number of samples.
 pub fn thin(samples: [Point], tolerance: Tolerance) -> List<Point> {
   proved require in_order(samples)
+  claim terminates
   claim in_order(result) and every point in result { has_point(samples, point) }
   claim identical(result.first(), samples.first()) and identical(result.last(), samples.last())
   claim every sample in samples { is_close(value_at(result, sample.time), sample, tolerance) }

@@ -1,21 +1,29 @@
 // Compares the recorder with a tape: one value for each tick, written as the playhead passes it.
 
-import automation { Mode, Recorder, Settings }
-import random
-import ../helpers { Notch, Tick, any_curve }
-import ./sessions { Step, next_step, perform, session_end }
+import automation { Mode, Settings }
+import ../helpers { Notch, Tick }
+import ./sessions { Session, Step, centered_curve, reach }
 
 type Glide = Int where 0 <= it <= 9
 
-const tape_size = session_end + 12
+// The tape runs some ticks beyond the playhead's reach on each side.
+const tape_start = -reach - 3
+const tape_size = 2 * reach + 15
 
 type Tape {
   mode: Mode,
   glide: Glide,
   values: List<F64>,
-  now: Int = 0,
+
+  // The values after each edit, and which of those the last pass, undo or redo left.
+  versions: List<List<F64>>,
+  version: Int = 0,
+
+  // The playhead, as an index.
+  now: Int = -reach - tape_start,
   is_playing: Bool = false,
   has_played: Bool = false,
+  has_let_go: Bool = false,
   is_held: Bool = false,
   is_latched: Bool = false,
   control: F64 = 0.0,
@@ -32,6 +40,14 @@ fn Tape.live(self) -> F64 {
   if @mode is :trim { @under[@now] + @control } else { @control }
 }
 
+fn Tape.is_in_use(self) -> Bool { @is_held or @is_latched or @has_let_go }
+
+fn Tape.keep_version(edit self) {
+  @version += 1
+  @versions.truncate(@version)
+  @versions.push(@values)
+}
+
 fn Tape.glide_from_here(self) -> List<F64> {
   List.filled_by(@glide, step => {
     left = 1.0 - F64(step) / F64(@glide)
@@ -46,15 +62,16 @@ fn Tape.glide_from_here(self) -> List<F64> {
 fn Tape.perform(edit self, step: Step) {
   match step {
     :play => @is_playing = true
-    :advance(time) => while @now < time {
+    :advance(time) => while @now < time - tape_start {
       @values[@now] = @live()
       if not @returning.is_empty() { @returning.remove(0) }
       @now += 1
       @has_played = true
     }
     :seek(time) | :loop_to(time) => {
-      @now = time
+      @now = time - tape_start
       @has_played = false
+      @has_let_go = false
       @returning = []
       if step is :seek(_) { @is_latched = false }
     }
@@ -65,7 +82,7 @@ fn Tape.perform(edit self, step: Step) {
       }
 
       @is_playing = false
-      @perform(:seek(@now))
+      @perform(:seek(tape_start + @now))
     }
     :touch(value) | :move(value) => {
       if not @is_held {
@@ -81,13 +98,19 @@ fn Tape.perform(edit self, step: Step) {
     :release => if @is_held {
       @is_latched = @is_playing and @mode is :latch
       if @is_playing and not @is_latched { @returning = @glide_from_here() }
+      @has_let_go = @is_playing
       @is_held = false
     }
     :unlatch => if @is_latched {
       @returning = @glide_from_here()
+      @has_let_go = true
       @is_latched = false
     }
     :switch_to(mode) => @mode = mode
+    :undo | :redo => {
+      @version += if step is :undo { -1 } else { 1 }
+      @values = @versions[@version]
+    }
   }
 }
 
@@ -97,18 +120,26 @@ test "the recorder agrees with a tape" (
   glide: Glide,
   seed: Int,
 ) {
-  curve = any_curve(pairs)
-  var recorder = Recorder.new(curve, Settings { mode, glide, smoothing: 0, tolerance: 0.0 })
-  var tape = Tape { mode, glide, values: List.filled_by(tape_size, time => curve.value_at(time)) }
-  var rng = random.new(seed)
-  for _ in 0..200 {
-    step = next_step(edit rng, recorder, tape.is_held)
-    _ = perform(edit recorder, step)
-    tape.perform(step)
+  curve = centered_curve(pairs)
+  var session = Session.new(curve, Settings { mode, glide, smoothing: 0, tolerance: 0.0 }, seed)
+  values = List.filled_by(tape_size, index => curve.value_at(tape_start + index))
+  var tape = Tape { mode, glide, values, versions: [values] }
+  for _ in 0..230 {
+    step = session.next_step()
+    if step is :undo | :redo and tape.is_in_use() {
+      expect session.perform(step) fails :recording
+      continue
+    }
 
-    expect recorder.value().is_near(tape.live(), 1e-9)
-    if step is :seek(_) | :loop_to(_) | :stop {
-      for time, value in tape.values { expect recorder.curve().value_at(time).is_near(value, 1e-9) }
+    change = session.perform(step)
+    tape.perform(step)
+    if change is not none { tape.keep_version() }
+
+    expect session.recorder.value().is_near(tape.live(), 1e-9)
+    if step is :seek(_) | :loop_to(_) | :stop | :undo | :redo {
+      for index, value in tape.values {
+        expect session.recorder.curve().value_at(tape_start + index).is_near(value, 1e-9)
+      }
     }
   }
 }

@@ -1,9 +1,9 @@
 // Checks the rules in NOTES.md on generated sessions, with thinning and smoothing turned on.
 
-import automation { Curve, Edit, Mode, Recorder, Settings }
+import automation { Curve, Mode, Recorder, Settings }
 import random
-import ../helpers { Notch, Tick, any_curve, curve_of }
-import ./sessions { next_step, perform, session_end }
+import ../helpers { Notch, Tick, curve_of }
+import ./sessions { Session, Step, centered_curve, reach }
 
 type Short = Int where 0 <= it <= 9
 
@@ -21,7 +21,7 @@ type Pass {
 }
 
 fn Pass.check(self, after: Curve, tolerance: F64) {
-  for time in -3..session_end + 12 {
+  for time in -reach - 3..reach + 12 {
     if not @written.has(time) {
       expect after.value_at(time).is_near(@before.value_at(time), rounding)
     } else if @samples.get(time) is some(value) {
@@ -41,20 +41,19 @@ test "every session keeps the rules" (
   seed: Int,
 ) {
   tolerance = F64(tenths) / 10.0
-  var recorder = Recorder.new(any_curve(pairs), Settings { mode, glide, smoothing, tolerance })
-  var pass = Pass { before: recorder.curve() }, history = List<(Curve, Edit)>()
-  var rng = random.new(seed), is_held = false
-  for _ in 0..200 {
-    step = next_step(edit rng, recorder, is_held)
-    earlier = recorder
-    change = perform(edit recorder, step)
+  settings = Settings { mode, glide, smoothing, tolerance }
+  var session = Session.new(centered_curve(pairs), settings, seed)
+  var pass = Pass { before: session.recorder.curve() }
+
+  // The curve after each edit that can be undone or redone.
+  var versions: List<Curve> = [session.recorder.curve()]
+  for _ in 0..230 {
+    earlier = session.recorder
+    (step, change) = session.take_step()
+    recorder = session.recorder
     match step {
-      :touch(_) | :move(_) => {
-        is_held = true
-        pass.samples[recorder.playhead] = recorder.value()
-      }
+      :touch(_) | :move(_) => pass.samples[recorder.playhead] = recorder.value()
       :release | :unlatch => {
-        if step is :release { is_held = false }
         if recorder.is_playing() and glide > 0 { expect recorder.value() == earlier.value() }
       }
       :advance(to) => pass.written.extend(overridden_ticks(earlier, to))
@@ -68,17 +67,26 @@ test "every session keeps the rules" (
 
         pass.check(recorder.curve(), tolerance)
         expect (change is none) == (recorder.curve() == pass.before)
-        if change is some(made) { history.push((pass.before, made)) }
+        if change is not none {
+          versions.truncate(session.done.size)
+          versions.push(recorder.curve())
+        }
+
+        pass = Pass { before: recorder.curve() }
+      }
+      :undo | :redo => {
+        expect recorder.curve() == versions[session.done.size]
+        expect pass.written.is_empty()
         pass = Pass { before: recorder.curve() }
       }
       :play | :switch_to(_) => {}
     }
   }
 
-  var curve = copy recorder.curve()
-  for (before, change) in reverse history {
+  var curve = copy session.recorder.curve()
+  for index, change in reverse session.done {
     curve.apply(change.reversed())
-    expect curve == before
+    expect curve == versions[index]
   }
 }
 
@@ -95,35 +103,39 @@ fn overridden_ticks(take recorder: Recorder, to: Int) -> List<Int> {
 
 test "how often the playhead is reported makes no difference" (mode: Mode, seed: Int) {
   settings = Settings { mode, glide: 3, smoothing: 2, tolerance: 0.3 }
-  var coarse = Recorder.new(curve_of([(0, 0.0), (13, 1.0), (30, 0.1)]), settings)
-  var fine = copy coarse, rng = random.new(seed), is_held = false
-  for _ in 0..200 {
-    step = next_step(edit rng, coarse, is_held)
-    if step is :touch(_) | :release { is_held = step is :touch(_) }
+  var coarse = Session.new(curve_of([(-20, 0.0), (-7, 1.0), (10, 0.1)]), settings, seed)
+  var fine = copy coarse
+  for _ in 0..230 {
+    (step, _) = coarse.take_step()
     if step is :advance(to) {
-      for time in coarse.playhead..to { fine.advance(time) }
+      for time in fine.recorder.playhead..to { fine.recorder.advance(time) }
     }
 
-    _ = perform(edit coarse, step)
-    _ = perform(edit fine, step)
-    expect coarse.value() == fine.value() and coarse.preview() == fine.preview()
+    _ = fine.perform(step)
+    expect coarse.recorder.value() == fine.recorder.value()
+    expect coarse.recorder.preview() == fine.recorder.preview()
   }
 }
 
 test "the largest values never make a curve infinite" (mode: Mode, seed: Int) {
   huge = F64.max_value()
-  curve = curve_of([(0, huge), (7, -huge), (20, huge), (30, huge)])
-  var recorder = Recorder.new(curve, Settings { mode, glide: 5, smoothing: 2, tolerance: 0.1 })
+  curve = curve_of([(-20, huge), (-13, -huge), (0, huge), (10, huge)])
+  var session = Session.new(curve, Settings { mode, glide: 5, smoothing: 2, tolerance: 0.1 }, seed)
   var rng = random.new(seed)
-  for _ in 0..200 {
+  for _ in 0..230 {
     scale = if rng.below(2) == 0 { huge / 2.0 } else { 1e289 }
-    step = match next_step(edit rng, recorder, is_held: false) {
-      :touch(value) => sessions.Step.touch(value * scale)
+    step = match session.next_step() {
+      :touch(value) => Step.touch(value * scale)
+      :move(value) => Step.move(value * scale)
       other => other
     }
 
-    _ = perform(edit recorder, step) catch :bad_value { continue }
-    expect recorder.value().is_finite()
-    expect recorder.preview().points.all(point => point.value.is_finite())
+    _ = session.perform(step) catch e {
+      expect e is :bad_value or (e is :recording and step is :undo | :redo)
+      continue
+    }
+
+    expect session.recorder.value().is_finite()
+    expect session.recorder.preview().points.all(point => point.value.is_finite())
   }
 }

@@ -1,7 +1,8 @@
 // Generated sessions, for the tests that play them.
 
-import automation { Edit, Mode, Recorder }
+import automation { Curve, Edit, Mode, Point, Recorder, Settings }
 import random
+import ../helpers { Notch, Tick, any_curve }
 
 pub type Step =
   | play
@@ -14,40 +15,96 @@ pub type Step =
   | release
   | unlatch
   | switch_to(Mode)
+  | undo
+  | redo
 
-// The playhead stays from 0 to this, and the tests look at some ticks beyond it on each side.
-pub const session_end = 40
+// The playhead stays this close to tick 0, on either side.
+pub const reach = 20
 
-// Picks a step that the recorder should accept. Most sessions spend most of their time recording.
-pub fn next_step(edit rng: random.Rng, recorder: Recorder, is_held: Bool) -> Step {
-  value = F64(rng.below(17) - 8) / 4.0
-  match rng.below(20) {
+// A recorder, and what its host would remember.
+pub type Session {
+  pub recorder: Recorder,
+  pub readonly done: List<Edit> = [],
+  undone: List<Edit> = [],
+  is_held: Bool = false,
+  rng: random.Rng,
+}
+
+pub fn Session.new(take curve: Curve, settings: Settings, seed: Int) -> Session {
+  Session { recorder: Recorder.new(curve, settings, playhead: -reach), rng: random.new(seed) }
+}
+
+// Makes a curve whose points are where a session plays.
+pub fn centered_curve(pairs: [(Tick, Notch)]) -> Curve {
+  curve = any_curve(pairs)
+  Curve.new(curve.points.map(point => Point { ..point, time: point.time - reach }), curve.fallback)
+}
+
+// Picks a step that the recorder should accept, unless it's an undo or a redo. Most sessions spend
+// most of their time recording.
+pub fn Session.next_step(edit self) -> Step {
+  value = F64(@rng.below(17) - 8) / 4.0
+  match @rng.below(23) {
     0 => :stop
-    1 => :seek(rng.below(session_end))
-    2 | 3 => :loop_to(rng.below(session_end))
+    1 => :seek(@rng.below(2 * reach) - reach)
+    2 | 3 => :loop_to(@rng.below(2 * reach) - reach)
     4..=6 => :release
     7 => :unlatch
-    8 if not recorder.is_overriding() => :switch_to(Mode.all[rng.below(Mode.all.size)])
+    8 if not @recorder.is_overriding() => :switch_to(Mode.all[@rng.below(Mode.all.size)])
     8 => :touch(value)
-    9..=12 => if is_held { :move(value) } else { :touch(value) }
-    _ if recorder.is_playing() => :advance(min(recorder.playhead + rng.below(6), session_end))
+    9..=12 => if @is_held { :move(value) } else { :touch(value) }
+    13 | 14 if not @done.is_empty() => :undo
+    15 if not @undone.is_empty() => :redo
+    _ if @recorder.is_playing() => :advance(min(@recorder.playhead + @rng.below(6), reach))
     _ => :play
   }
 }
 
-pub fn perform(edit recorder: Recorder, step: Step) -> Edit? {
+// Returns the edit of the pass that the step ended, if it made one.
+pub fn Session.perform(edit self, step: Step) -> Edit? {
   match step {
-    :seek(time) => return recorder.seek(time)
-    :loop_to(time) => return recorder.loop_to(time)
-    :stop => return recorder.stop()
-    :play => recorder.play()
-    :advance(time) => recorder.advance(time)
-    :touch(value) => recorder.touch(value)
-    :move(value) => recorder.move(value)
-    :release => recorder.release()
-    :unlatch => recorder.unlatch()
-    :switch_to(mode) => recorder.configure(automation.Settings { ..recorder.settings, mode })
+    :seek(time) => return @remember(@recorder.seek(time))
+    :loop_to(time) => return @remember(@recorder.loop_to(time))
+    :stop => return @remember(@recorder.stop())
+    :play => @recorder.play()
+    :advance(time) => @recorder.advance(time)
+    :touch(value) => @recorder.touch(value)
+    :move(value) => @recorder.move(value)
+    :release => @recorder.release()
+    :unlatch => @recorder.unlatch()
+    :switch_to(mode) => @recorder.configure(Settings { ..@recorder.settings, mode })
+    :undo => {
+      @recorder.undo(@done[@done.size - 1])
+      @undone.push(@done.remove(@done.size - 1))
+    }
+    :redo => {
+      @recorder.redo(@undone[@undone.size - 1])
+      @done.push(@undone.remove(@undone.size - 1))
+    }
   }
 
+  if step is :touch(_) | :release { @is_held = step is :touch(_) }
   none
+}
+
+// Picks a step and takes it, until the recorder accepts one. Only an undo or a redo may be refused.
+pub fn Session.take_step(edit self) -> (Step, Edit?) {
+  loop {
+    step = @next_step()
+    change = @perform(step) catch :recording {
+      expect step is :undo | :redo
+      continue
+    }
+
+    return (step, change)
+  }
+}
+
+fn Session.remember(edit self, take change: Edit?) -> Edit? {
+  if change is some(made) {
+    @done.push(made)
+    @undone.clear()
+  }
+
+  change
 }

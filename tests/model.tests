@@ -2,17 +2,14 @@
 
 import automation { Mode, Settings }
 import ../helpers { Notch, Tick }
-import ./sessions { Session, Step, centered_curve, reach }
-
-type Glide = Int where 0 <= it <= 9
+import ./sessions { Session, Short, Step, centered_curve, reach }
 
 // The tape runs some ticks beyond the playhead's reach on each side.
 const tape_start = -reach - 3
 const tape_size = 2 * reach + 15
 
 type Tape {
-  mode: Mode,
-  glide: Glide,
+  settings: Settings,
   values: List<F64>,
 
   // The values after each edit, and which of those the last pass, undo or redo left.
@@ -28,6 +25,10 @@ type Tape {
   is_latched: Bool = false,
   control: F64 = 0.0,
 
+  // The tick where the control got its value, and the tick and value before that in this stroke.
+  moved_at: Int = 0,
+  earlier: (Int, F64)? = none,
+
   // In a trim, what the control's value is added to at each tick.
   under: List<F64> = [],
 
@@ -37,7 +38,21 @@ type Tape {
 
 fn Tape.live(self) -> F64 {
   if not @is_held and not @is_latched { return @returning.first() else @values[@now] }
-  if @mode is :trim { @under[@now] + @control } else { @control }
+  @with_control(@now, @control)
+}
+
+fn Tape.with_control(self, index: Int, control: F64) -> F64 {
+  if @settings.mode is :trim { @under[index] + control } else { control }
+}
+
+// Goes back over the ticks just before a move, and makes them a slope that leads up to it.
+fn Tape.smooth(edit self) {
+  (earlier_at, from) = @earlier else return
+  start = max(earlier_at, @now - @settings.smoothing)
+  for index in start + 1..@now {
+    done = F64(index - start) / F64(@now - start)
+    @values[index] = @with_control(index, from + (@control - from) * done)
+  }
 }
 
 fn Tape.is_in_use(self) -> Bool { @is_held or @is_latched or @has_let_go }
@@ -49,12 +64,12 @@ fn Tape.keep_version(edit self) {
 }
 
 fn Tape.glide_from_here(self) -> List<F64> {
-  List.filled_by(@glide, step => {
-    left = 1.0 - F64(step) / F64(@glide)
-    if @mode is :trim {
+  List.filled_by(@settings.glide, step => {
+    left = 1.0 - F64(step) / F64(@settings.glide)
+    if @settings.mode is :trim {
       @values[@now + step] + (@live() - @values[@now]) * left
     } else {
-      @live() * left + @values[@now + @glide] * (1.0 - left)
+      @live() * left + @values[@now + @settings.glide] * (1.0 - left)
     }
   })
 }
@@ -70,6 +85,8 @@ fn Tape.perform(edit self, step: Step) {
     }
     :seek(time) | :loop_to(time) => {
       @now = time - tape_start
+      @moved_at = @now
+      @earlier = none
       @has_played = false
       @has_let_go = false
       @returning = []
@@ -90,13 +107,21 @@ fn Tape.perform(edit self, step: Step) {
         @under = @values.map(old_value => old_value + shift)
       }
 
+      if not @is_held and not @is_latched {
+        @earlier = none
+      } else if @moved_at < @now {
+        @earlier = (@moved_at, @control)
+      }
+
       @control = value
+      @moved_at = @now
+      @smooth()
       @is_held = true
       @is_latched = false
       @returning = []
     }
     :release => if @is_held {
-      @is_latched = @is_playing and @mode is :latch
+      @is_latched = @is_playing and @settings.mode is :latch
       if @is_playing and not @is_latched { @returning = @glide_from_here() }
       @has_let_go = @is_playing
       @is_held = false
@@ -106,7 +131,7 @@ fn Tape.perform(edit self, step: Step) {
       @has_let_go = true
       @is_latched = false
     }
-    :switch_to(mode) => @mode = mode
+    :configure(settings) => @settings = settings
     :undo | :redo => {
       @version += if step is :undo { -1 } else { 1 }
       @values = @versions[@version]
@@ -117,13 +142,15 @@ fn Tape.perform(edit self, step: Step) {
 test "the recorder agrees with a tape" (
   pairs: List<(Tick, Notch)>,
   mode: Mode,
-  glide: Glide,
+  glide: Short,
+  smoothing: Short,
   seed: Int,
 ) {
   curve = centered_curve(pairs)
-  var session = Session.new(curve, Settings { mode, glide, smoothing: 0, tolerance: 0.0 }, seed)
+  settings = Settings { mode, glide, smoothing, tolerance: 0.0 }
+  var session = Session.new(curve, settings, seed)
   values = List.filled_by(tape_size, index => curve.value_at(tape_start + index))
-  var tape = Tape { mode, glide, values, versions: [values] }
+  var tape = Tape { settings, values, versions: [values] }
   for _ in 0..230 {
     step = session.next_step()
     if step is :undo | :redo and tape.is_in_use() {

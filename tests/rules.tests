@@ -3,9 +3,7 @@
 import automation { Curve, Mode, Recorder, Settings }
 import random
 import ../helpers { Notch, Tick, curve_of }
-import ./sessions { Session, Step, centered_curve, reach }
-
-type Short = Int where 0 <= it <= 9
+import ./sessions { Session, Short, Step, centered_curve, reach }
 
 const rounding = 1e-9
 
@@ -16,15 +14,15 @@ type Pass {
   // The ticks that the control or a glide decided.
   written: Set<Int> = Set(),
 
-  // The live value at each tick where the control was touched or moved.
-  samples: Map<Int, F64> = Map(),
+  // The live value at each tick where the control was touched or moved, and the tolerance then.
+  samples: Map<Int, (F64, F64)> = Map(),
 }
 
-fn Pass.check(self, after: Curve, tolerance: F64) {
+fn Pass.check(self, after: Curve) {
   for time in -reach - 3..reach + 12 {
     if not @written.has(time) {
       expect after.value_at(time).is_near(@before.value_at(time), rounding)
-    } else if @samples.get(time) is some(value) {
+    } else if @samples.get(time) is some((value, tolerance)) {
       expect after.value_at(time).is_near(value, tolerance + rounding)
     }
   }
@@ -40,8 +38,7 @@ test "every session keeps the rules" (
   tenths: Short,
   seed: Int,
 ) {
-  tolerance = F64(tenths) / 10.0
-  settings = Settings { mode, glide, smoothing, tolerance }
+  settings = Settings { mode, glide, smoothing, tolerance: F64(tenths) / 10.0 }
   var session = Session.new(centered_curve(pairs), settings, seed)
   var pass = Pass { before: session.recorder.curve() }
 
@@ -52,20 +49,26 @@ test "every session keeps the rules" (
     (step, change) = session.take_step()
     recorder = session.recorder
     match step {
-      :touch(_) | :move(_) => pass.samples[recorder.playhead] = recorder.value()
+      :touch(_) | :move(_) => {
+        pass.samples[recorder.playhead] = (recorder.value(), recorder.settings.tolerance)
+      }
       :release | :unlatch => {
-        if recorder.is_playing() and glide > 0 { expect recorder.value() == earlier.value() }
+        if recorder.is_playing() and recorder.settings.glide > 0 {
+          expect recorder.value() == earlier.value()
+        }
       }
       :advance(to) => pass.written.extend(overridden_ticks(earlier, to))
       :stop | :seek(_) | :loop_to(_) => {
         if step is :stop {
           expect recorder.curve() == earlier.preview()
           if earlier.is_overriding() and change is not none {
-            for time in earlier.playhead..earlier.playhead + glide { pass.written.add(time) }
+            for time in earlier.playhead..earlier.playhead + earlier.settings.glide {
+              pass.written.add(time)
+            }
           }
         }
 
-        pass.check(recorder.curve(), tolerance)
+        pass.check(recorder.curve())
         expect (change is none) == (recorder.curve() == pass.before)
         if change is not none {
           versions.truncate(session.done.size)
@@ -79,7 +82,8 @@ test "every session keeps the rules" (
         expect pass.written.is_empty()
         pass = Pass { before: recorder.curve() }
       }
-      :play | :switch_to(_) => {}
+      :configure(chosen) => expect recorder.settings == chosen
+      :play => {}
     }
   }
 

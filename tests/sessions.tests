@@ -1,6 +1,6 @@
 // Generated sessions, for the tests that play them.
 
-import automation { Curve, Edit, Mode, Point, Recorder, Settings }
+import automation { Curve, Edit, Mode, Point, Recorder, Settings, Tolerance }
 import random
 import ../helpers { Notch, Tick, any_curve }
 
@@ -14,12 +14,14 @@ pub type Step =
   | move(F64)
   | release
   | unlatch
-  | switch_to(Mode)
+  | configure(Settings)
   | undo
   | redo
 
 // The playhead stays this close to tick 0, on either side.
 pub const reach = 20
+
+pub type Short = Int where 0 <= it <= 9
 
 // A recorder, and what its host would remember.
 pub type Session {
@@ -27,11 +29,17 @@ pub type Session {
   pub readonly done: List<Edit> = [],
   undone: List<Edit> = [],
   is_held: Bool = false,
+  largest_tolerance: Tolerance,
   rng: random.Rng,
 }
 
+// Later settings are generated too, with no larger tolerance than the first.
 pub fn Session.new(take curve: Curve, settings: Settings, seed: Int) -> Session {
-  Session { recorder: Recorder.new(curve, settings, playhead: -reach), rng: random.new(seed) }
+  Session {
+    recorder: Recorder.new(curve, settings, playhead: -reach),
+    largest_tolerance: settings.tolerance,
+    rng: random.new(seed),
+  }
 }
 
 // Makes a curve whose points are where a session plays.
@@ -50,13 +58,22 @@ pub fn Session.next_step(edit self) -> Step {
     2 | 3 => :loop_to(@rng.below(2 * reach) - reach)
     4..=6 => :release
     7 => :unlatch
-    8 if not @recorder.is_overriding() => :switch_to(Mode.all[@rng.below(Mode.all.size)])
+    8 if not @recorder.is_overriding() => :configure(@next_settings())
     8 => :touch(value)
     9..=12 => if @is_held { :move(value) } else { :touch(value) }
     13 | 14 if not @done.is_empty() => :undo
     15 if not @undone.is_empty() => :redo
     _ if @recorder.is_playing() => :advance(min(@recorder.playhead + @rng.below(6), reach))
     _ => :play
+  }
+}
+
+fn Session.next_settings(edit self) -> Settings {
+  Settings {
+    mode: Mode.all[@rng.below(Mode.all.size)],
+    glide: @rng.below(10),
+    smoothing: @rng.below(10),
+    tolerance: @largest_tolerance * F64(@rng.below(5)) / 4.0,
   }
 }
 
@@ -72,7 +89,7 @@ pub fn Session.perform(edit self, step: Step) -> Edit? {
     :move(value) => @recorder.move(value)
     :release => @recorder.release()
     :unlatch => @recorder.unlatch()
-    :switch_to(mode) => @recorder.configure(Settings { ..@recorder.settings, mode })
+    :configure(settings) => @recorder.configure(settings)
     :undo => {
       @recorder.undo(@done[@done.size - 1])
       @undone.push(@done.remove(@done.size - 1))

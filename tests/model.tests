@@ -2,7 +2,9 @@
 
 import automation { Mode, Settings }
 import ../helpers { Notch, Tick }
-import ./sessions { Session, Short, Step, centered_curve, reach }
+import ./sessions { Length, Session, Short, Step, centered_curve }
+
+const reach = Length.brief.reach
 
 // The tape runs some ticks beyond the playhead's reach on each side.
 const tape_start = -reach - 3
@@ -151,7 +153,7 @@ test "the recorder agrees with a tape" (
   var session = Session.new(curve, settings, seed)
   values = List.filled_by(tape_size, index => curve.value_at(tape_start + index))
   var tape = Tape { settings, values, versions: [values] }
-  for _ in 0..230 {
+  for _ in 0..Length.brief.steps {
     step = session.next_step()
     if step is :undo | :redo and tape.is_in_use() {
       expect session.perform(step) fails :recording

@@ -3,7 +3,7 @@
 import automation { Curve, Mode, Recorder, Settings }
 import random
 import ../helpers { Notch, Tick, curve_of }
-import ./sessions { Session, Short, Step, centered_curve, reach }
+import ./sessions { Length, Session, Short, Step, centered_curve }
 
 const rounding = 1e-9
 
@@ -18,7 +18,7 @@ type Pass {
   samples: Map<Int, (F64, F64)> = Map(),
 }
 
-fn Pass.check(self, after: Curve) {
+fn Pass.check(self, after: Curve, reach: Int) {
   for time in -reach - 3..reach + 12 {
     if not @written.has(time) {
       expect after.value_at(time).is_near(@before.value_at(time), rounding)
@@ -38,13 +38,14 @@ test "every session keeps the rules" (
   tenths: Short,
   seed: Int,
 ) {
+  length = each(Length.all)
   settings = Settings { mode, glide, smoothing, tolerance: F64(tenths) / 10.0 }
-  var session = Session.new(centered_curve(pairs), settings, seed)
+  var session = Session.new(centered_curve(pairs, length), settings, seed, length)
   var pass = Pass { before: session.recorder.curve() }
 
   // The curve after each edit that can be undone or redone.
   var versions: List<Curve> = [session.recorder.curve()]
-  for _ in 0..230 {
+  for _ in 0..length.steps {
     earlier = session.recorder
     (step, change) = session.take_step()
     recorder = session.recorder
@@ -68,7 +69,7 @@ test "every session keeps the rules" (
           }
         }
 
-        pass.check(recorder.curve())
+        pass.check(recorder.curve(), length.reach)
         expect (change is none) == (recorder.curve() == pass.before)
         if change is not none {
           versions.truncate(session.done.size)
@@ -109,7 +110,7 @@ test "how often the playhead is reported makes no difference" (mode: Mode, seed:
   settings = Settings { mode, glide: 3, smoothing: 2, tolerance: 0.3 }
   var coarse = Session.new(curve_of([(-20, 0.0), (-7, 1.0), (10, 0.1)]), settings, seed)
   var fine = copy coarse
-  for _ in 0..230 {
+  for _ in 0..Length.brief.steps {
     (step, _) = coarse.take_step()
     if step is :advance(to) {
       for time in fine.recorder.playhead..to { fine.recorder.advance(time) }
@@ -126,7 +127,7 @@ test "the largest values never make a curve infinite" (mode: Mode, seed: Int) {
   curve = curve_of([(-20, huge), (-13, -huge), (0, huge), (10, huge)])
   var session = Session.new(curve, Settings { mode, glide: 5, smoothing: 2, tolerance: 0.1 }, seed)
   var rng = random.new(seed)
-  for _ in 0..230 {
+  for _ in 0..Length.brief.steps {
     scale = if rng.below(2) == 0 { huge / 2.0 } else { 1e289 }
     step = match session.next_step() {
       :touch(value) => Step.touch(value * scale)

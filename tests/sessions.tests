@@ -18,8 +18,12 @@ pub type Step =
   | undo
   | redo
 
-// The playhead stays this close to tick 0, on either side.
-pub const reach = 20
+// The playhead stays within the reach of tick 0, on either side. A brief session's strokes often
+// meet, and a long one has flurries of moves that fill several of thinning's batches.
+pub table Length | reach: Int | steps: Int {
+  brief          | 20         | 230
+  long           | 1000       | 3000
+}
 
 pub type Short = Int where 0 <= it <= 9
 
@@ -28,29 +32,53 @@ pub type Session {
   pub recorder: Recorder,
   pub readonly done: List<Edit> = [],
   undone: List<Edit> = [],
+  length: Length,
   is_held: Bool = false,
+  control: F64 = 0.0,
+
+  // How many steps of a flurry are left.
+  flurry: Int = 0,
   largest_tolerance: Tolerance,
   rng: random.Rng,
 }
 
 // Later settings are generated too, with no larger tolerance than the first.
-pub fn Session.new(take curve: Curve, settings: Settings, seed: Int) -> Session {
+pub fn Session.new(
+  take curve: Curve,
+  settings: Settings,
+  seed: Int,
+  length: Length = :brief,
+) -> Session {
   Session {
-    recorder: Recorder.new(curve, settings, playhead: -reach),
+    recorder: Recorder.new(curve, settings, playhead: -length.reach),
+    length,
     largest_tolerance: settings.tolerance,
     rng: random.new(seed),
   }
 }
 
 // Makes a curve whose points are where a session plays.
-pub fn centered_curve(pairs: [(Tick, Notch)]) -> Curve {
+pub fn centered_curve(pairs: [(Tick, Notch)], length: Length = :brief) -> Curve {
   curve = any_curve(pairs)
-  Curve.new(curve.points.map(point => Point { ..point, time: point.time - reach }), curve.fallback)
+  points = curve.points.map(point => Point { ..point, time: (point.time - 20) * length.reach / 20 })
+  Curve.new(points, curve.fallback)
 }
 
 // Picks a step that the recorder should accept, unless it's an undo or a redo. Most sessions spend
 // most of their time recording.
 pub fn Session.next_step(edit self) -> Step {
+  reach = @length.reach
+  if @length is :long
+      and @flurry == 0
+      and @is_held
+      and @recorder.is_playing()
+      and @rng.below(4) == 0 {
+    @flurry = 400 + @rng.below(1000)
+  }
+
+  if @flurry > 0 and @recorder.playhead < reach - 2 { return @next_in_flurry() }
+  @flurry = 0
+
   value = F64(@rng.below(17) - 8) / 4.0
   match @rng.below(23) {
     0 => :stop
@@ -66,6 +94,13 @@ pub fn Session.next_step(edit self) -> Step {
     _ if @recorder.is_playing() => :advance(min(@recorder.playhead + @rng.below(6), reach))
     _ => :play
   }
+}
+
+// The hand wanders by less than most tolerances, so thinning has plenty to drop.
+fn Session.next_in_flurry(edit self) -> Step {
+  @flurry -= 1
+  if @flurry % 2 == 0 { return :advance(@recorder.playhead + 1 + @rng.below(2)) }
+  :move(@control + (@rng.float() - 0.5) / 4.0)
 }
 
 fn Session.next_settings(edit self) -> Settings {
@@ -101,6 +136,7 @@ pub fn Session.perform(edit self, step: Step) -> Edit? {
   }
 
   if step is :touch(_) | :release { @is_held = step is :touch(_) }
+  if step is :touch(value) | :move(value) { @control = value }
   none
 }
 

@@ -123,7 +123,7 @@ pub fn Recorder.new(take curve: Curve, settings: Settings, playhead: Time = 0) -
 // Returns the live value: what the listener should hear, or the viewer see, at the playhead.
 pub fn Recorder.value(self) -> F64 {
   match @control {
-    :reading => @track.current().value_at(@playhead)
+    :reading => @curve().value_at(@playhead)
     :held(hold) | :latched(hold) => hold.value_at(@playhead)
     :gliding(stroke) => value_at(stroke, @playhead)
   }
@@ -135,7 +135,7 @@ pub fn Recorder.curve(self) -> read Curve { @track.committed.value }
 // Returns the curve as it would be after a stop right now, for drawing. This copies the curve.
 pub fn Recorder.preview(self) -> Curve {
   var curve = copy @track.current().value
-  curve.overwrite(@closing_stroke())
+  curve.overwrite(@closing_stroke(), @curve())
   curve
 }
 
@@ -267,7 +267,7 @@ pub fn Recorder.configure(edit self, settings: Settings) fails Refusal {
 
 // A trim takes over whatever is left of a glide, so that touching it never makes the value jump.
 fn Recorder.start_hold(edit self, value: F64) fails Refusal {
-  offset = @value() - @track.current().value_at(@playhead)
+  offset = @value() - @curve().value_at(@playhead)
   if @settings.mode is :trim and not is_safe_offset(offset) { fail :bad_value }
 
   // This comes first, so that the curve under a trim includes it on the next lap.
@@ -286,7 +286,7 @@ fn Recorder.gesture_from(self, value: F64) -> Gesture {
 fn Recorder.with_glide(self, hold: Hold) -> List<Point> {
   proved require hold.is_within(hold.start(), @playhead)
 
-  hold.with_glide(@track.current().value, @playhead, min(@playhead + @settings.glide, last_time))
+  hold.with_glide(@curve(), @playhead, min(@playhead + @settings.glide, last_time))
 }
 
 // Returns the part of the unfinished stroke that has been played.

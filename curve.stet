@@ -43,14 +43,18 @@ pub fn Curve.value_at(self, time: Time) -> F64 {
 }
 
 // Replaces the curve with a stroke, from the stroke's first point to its last. At every other tick
-// the curve keeps its value, apart from rounding on a line that the stroke cuts.
-internal fn Curve.overwrite(edit self, stroke: [Point]) {
+// the curve keeps its value, apart from rounding on a line that the stroke cuts. The base is
+// the curve before this pass. Pins take their values from it, so that rounding can't add up over a
+// pass's strokes.
+internal fn Curve.overwrite(edit self, stroke: [Point], base: Curve) {
   proved require in_order(stroke)
 
-  // No point outside the stroke is lost, and any that's added there has the old curve's value.
+  // No point outside the stroke is lost, and any that's added there has the base's value.
   claim every point in old @points { spans(stroke, point.time) or has_point(@points, point) }
   claim every point in @points {
-    spans(stroke, point.time) or identical(point.value, (old self).value_at(point.time))
+    spans(stroke, point.time)
+      or has_point(old @points, point)
+      or identical(point.value, base.value_at(point.time))
   }
 
   claim if stroke.size > 0 {
@@ -65,16 +69,18 @@ internal fn Curve.overwrite(edit self, stroke: [Point]) {
 
   first = stroke.first() else return
   last = stroke[stroke.size - 1]
-  patch = @anchor(first, first.time - 1) + stroke + @anchor(last, last.time + 1)
+  patch = @anchor(first, first.time - 1, base) + stroke + @anchor(last, last.time + 1, base)
   from = count_before(@points, patch[0].time)
   to = count_before(@points, patch[patch.size - 1].time + 1)
   @points.replace_range(from, to, patch)
 }
 
 // Returns a point that pins the curve at the tick beside a stroke's end, since the line from the
-// neighboring point would otherwise swing to meet the stroke. An end that's on the curve needs
-// none.
-fn Curve.anchor(self, end: Point, beside: Int) -> List<Point> {
+// neighboring point would otherwise swing to meet the stroke. An end that's on the base needs
+// none, and nor does a tick that has a point, which may be the end of an earlier stroke.
+fn Curve.anchor(self, end: Point, beside: Int, base: Curve) -> List<Point> {
   time = Time.of(beside) else return []
-  if end.value == @value_at(end.time) { [] } else { [Point { time, value: @value_at(time) }] }
+  if end.value == base.value_at(end.time) { return [] }
+  if @points.get(count_before(@points, time)) is some(point) and point.time == time { return [] }
+  [Point { time, value: base.value_at(time) }]
 }

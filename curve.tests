@@ -29,19 +29,19 @@ test "points must be in order, with finite values" {
 
 test "a stroke is pinned to the old curve one tick away on each side" {
   var curve = curve_of([(0, 0.0), (5, 5.0), (16, 16.0), (32, 0.0)])
-  curve.overwrite(points_of([(6, 1.0), (19, 2.0)]))
+  curve.overwrite(points_of([(6, 1.0), (19, 2.0)]), base: curve)
   expect curve == curve_of([(0, 0.0), (5, 5.0), (6, 1.0), (19, 2.0), (20, 12.0), (32, 0.0)])
 }
 
 test "a stroke that starts and ends on the curve needs no other points" {
   var curve = curve_of([(0, 0.0), (16, 16.0)])
-  curve.overwrite(points_of([(4, 4.0), (6, 0.0), (8, 8.0)]))
+  curve.overwrite(points_of([(4, 4.0), (6, 0.0), (8, 8.0)]), base: curve)
   expect curve == curve_of([(0, 0.0), (4, 4.0), (6, 0.0), (8, 8.0), (16, 16.0)])
 }
 
 test "a stroke can reach both ends of time" {
   var curve = curve_of([(0, 0.0)])
-  curve.overwrite(points_of([(first_time, 1.0), (last_time, 2.0)]))
+  curve.overwrite(points_of([(first_time, 1.0), (last_time, 2.0)]), base: curve)
   expect curve == curve_of([(first_time, 1.0), (last_time, 2.0)])
 }
 
@@ -49,7 +49,7 @@ test "a stroke changes only its own ticks" (a: List<(Tick, Notch)>, b: List<(Tic
   before = any_curve(a)
   stroke = any_curve(b)
   var after = copy before
-  after.overwrite(stroke.points)
+  after.overwrite(stroke.points, base: before)
 
   for time in -3..43 {
     is_inside = stroke.points.any(point => point.time <= time)

@@ -34,7 +34,7 @@ pub fn Track.write(edit self, stroke: [Point]) {
 
   if stroke.is_empty() { return }
   var draft = @draft.take() else @committed
-  draft.edit_value(curve => curve.overwrite(stroke))
+  draft.edit_value(curve => curve.overwrite(stroke, @committed.value))
   @draft = draft
 }
 

@@ -28,6 +28,9 @@ fn Pass.check(self, after: Curve, reach: Int) {
   }
 
   expect @before.points.all(point => @written.has(point.time) or after.points.has(point))
+  expect after.points.all(
+    point => @written.has(point.time) or point.value == @before.value_at(point.time)
+  )
 }
 
 test "every session keeps the rules" (
@@ -49,6 +52,10 @@ test "every session keeps the rules" (
     earlier = session.recorder
     (step, change) = session.take_step()
     recorder = session.recorder
+    if not recorder.is_overriding() {
+      expect recorder.value() == recorder.curve().value_at(recorder.playhead)
+    }
+
     match step {
       :touch(_) | :move(_) => {
         pass.samples[recorder.playhead] = (recorder.value(), recorder.settings.tolerance)

@@ -114,3 +114,19 @@ test "calls that make no sense are refused, and change nothing" {
   expect recorder.advance(50) fails :not_playing
   expect recorder.curve() == written_once()
 }
+
+test "a line that one stroke has cut passes none of its rounding on to the next" {
+  before = curve_of([(0, 0.0), (100, 1.0)])
+  var recorder = Recorder.new(before, settings)
+  recorder.play()
+  for start in 3..90 by 13 {
+    recorder.advance(start)
+    expect recorder.value() == before.value_at(start)
+    recorder.touch(5.0)
+    recorder.release()
+  }
+
+  _ = recorder.stop()
+  expect recorder.curve().points
+    .all(point => point.value == 5.0 or point.value == before.value_at(point.time))
+}

@@ -10,8 +10,8 @@ must only panic explicitly
 
 import ./curve as curves
 import ./gesture { Gesture }
-import ./hold { Hold, is_safe_offset }
-import ./points { last_time, lies_in, same_outside, through, value_at }
+import ./hold { Glide, Hold, is_safe_offset }
+import ./points { last_time, same_outside, value_at }
 import ./thinning
 import ./track { Track, leads }
 
@@ -59,9 +59,8 @@ pub Refusal is Shown {
   }
 }
 
-// What decides the live value. A glide holds the whole stroke that it ends, which isn't written
-// until the glide is over, since a touch may cut it short.
-type Control = reading | held(Hold) | latched(Hold) | gliding(List<Point>)
+// What decides the live value.
+type Control = reading | held(Hold) | latched(Hold) | gliding(Glide)
 
 // Drops the unfinished stroke. Only a control that's held starts a new one.
 fn Control.restarted_at(self, time: Time) -> Control {
@@ -93,9 +92,9 @@ pub type Recorder {
     :reading => true
     :held(hold) => hold.is_within(@start(), @playhead)
     :latched(hold) => @pass_start is not none and hold.is_within(@start(), @playhead)
-    :gliding(stroke) => @pass_start is not none
-      and stroke.size > 0
-      and lies_in(stroke, @start(), @playhead + @settings.glide + 1)
+    :gliding(glide) => @pass_start is not none
+      and glide.is_within(@start(), @playhead)
+      and @playhead <= glide.landing() <= @playhead + @settings.glide
   }
   claim every pub method {
     if fails { identical(self, old self) }
@@ -125,7 +124,7 @@ pub fn Recorder.value(self) -> F64 {
   match @control {
     :reading => @curve().value_at(@playhead)
     :held(hold) | :latched(hold) => hold.value_at(@playhead)
-    :gliding(stroke) => value_at(stroke, @playhead)
+    :gliding(glide) => value_at(glide.stroke, @playhead)
   }
 }
 
@@ -144,7 +143,7 @@ pub fn Recorder.is_overriding(self) -> Bool {
   match @control {
     :reading => false
     :held(_) | :latched(_) => true
-    :gliding(stroke) => @playhead < stroke[stroke.size - 1].time
+    :gliding(glide) => @playhead < glide.landing()
   }
 }
 
@@ -162,9 +161,9 @@ pub fn Recorder.advance(edit self, to: Time) fails Refusal {
   if to < @playhead { fail :backward }
 
   @playhead = to
-  if @control is :gliding(stroke) and stroke[stroke.size - 1].time < to {
-    @track.write(stroke)
-    @control = :reading
+  match replace(edit @control, :reading) {
+    :gliding(glide) if glide.landing() < to => @track.write(glide.into_stroke())
+    other => @control = other
   }
 }
 
@@ -234,19 +233,21 @@ pub fn Recorder.move(edit self, value: F64) fails Refusal {
 
 // Lets go of the control, if it's held.
 pub fn Recorder.release(edit self) {
-  :held(hold) = @control else return
-  @control = if not @is_playing() {
-    :reading  // A nudge while stopped mustn't latch, and overwrite all that's played next.
-  } else if @settings.mode is :latch {
-    :latched(hold)
-  } else {
-    :gliding(@with_glide(hold))
+  @control = match replace(edit @control, :reading) {
+    // A nudge while stopped mustn't latch, and overwrite all that's played next.
+    :held(_) if not @is_playing() => :reading
+    :held(hold) if @settings.mode is :latch => :latched(hold)
+    :held(hold) => :gliding(Glide.new(hold, @curve(), @playhead, @landing()))
+    other => other
   }
 }
 
 // Ends a latch, if there is one, and glides back while playback goes on.
 pub fn Recorder.unlatch(edit self) {
-  if @control is :latched(hold) { @control = :gliding(@with_glide(hold)) }
+  @control = match replace(edit @control, :reading) {
+    :latched(hold) => :gliding(Glide.new(hold, @curve(), @playhead, @landing()))
+    other => other
+  }
 }
 
 // Takes back a pass. This works during playback too, until the current pass starts to write.
@@ -282,19 +283,15 @@ fn Recorder.gesture_from(self, value: F64) -> Gesture {
   Gesture.new(Point { time: @playhead, value }, @settings.smoothing, @settings.tolerance)
 }
 
-// Returns a hold's stroke, followed by a glide from the playhead to the old curve.
-fn Recorder.with_glide(self, hold: Hold) -> List<Point> {
-  proved require hold.is_within(hold.start(), @playhead)
-
-  hold.with_glide(@curve(), @playhead, min(@playhead + @settings.glide, last_time))
-}
+// Returns where a glide that started now would land.
+fn Recorder.landing(self) -> Time { min(@playhead + @settings.glide, last_time) }
 
 // Returns the part of the unfinished stroke that has been played.
 fn Recorder.played_stroke(self) -> List<Point> {
   match @control {
     :reading => []
     :held(hold) | :latched(hold) => hold.through(@playhead - 1)
-    :gliding(stroke) => through(stroke, @playhead - 1)
+    :gliding(glide) => glide.through(@playhead - 1)
   }
 }
 
@@ -303,7 +300,7 @@ fn Recorder.closing_stroke(self) -> List<Point> {
   if (@pass_start else @playhead) == @playhead { return [] }
   match @control {
     :reading => []
-    :held(hold) | :latched(hold) => @with_glide(hold)
-    :gliding(stroke) => stroke
+    :held(hold) | :latched(hold) => hold.with_glide(@curve(), @playhead, @landing())
+    :gliding(glide) => glide.stroke
   }
 }

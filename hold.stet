@@ -2,7 +2,9 @@
 
 import ./curve { Curve }
 import ./gesture { Gesture }
-import ./points { Point, Time, count_before, in_order, last_time, lies_in, on_line, value_at }
+import ./points {
+  Point, Time, count_before, in_order, last_time, lies_in, on_line, through, value_at,
+}
 
 // Adding no more than this to a finite number can't make it infinite.
 pub fn is_safe_offset(offset: F64) -> Bool { offset.abs() <= 1e290 }
@@ -79,6 +81,7 @@ pub fn Hold.through(self, time: Int) -> List<Point> {
 pub fn Hold.with_glide(self, curve: Curve, from: Time, to: Time) -> List<Point> {
   proved require @is_within(@start(), from) and from <= to
   claim result.size > 0 and lies_in(result, @start(), to + 1)
+  claim result[result.size - 1].time == to
 
   var stroke = @through(min(from, to - 1))
 
@@ -95,6 +98,39 @@ pub fn Hold.with_glide(self, curve: Curve, from: Time, to: Time) -> List<Point> 
   stroke.push(Point { time: to, value: curve.value_at(to) })
   stroke
 }
+
+// A hold that has been let go, and its stroke with the glide back. The stroke isn't written until
+// the glide is over, since a touch or a jump may cut it short.
+pub type Glide { hold: Hold, from: Time, pub readonly stroke: List<Point> }
+  claim @hold.is_within(@hold.start(), @from)
+  claim @stroke.size > 0 and lies_in(@stroke, @hold.start(), @stroke[@stroke.size - 1].time + 1)
+  claim @from <= @stroke[@stroke.size - 1].time
+
+pub fn Glide.new(take hold: Hold, curve: Curve, from: Time, to: Time) -> Glide {
+  proved require hold.is_within(hold.start(), from) and from <= to
+
+  stroke = hold.with_glide(curve, from, to)
+  Glide { hold, from, stroke }
+}
+
+// Returns the tick where the value is back on the curve.
+pub fn Glide.landing(self) -> Time { @stroke[@stroke.size - 1].time }
+
+// Whether it was recorded and let go from one time to another, both included.
+pub spec fn Glide.is_within(self, from: Int, to: Int) -> Bool {
+  from <= @hold.start() and @from <= to
+}
+
+// Returns the stroke up to and including a time. One that ends before the glide is thinned afresh,
+// since cutting a line that has been thinned could round a sample out of the tolerance.
+pub fn Glide.through(self, time: Int) -> List<Point> {
+  proved require @from <= time + 1 and time <= last_time
+
+  if time < @from { @hold.through(time) } else { through(@stroke, time) }
+}
+
+// Drops the hold. Writing to a curve that a trim still shared would copy it.
+pub fn Glide.into_stroke(take self) -> List<Point> { take @stroke }
 
 // Returns the times of a curve's points that are strictly between two others.
 fn times_between(curve: Curve, from: Time, to: Int) -> List<Time> {

@@ -63,3 +63,23 @@ test "scrubbing with the control held writes nothing" {
 
   expect recorder.stop() is none and recorder.curve() == slope()
 }
+
+test "letting go just before a jump or a touch keeps even a tolerance of 0" {
+  settings = Settings { mode: :touch, glide: 8, smoothing: 1, tolerance: 0.0 }
+  var recorder = Recorder.new(slope(), settings)
+  recorder.play()
+
+  // These are on one line to the last bit, so thinning can drop all but its ends.
+  ramp = curve_of([(0, 0.0), (10, 1.0)])
+  for time in 0..=10 {
+    recorder.advance(time)
+    recorder.touch(ramp.value_at(time))
+  }
+
+  recorder.release()
+  if each(true, false) { recorder.touch(5.0) }
+  _ = recorder.seek(0)
+  for time in 0..10 {
+    expect recorder.curve().value_at(time) == ramp.value_at(time)
+  }
+}

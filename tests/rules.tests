@@ -14,7 +14,7 @@ type Pass {
   // The ticks that the control or a glide decided.
   written: Set<Int> = Set(),
 
-  // The live value at each tick where the control was touched or moved, and the tolerance then.
+  // The live value at each tick where the control was touched or moved, and how far off it may be.
   samples: Map<Int, (F64, F64)> = Map(),
 }
 
@@ -22,8 +22,8 @@ fn Pass.check(self, after: Curve, reach: Int) {
   for time in -reach - 3..reach + 12 {
     if not @written.has(time) {
       expect after.value_at(time).is_near(@before.value_at(time), rounding)
-    } else if @samples.get(time) is some((value, tolerance)) {
-      expect after.value_at(time).is_near(value, tolerance + rounding)
+    } else if @samples.get(time) is some((value, allowed)) {
+      expect after.value_at(time).is_near(value, allowed)
     }
   }
 
@@ -58,7 +58,9 @@ test "every session keeps the rules" (
 
     match step {
       :touch(_) | :move(_) => {
-        pass.samples[recorder.playhead] = (recorder.value(), recorder.settings.tolerance)
+        // Only adding a trim's offset may round a value out of the tolerance.
+        extra = if recorder.settings.mode is :trim { rounding } else { 0.0 }
+        pass.samples[recorder.playhead] = (recorder.value(), recorder.settings.tolerance + extra)
       }
       :release | :unlatch => {
         if recorder.is_playing() and recorder.settings.glide > 0 {

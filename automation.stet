@@ -43,6 +43,11 @@ pub data Settings {
   tolerance: Tolerance,
 }
 
+// Whether a hold records as these settings say.
+spec fn Settings.shapes(self, hold: Hold) -> Bool {
+  hold.is_trim() == (@mode is :trim) and hold.gesture.is_shaped_by(@smoothing, @tolerance)
+}
+
 // Why a call was refused. A refused call changes nothing.
 pub type Refusal = not_playing | backward | not_held | bad_value | recording
 
@@ -95,7 +100,13 @@ pub type Recorder {
     :gliding(glide) => @pass_start is not none
       and glide.is_within(@start(), @playhead)
       and @playhead <= glide.landing() <= @playhead + @settings.glide
+      and glide.lands_on(@curve())
   }
+
+  // Every stroke, on every lap, is made with the settings, and only `configure` changes those.
+  claim if @control is :held(hold) | :latched(hold) { @settings.shapes(hold) }
+  claim every pub method except [configure] { identical(@settings, old @settings) }
+
   claim every pub method {
     if fails { identical(self, old self) }
   }
@@ -105,6 +116,31 @@ pub type Recorder {
   claim every pub method except [seek, loop_to, stop, undo, redo] {
     identical(@curve().points, (old self).curve().points)
   }
+  claim every pub method { identical(@curve().fallback, (old self).curve().fallback) }
+
+  // Only a touch starts to override the curve.
+  claim every pub method except [touch] {
+    if @is_overriding() { (old self).is_overriding() }
+  }
+
+// Whether the control or its glide would decide the value at a tick, if playback just went on to
+// it.
+pub spec fn Recorder.will_override(self, time: Int) -> Bool {
+  @playhead <= time and match @control {
+    :reading => false
+    :held(_) | :latched(_) => true
+    :gliding(glide) => time < glide.landing()
+  }
+}
+
+// Whether the value is on its way back to the curve, and gets there after the chosen glide.
+pub spec fn Recorder.has_begun_glide(self) -> Bool {
+  @control is :gliding(glide) and glide.landing() == min(@playhead + @settings.glide, last_time)
+}
+
+pub spec fn Recorder.is_held(self) -> Bool { @control is :held(_) }
+
+pub spec fn Recorder.is_latched(self) -> Bool { @control is :latched(_) }
 
 // Where the pass began, or the playhead while stopped.
 pub spec fn Recorder.start(self) -> Int { @pass_start else @playhead }
@@ -116,11 +152,16 @@ pub spec fn Recorder.wrote_only_played(self, after: [Point]) -> Bool {
 
 // A new recorder is stopped.
 pub fn Recorder.new(take curve: Curve, settings: Settings, playhead: Time = 0) -> Recorder {
+  claim identical(result.settings, settings) and identical(result.curve(), old curve)
+  claim result.playhead == playhead and not result.is_playing() and not result.is_overriding()
+
   Recorder { settings, playhead, track: Track.new(curve) }
 }
 
 // Returns the live value: what the listener should hear, or the viewer see, at the playhead.
 pub fn Recorder.value(self) -> F64 {
+  claim if not @is_overriding() { identical(result, @curve().value_at(@playhead)) }
+
   match @control {
     :reading => @curve().value_at(@playhead)
     :held(hold) | :latched(hold) => hold.value_at(@playhead)
@@ -151,12 +192,23 @@ pub fn Recorder.is_playing(self) -> Bool { @pass_start is not none }
 
 // Starts a pass at the playhead, unless one is under way.
 pub fn Recorder.play(edit self) {
+  claim @is_playing()
+
   if not @is_playing() { @pass_start = @playhead }
 }
 
 // Plays the ticks from the playhead up to, but not including, a time. How playback is divided into
 // calls makes no difference to what's recorded.
 pub fn Recorder.advance(edit self, to: Time) fails Refusal {
+  claim succeeds == ((old self).is_playing() and to >= old @playhead)
+  claim if succeeds {
+    @playhead == to and @is_overriding() == (old self).will_override(to)
+  }
+
+  claim every time: Time {
+    if time >= @playhead { @will_override(time) == (old self).will_override(time) }
+  }
+
   if not @is_playing() { fail :not_playing }
   if to < @playhead { fail :backward }
 
@@ -172,6 +224,7 @@ pub fn Recorder.advance(edit self, to: Time) fails Refusal {
 // off. A held control goes on writing from the new time.
 pub fn Recorder.seek(edit self, to: Time) -> Edit? {
   claim @start() == to and @playhead == to
+  claim @is_overriding() == (old self).is_held()
   claim (old self).wrote_only_played(@curve().points)
   claim leads(result, (old self).curve().points, @curve().points)
 
@@ -186,6 +239,7 @@ pub fn Recorder.seek(edit self, to: Time) -> Edit? {
 // the first tick outside the loop.
 pub fn Recorder.loop_to(edit self, start: Time) -> Edit? {
   claim @start() == start and @playhead == start
+  claim @is_overriding() == ((old self).is_held() or (old self).is_latched())
   claim (old self).wrote_only_played(@curve().points)
   claim leads(result, (old self).curve().points, @curve().points)
 
@@ -200,6 +254,7 @@ pub fn Recorder.loop_to(edit self, start: Time) -> Edit? {
 // back to the old curve, past the playhead.
 pub fn Recorder.stop(edit self) -> Edit? {
   claim not @is_playing() and @playhead == old @playhead
+  claim @is_overriding() == (old self).is_held()
   claim identical(@curve().points, (old self).preview().points)
   claim same_outside(
     (old self).curve().points,
@@ -217,6 +272,11 @@ pub fn Recorder.stop(edit self) -> Edit? {
 
 // Takes hold of the control, which is at this value. If it's held or latched, this is a move.
 pub fn Recorder.touch(edit self, value: F64) fails Refusal {
+  claim if succeeds { @is_held() }
+  claim if @settings.mode is not :trim {
+    succeeds == value.is_finite() and (fails or identical(@value(), value))
+  }
+
   if not value.is_finite() { fail :bad_value }
 
   :held(hold) | :latched(hold) = edit @control else return @start_hold(value)
@@ -226,6 +286,10 @@ pub fn Recorder.touch(edit self, value: F64) fails Refusal {
 
 // Moves the held control. Without a touch this is refused, since no release would end the writing.
 pub fn Recorder.move(edit self, value: F64) fails Refusal {
+  claim if @settings.mode is not :trim {
+    succeeds == (@is_held() and value.is_finite()) and (fails or identical(@value(), value))
+  }
+
   if not value.is_finite() { fail :bad_value }
   :held(hold) = edit @control else fail :not_held
   if not hold.move(@playhead, value) { fail :bad_value }
@@ -233,6 +297,16 @@ pub fn Recorder.move(edit self, value: F64) fails Refusal {
 
 // Lets go of the control, if it's held.
 pub fn Recorder.release(edit self) {
+  claim if not (old self).is_held() {
+    identical(self, old self)
+  } else if not @is_playing() {
+    not @is_overriding()
+  } else if @settings.mode is :latch {
+    @is_latched()
+  } else {
+    @has_begun_glide()
+  }
+
   @control = match replace(edit @control, :reading) {
     // A nudge while stopped mustn't latch, and overwrite all that's played next.
     :held(_) if not @is_playing() => :reading
@@ -244,6 +318,8 @@ pub fn Recorder.release(edit self) {
 
 // Ends a latch, if there is one, and glides back while playback goes on.
 pub fn Recorder.unlatch(edit self) {
+  claim if (old self).is_latched() { @has_begun_glide() } else { identical(self, old self) }
+
   @control = match replace(edit @control, :reading) {
     :latched(hold) => :gliding(Glide.new(hold, @curve(), @playhead, @landing()))
     other => other
@@ -262,6 +338,9 @@ pub fn Recorder.redo(edit self, change: Edit) fails Refusal | StaleEdit {
 
 // Changes the settings, between one use of the control and the next.
 pub fn Recorder.configure(edit self, settings: Settings) fails Refusal {
+  claim fails == (old self).is_overriding()
+  claim if succeeds { identical(@settings, settings) }
+
   if @is_overriding() { fail :recording }
   @settings = settings
 }

@@ -24,6 +24,10 @@ pub fn Gesture.restarted_at(self, time: Time) -> Gesture {
 
 pub spec fn Gesture.start(self) -> Int { @points[0].time }
 
+pub spec fn Gesture.is_shaped_by(self, smoothing: Int, tolerance: F64) -> Bool {
+  @smoothing == smoothing and identical(@tolerance, tolerance)
+}
+
 // Returns the last sample.
 pub fn Gesture.latest(self) -> Point { @points[@points.size - 1] }
 
@@ -31,6 +35,7 @@ pub fn Gesture.latest(self) -> Point { @points[@points.size - 1] }
 pub fn Gesture.add(edit self, sample: Point) {
   require sample.time >= @latest().time
   claim @start() == (old self).start() and identical(@latest(), sample)
+  claim @is_shaped_by(old @smoothing, old @tolerance)
 
   previous = @latest()
   if sample.time == previous.time {

@@ -10,7 +10,7 @@ import ./points {
 pub fn is_safe_offset(offset: F64) -> Bool { offset.abs() <= 1e290 }
 
 // A control that's overriding the curve. In a trim, the gesture's values are offsets.
-pub type Hold { gesture: Gesture, trim: Trim? }
+pub type Hold { pub readonly gesture: Gesture, trim: Trim? }
 
 // The offset is added to the curve as it was at the touch. If it were added to what the last lap
 // wrote, a hand that's resting through a loop would raise the value again on every lap.
@@ -22,6 +22,8 @@ pub spec fn Hold.is_within(self, from: Int, to: Int) -> Bool {
 }
 
 pub spec fn Hold.start(self) -> Int { @gesture.start() }
+
+pub spec fn Hold.is_trim(self) -> Bool { @trim is not none }
 
 pub fn Hold.absolute(take gesture: Gesture) -> Hold { Hold { gesture, trim: none } }
 
@@ -81,7 +83,7 @@ pub fn Hold.through(self, time: Int) -> List<Point> {
 pub fn Hold.with_glide(self, curve: Curve, from: Time, to: Time) -> List<Point> {
   proved require @is_within(@start(), from) and from <= to
   claim result.size > 0 and lies_in(result, @start(), to + 1)
-  claim result[result.size - 1].time == to
+  claim identical(result[result.size - 1], Point { time: to, value: curve.value_at(to) })
 
   var stroke = @through(min(from, to - 1))
 
@@ -101,7 +103,7 @@ pub fn Hold.with_glide(self, curve: Curve, from: Time, to: Time) -> List<Point> 
 
 // A hold that has been let go, and its stroke with the glide back. The stroke isn't written until
 // the glide is over, since a touch or a jump may cut it short.
-pub type Glide { hold: Hold, from: Time, pub readonly stroke: List<Point> }
+pub type Glide { pub readonly hold: Hold, from: Time, pub readonly stroke: List<Point> }
   claim @hold.is_within(@hold.start(), @from)
   claim @stroke.size > 0 and lies_in(@stroke, @hold.start(), @stroke[@stroke.size - 1].time + 1)
   claim @from <= @stroke[@stroke.size - 1].time
@@ -115,6 +117,10 @@ pub fn Glide.new(take hold: Hold, curve: Curve, from: Time, to: Time) -> Glide {
 
 // Returns the tick where the value is back on the curve.
 pub fn Glide.landing(self) -> Time { @stroke[@stroke.size - 1].time }
+
+pub spec fn Glide.lands_on(self, curve: Curve) -> Bool {
+  identical(@stroke[@stroke.size - 1].value, curve.value_at(@landing()))
+}
 
 // Whether it was recorded and let go from one time to another, both included.
 pub spec fn Glide.is_within(self, from: Int, to: Int) -> Bool {

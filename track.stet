@@ -11,6 +11,7 @@ pub type Track {
   // The same with this pass's finished strokes, if it has any.
   pub readonly draft: Frozen<Curve>?,
 }
+  claim if @draft is some(draft) { identical(draft.fallback, @committed.fallback) }
 
 pub fn Track.new(take curve: Curve) -> Track { Track { committed: Frozen.of(curve), draft: none } }
 

@@ -12,7 +12,7 @@ import ./curve as curves
 import ./gesture { Gesture }
 import ./hold { Glide, Hold, is_safe_offset }
 import ./points { last_time, same_outside, value_at }
-import ./thinning
+import ./thinning { is_close }
 import ./track { Track, leads }
 
 pub type Time = points.Time
@@ -23,6 +23,7 @@ pub type BadCurve = curves.BadCurve
 pub type Edit = curves.Edit
 pub type StaleEdit = curves.StaleEdit
 pub type Tolerance = thinning.Tolerance
+pub type Sample = thinning.Sample
 
 // - Touch writes the control's value while it's held.
 // - Latch goes on writing its last value after it's released, until a stop, a seek or an unlatch.
@@ -123,6 +124,19 @@ pub type Recorder {
     if @is_overriding() { (old self).is_overriding() }
   }
 
+  // A pass keeps each sample until it ends. Only one at the playhead can still be lost, to a later
+  // move there or to a release with no glide.
+  claim every pub method except [seek, loop_to, stop] {
+    every sample: Sample {
+      if (old self).has_sample(sample) and sample.point.time < @playhead { @has_sample(sample) }
+    }
+  }
+  claim every pub method except [seek, loop_to, stop, touch, move] {
+    every sample: Sample {
+      if (old self).has_sample(sample) and @is_overriding() { @has_sample(sample) }
+    }
+  }
+
 // Whether the control or its glide would decide the value at a tick, if playback just went on to
 // it.
 pub spec fn Recorder.will_override(self, time: Int) -> Bool {
@@ -141,6 +155,41 @@ pub spec fn Recorder.has_begun_glide(self) -> Bool {
 pub spec fn Recorder.is_held(self) -> Bool { @control is :held(_) }
 
 pub spec fn Recorder.is_latched(self) -> Bool { @control is :latched(_) }
+
+// Whether this pass has recorded a sample in touch or latch mode.
+pub spec fn Recorder.has_sample(self, sample: Sample) -> Bool {
+  @track.has_sample(sample, @stroke_start()) or match @control {
+    :reading => false
+    :held(hold) | :latched(hold) => hold.has_sample(sample)
+    :gliding(glide) => glide.has_sample(sample)
+  }
+}
+
+// Whether this is the live value, and is recorded as a sample with the chosen tolerance.
+pub spec fn Recorder.has_sampled(self, value: F64) -> Bool {
+  identical(@value(), value) and @has_sample(Sample {
+    point: Point { time: @playhead, value },
+    tolerance: @settings.tolerance,
+  })
+}
+
+// Whether a curve is within the tolerance of each sample that this pass recorded before a time.
+pub spec fn Recorder.is_played_back_by(self, after: Curve, until: Int) -> Bool {
+  every sample: Sample {
+    if @has_sample(sample) and sample.point.time < until {
+      is_close(after.value_at(sample.point.time), sample.point, sample.tolerance)
+    }
+  }
+}
+
+// Where the unfinished stroke began, or the playhead if there's none.
+spec fn Recorder.stroke_start(self) -> Int {
+  match @control {
+    :reading => @playhead
+    :held(hold) | :latched(hold) => hold.start()
+    :gliding(glide) => glide.hold.start()
+  }
+}
 
 // Where the pass began, or the playhead while stopped.
 pub spec fn Recorder.start(self) -> Int { @pass_start else @playhead }
@@ -226,6 +275,8 @@ pub fn Recorder.seek(edit self, to: Time) -> Edit? {
   claim @start() == to and @playhead == to
   claim @is_overriding() == (old self).is_held()
   claim (old self).wrote_only_played(@curve().points)
+  claim (old self).is_played_back_by(@curve(), old @playhead)
+  claim if @is_overriding() and @settings.mode is not :trim { @has_sampled((old self).value()) }
   claim leads(result, (old self).curve().points, @curve().points)
 
   @track.write(@played_stroke())
@@ -241,6 +292,8 @@ pub fn Recorder.loop_to(edit self, start: Time) -> Edit? {
   claim @start() == start and @playhead == start
   claim @is_overriding() == ((old self).is_held() or (old self).is_latched())
   claim (old self).wrote_only_played(@curve().points)
+  claim (old self).is_played_back_by(@curve(), old @playhead)
+  claim if @is_overriding() and @settings.mode is not :trim { @has_sampled((old self).value()) }
   claim leads(result, (old self).curve().points, @curve().points)
 
   :latched(hold) = @control else return @seek(start)
@@ -256,6 +309,8 @@ pub fn Recorder.stop(edit self) -> Edit? {
   claim not @is_playing() and @playhead == old @playhead
   claim @is_overriding() == (old self).is_held()
   claim identical(@curve().points, (old self).preview().points)
+  claim if (old self).start() < @playhead { (old self).is_played_back_by(@curve(), @landing()) }
+  claim if @is_overriding() and @settings.mode is not :trim { @has_sampled((old self).value()) }
   claim same_outside(
     (old self).curve().points,
     @curve().points,
@@ -274,7 +329,7 @@ pub fn Recorder.stop(edit self) -> Edit? {
 pub fn Recorder.touch(edit self, value: F64) fails Refusal {
   claim if succeeds { @is_held() }
   claim if @settings.mode is not :trim {
-    succeeds == value.is_finite() and (fails or identical(@value(), value))
+    succeeds == value.is_finite() and (fails or @has_sampled(value))
   }
 
   if not value.is_finite() { fail :bad_value }
@@ -287,7 +342,7 @@ pub fn Recorder.touch(edit self, value: F64) fails Refusal {
 // Moves the held control. Without a touch this is refused, since no release would end the writing.
 pub fn Recorder.move(edit self, value: F64) fails Refusal {
   claim if @settings.mode is not :trim {
-    succeeds == (@is_held() and value.is_finite()) and (fails or identical(@value(), value))
+    succeeds == (@is_held() and value.is_finite()) and (fails or @has_sampled(value))
   }
 
   if not value.is_finite() { fail :bad_value }

@@ -5,6 +5,7 @@ part edits
 import ./points as lines {
   Point, Time, count_before, first_time, in_order, last_time, rank, has_point, spans, same_outside,
 }
+import ./thinning { Sample, plays_back }
 
 // Points joined by straight lines, with at most one point at each tick. A jump is two points that
 // are one tick apart.
@@ -65,6 +66,19 @@ internal fn Curve.overwrite(edit self, stroke: [Point], base: Curve) {
   claim every point in stroke { has_point(@points, point) }
   claim every point in @points {
     if spans(stroke, point.time) { has_point(stroke, point) }
+  }
+
+  // The curve plays back the stroke's samples, and still those that came before it.
+  claim every sample: Sample {
+    if stroke.size > 0 and plays_back(stroke, sample, stroke[stroke.size - 1].time + 1) {
+      plays_back(@points, sample, stroke[stroke.size - 1].time + 1)
+    }
+  }
+
+  claim every sample: Sample {
+    if stroke.size > 0 and plays_back(old @points, sample, stroke[0].time) {
+      plays_back(@points, sample, stroke[0].time)
+    }
   }
 
   first = stroke.first() else return

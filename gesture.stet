@@ -1,7 +1,7 @@
 // The record of a control's moves, from a touch onward.
 
-import ./points { Point, Ticks, Time, in_order, last_time, lies_in, through }
-import ./thinning { Tolerance, thin }
+import ./points { Point, Ticks, Time, has_point, in_order, last_time, lies_in, through }
+import ./thinning { Sample, Tolerance, plays_back, thin }
 
 // Samples are thinned this many at a time, so that a long gesture needs little memory and no long
 // pause at its end. That costs at most one spare point for each batch.
@@ -28,6 +28,13 @@ pub spec fn Gesture.is_shaped_by(self, smoothing: Int, tolerance: F64) -> Bool {
   @smoothing == smoothing and identical(@tolerance, tolerance)
 }
 
+// Whether a sample is waiting to be thinned, or has been thinned to within the tolerance.
+pub spec fn Gesture.has_sample(self, sample: Sample) -> Bool {
+  identical(sample.tolerance, @tolerance)
+    and (has_point(@points[@fresh..], sample.point)
+      or plays_back(@points[..@fresh + 1], sample, last_time + 1))
+}
+
 // Returns the last sample.
 pub fn Gesture.latest(self) -> Point { @points[@points.size - 1] }
 
@@ -36,6 +43,21 @@ pub fn Gesture.add(edit self, sample: Point) {
   require sample.time >= @latest().time
   claim @start() == (old self).start() and identical(@latest(), sample)
   claim @is_shaped_by(old @smoothing, old @tolerance)
+
+  // No sample is lost, however many batches it takes.
+  claim @has_sample(Sample { point: sample, tolerance: @tolerance })
+  claim every earlier: Sample {
+    if (old self).has_sample(earlier) and earlier.point.time < sample.time { @has_sample(earlier) }
+  }
+
+  // The value before the move is held until its slope begins.
+  spec slope_start = sample.time - max(old @smoothing, 1)
+  claim if slope_start > (old self).latest().time {
+    @has_sample(Sample {
+      point: Point { ..(old self).latest(), time: slope_start },
+      tolerance: @tolerance,
+    })
+  }
 
   previous = @latest()
   if sample.time == previous.time {
@@ -64,6 +86,9 @@ pub fn Gesture.through(self, time: Int) -> List<Point> {
   require time >= @latest().time - 1
   proved require time <= last_time
   claim lies_in(result, @start(), time + 1)
+  claim every sample: Sample {
+    if @has_sample(sample) and sample.point.time <= time { plays_back(result, sample, time + 1) }
+  }
 
   @points[..@fresh] + thin(through(@points[@fresh..], time), @tolerance)
 }

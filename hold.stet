@@ -5,6 +5,7 @@ import ./gesture { Gesture }
 import ./points {
   Point, Time, count_before, in_order, last_time, lies_in, on_line, through, value_at,
 }
+import ./thinning { Sample, plays_back }
 
 // Adding no more than this to a finite number can't make it infinite.
 pub fn is_safe_offset(offset: F64) -> Bool { offset.abs() <= 1e290 }
@@ -24,6 +25,11 @@ pub spec fn Hold.is_within(self, from: Int, to: Int) -> Bool {
 pub spec fn Hold.start(self) -> Int { @gesture.start() }
 
 pub spec fn Hold.is_trim(self) -> Bool { @trim is not none }
+
+// A trim's samples are offsets, and not values of the curve, so they don't count here.
+pub spec fn Hold.has_sample(self, sample: Sample) -> Bool {
+  not @is_trim() and @gesture.has_sample(sample)
+}
 
 pub fn Hold.absolute(take gesture: Gesture) -> Hold { Hold { gesture, trim: none } }
 
@@ -69,6 +75,9 @@ pub fn Hold.value_at(self, time: Time) -> F64 {
 pub fn Hold.through(self, time: Int) -> List<Point> {
   proved require @is_within(@start(), time + 1) and time <= last_time
   claim lies_in(result, @start(), time + 1)
+  claim every sample: Sample {
+    if @has_sample(sample) and sample.point.time <= time { plays_back(result, sample, time + 1) }
+  }
 
   levels = @gesture.through(time)
   trim = @trim else return levels
@@ -84,6 +93,9 @@ pub fn Hold.with_glide(self, curve: Curve, from: Time, to: Time) -> List<Point> 
   proved require @is_within(@start(), from) and from <= to
   claim result.size > 0 and lies_in(result, @start(), to + 1)
   claim identical(result[result.size - 1], Point { time: to, value: curve.value_at(to) })
+  claim every sample: Sample {
+    if @has_sample(sample) and sample.point.time < to { plays_back(result, sample, from + 1) }
+  }
 
   var stroke = @through(min(from, to - 1))
 
@@ -107,6 +119,11 @@ pub type Glide { pub readonly hold: Hold, from: Time, pub readonly stroke: List<
   claim @hold.is_within(@hold.start(), @from)
   claim @stroke.size > 0 and lies_in(@stroke, @hold.start(), @stroke[@stroke.size - 1].time + 1)
   claim @from <= @stroke[@stroke.size - 1].time
+  claim every sample: Sample {
+    if @hold.has_sample(sample) and sample.point.time < @stroke[@stroke.size - 1].time {
+      plays_back(@stroke, sample, @from + 1)
+    }
+  }
 
 pub fn Glide.new(take hold: Hold, curve: Curve, from: Time, to: Time) -> Glide {
   proved require hold.is_within(hold.start(), from) and from <= to
@@ -117,6 +134,11 @@ pub fn Glide.new(take hold: Hold, curve: Curve, from: Time, to: Time) -> Glide {
 
 // Returns the tick where the value is back on the curve.
 pub fn Glide.landing(self) -> Time { @stroke[@stroke.size - 1].time }
+
+// With no glide, a move at the release is never heard.
+pub spec fn Glide.has_sample(self, sample: Sample) -> Bool {
+  @hold.has_sample(sample) and sample.point.time < @landing()
+}
 
 pub spec fn Glide.lands_on(self, curve: Curve) -> Bool {
   identical(@stroke[@stroke.size - 1].value, curve.value_at(@landing()))
@@ -131,6 +153,10 @@ pub spec fn Glide.is_within(self, from: Int, to: Int) -> Bool {
 // since cutting a line that has been thinned could round a sample out of the tolerance.
 pub fn Glide.through(self, time: Int) -> List<Point> {
   proved require @from <= time + 1 and time <= last_time
+  claim lies_in(result, @hold.start(), time + 1)
+  claim every sample: Sample {
+    if @has_sample(sample) and sample.point.time <= time { plays_back(result, sample, time + 1) }
+  }
 
   if time < @from { @hold.through(time) } else { through(@stroke, time) }
 }

@@ -1,6 +1,6 @@
 // Drops the samples that a curve can do without.
 
-import ./points { Point, has_point, height, in_order, on_line, value_at }
+import ./points { Point, has_point, height, in_order, on_line, rank, value_at }
 
 // How far the curve may be from a recorded sample, in the value's own units.
 pub type Tolerance = F64 where it >= 0.0
@@ -80,6 +80,19 @@ fn worst_misfit(samples: [Point], start: Int, end: Int, tolerance: Tolerance) ->
   worst
 }
 
-spec fn is_close(value: F64, sample: Point, tolerance: F64) -> Bool {
+pub spec fn is_close(value: F64, sample: Point, tolerance: F64) -> Bool {
   identical(value, sample.value) or (value - sample.value).abs() <= tolerance
+}
+
+// A point that was performed, and how close to it the curve has to stay. Only claims use this.
+pub data Sample { point: Point, tolerance: F64 }
+
+// Whether the lines pass within the tolerance of a sample, between points that are earlier than a
+// time. Whatever is written from that time on can't change this.
+pub spec fn plays_back(points: [Point], sample: Sample, until: Int) -> Bool {
+  index = rank(points, sample.point.time)
+  index < points.size
+    and points[0].time <= sample.point.time
+    and points[index].time < until
+    and is_close(height(points, sample.point.time), sample.point, sample.tolerance)
 }

@@ -2,6 +2,7 @@
 
 import ./curve { Curve, Edit, StaleEdit }
 import ./points { Point, in_order, lies_in, same_outside }
+import ./thinning { Sample, plays_back }
 
 // The curves are Frozen so that a trim can keep one without copying it.
 pub type Track {
@@ -19,6 +20,11 @@ pub fn Track.current(self) -> read Frozen<Curve> {
   if @draft is some(draft) { draft } else { @committed }
 }
 
+// Whether this pass has written a sample, in a stroke that ended before a time.
+pub spec fn Track.has_sample(self, sample: Sample, until: Int) -> Bool {
+  @draft is some(draft) and plays_back(draft.points, sample, until)
+}
+
 pub fn Track.write(edit self, stroke: [Point]) {
   proved require in_order(stroke)
   claim identical(@committed, old @committed)
@@ -31,6 +37,14 @@ pub fn Track.write(edit self, stroke: [Point]) {
       stroke[0].time,
       stroke[stroke.size - 1].time + 1,
     )
+  }
+
+  claim every sample: Sample {
+    if stroke.size > 0
+        and ((old self).has_sample(sample, stroke[0].time)
+          or plays_back(stroke, sample, stroke[stroke.size - 1].time + 1)) {
+      @has_sample(sample, stroke[stroke.size - 1].time + 1)
+    }
   }
 
   if stroke.is_empty() { return }

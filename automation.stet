@@ -124,6 +124,17 @@ pub type Recorder {
     if @is_overriding() { (old self).is_overriding() }
   }
 
+  // A tick is only written by playing it while the control overrides the curve, or by a stop's
+  // glide.
+  claim every time: Time {
+    if time < @start() or time >= @playhead { @track.is_unchanged_at(time) }
+  }
+  claim every pub method except [advance] {
+    every time: Time {
+      if (old self).has_spared(time) { @has_spared(time) }
+    }
+  }
+
   // A pass keeps each sample until it ends. Only one at the playhead can still be lost, to a later
   // move there or to a release with no glide.
   claim every pub method except [seek, loop_to, stop] {
@@ -155,6 +166,12 @@ pub spec fn Recorder.has_begun_glide(self) -> Bool {
 pub spec fn Recorder.is_held(self) -> Bool { @control is :held(_) }
 
 pub spec fn Recorder.is_latched(self) -> Bool { @control is :latched(_) }
+
+// Whether this pass has left a tick as it was, both in its finished strokes and in the part of an
+// unfinished one that has been played.
+pub spec fn Recorder.has_spared(self, time: Time) -> Bool {
+  @track.is_unchanged_at(time) and not (@stroke_start() <= time < @playhead)
+}
 
 // Whether this pass has recorded a sample in touch or latch mode.
 pub spec fn Recorder.has_sample(self, sample: Sample) -> Bool {
@@ -258,6 +275,12 @@ pub fn Recorder.advance(edit self, to: Time) fails Refusal {
     if time >= @playhead { @will_override(time) == (old self).will_override(time) }
   }
 
+  claim every time: Time {
+    if (old self).has_spared(time) and not (time < to and (old self).will_override(time)) {
+      @has_spared(time)
+    }
+  }
+
   if not @is_playing() { fail :not_playing }
   if to < @playhead { fail :backward }
 
@@ -275,6 +298,10 @@ pub fn Recorder.seek(edit self, to: Time) -> Edit? {
   claim @start() == to and @playhead == to
   claim @is_overriding() == (old self).is_held()
   claim (old self).wrote_only_played(@curve().points)
+  claim every time: Time {
+    if (old self).has_spared(time) { @curve().follows((old self).curve(), time) }
+  }
+
   claim (old self).is_played_back_by(@curve(), old @playhead)
   claim if @is_overriding() and @settings.mode is not :trim { @has_sampled((old self).value()) }
   claim leads(result, (old self).curve().points, @curve().points)
@@ -292,6 +319,10 @@ pub fn Recorder.loop_to(edit self, start: Time) -> Edit? {
   claim @start() == start and @playhead == start
   claim @is_overriding() == ((old self).is_held() or (old self).is_latched())
   claim (old self).wrote_only_played(@curve().points)
+  claim every time: Time {
+    if (old self).has_spared(time) { @curve().follows((old self).curve(), time) }
+  }
+
   claim (old self).is_played_back_by(@curve(), old @playhead)
   claim if @is_overriding() and @settings.mode is not :trim { @has_sampled((old self).value()) }
   claim leads(result, (old self).curve().points, @curve().points)
@@ -309,6 +340,12 @@ pub fn Recorder.stop(edit self) -> Edit? {
   claim not @is_playing() and @playhead == old @playhead
   claim @is_overriding() == (old self).is_held()
   claim identical(@curve().points, (old self).preview().points)
+  claim every time: Time {
+    if (old self).has_spared(time) and not (time < @landing() and (old self).will_override(time)) {
+      @curve().follows((old self).curve(), time)
+    }
+  }
+
   claim if (old self).start() < @playhead { (old self).is_played_back_by(@curve(), @landing()) }
   claim if @is_overriding() and @settings.mode is not :trim { @has_sampled((old self).value()) }
   claim same_outside(

@@ -43,6 +43,32 @@ pub fn Curve.value_at(self, time: Time) -> F64 {
   if @points.is_empty() { @fallback } else { lines.value_at(@points, time) }
 }
 
+// Whether this curve is unchanged from a base at a tick. Either it has a point there with exactly
+// the base's value, or it runs along one of the base's lines: the point on each side is on the
+// base, and the base has no corner between them. So only the rounding of `on_line` can tell them
+// apart.
+pub spec fn Curve.follows(self, base: Curve, time: Time) -> Bool {
+  index = rank(@points, time)
+  has_earlier = index > 0
+  has_later = index < @points.size
+  if has_later and @points[index].time == time {
+    return identical(@points[index].value, base.value_at(time))
+  }
+
+  identical(@fallback, base.fallback)
+    and (not has_earlier or base.passes_through(@points[index - 1]))
+    and (not has_later or base.passes_through(@points[index]))
+    and every corner in base.points {
+      (has_earlier and corner.time <= @points[index - 1].time)
+        or (has_later and corner.time >= @points[index].time)
+    }
+}
+
+// This takes 0.0 and -0.0 to be the same.
+spec fn Curve.passes_through(self, point: Point) -> Bool {
+  identical(point.value, @value_at(point.time)) or point.value == @value_at(point.time)
+}
+
 // Replaces the curve with a stroke, from the stroke's first point to its last. At every other tick
 // the curve keeps its value, apart from rounding on a line that the stroke cuts. The base is
 // the curve before this pass. Pins take their values from it, so that rounding can't add up over a
@@ -60,6 +86,15 @@ internal fn Curve.overwrite(edit self, stroke: [Point], base: Curve) {
 
   claim if stroke.size > 0 {
     same_outside(old @points, @points, stroke[0].time, stroke[stroke.size - 1].time + 1)
+  }
+
+  claim every time: Time {
+    if (old self).follows(base, time) and not spans(stroke, time) { @follows(base, time) }
+  }
+
+  // A stroke that ends on the base is back on it at that tick.
+  claim if stroke.last() is some(end) and identical(end.value, base.value_at(end.time)) {
+    @follows(base, end.time)
   }
 
   // The stroke's own span has its points and no others.

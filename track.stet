@@ -1,7 +1,7 @@
 // A curve that collects a pass's strokes, and turns them into one edit.
 
 import ./curve { Curve, Edit, StaleEdit }
-import ./points { Point, in_order, lies_in, same_outside }
+import ./points { Point, Time, in_order, lies_in, same_outside, spans }
 import ./thinning { Sample, plays_back }
 
 // The curves are Frozen so that a trim can keep one without copying it.
@@ -25,6 +25,11 @@ pub spec fn Track.has_sample(self, sample: Sample, until: Int) -> Bool {
   @draft is some(draft) and plays_back(draft.points, sample, until)
 }
 
+// Whether this pass's finished strokes have left a tick as it was.
+pub spec fn Track.is_unchanged_at(self, time: Time) -> Bool {
+  @current().value.follows(@committed.value, time)
+}
+
 pub fn Track.write(edit self, stroke: [Point]) {
   proved require in_order(stroke)
   claim identical(@committed, old @committed)
@@ -45,6 +50,14 @@ pub fn Track.write(edit self, stroke: [Point]) {
           or plays_back(stroke, sample, stroke[stroke.size - 1].time + 1)) {
       @has_sample(sample, stroke[stroke.size - 1].time + 1)
     }
+  }
+
+  claim every time: Time {
+    if (old self).is_unchanged_at(time) and not spans(stroke, time) { @is_unchanged_at(time) }
+  }
+
+  claim if stroke.last() is some(end) and identical(end.value, @committed.value_at(end.time)) {
+    @is_unchanged_at(end.time)
   }
 
   if stroke.is_empty() { return }

@@ -271,6 +271,10 @@ pub fn Recorder.advance(edit self, to: Time) fails Refusal {
     @playhead == to and @is_overriding() == (old self).will_override(to)
   }
 
+  claim if (@is_held() or @is_latched()) and @settings.mode is not :trim {
+    identical(@value(), (old self).value())
+  }
+
   claim every time: Time {
     if time >= @playhead { @will_override(time) == (old self).will_override(time) }
   }
@@ -399,6 +403,8 @@ pub fn Recorder.release(edit self) {
     @has_begun_glide()
   }
 
+  claim if @is_overriding() { identical(@value(), (old self).value()) }
+
   @control = match replace(edit @control, :reading) {
     // A nudge while stopped mustn't latch, and overwrite all that's played next.
     :held(_) if not @is_playing() => :reading
@@ -411,6 +417,7 @@ pub fn Recorder.release(edit self) {
 // Ends a latch, if there is one, and glides back while playback goes on.
 pub fn Recorder.unlatch(edit self) {
   claim if (old self).is_latched() { @has_begun_glide() } else { identical(self, old self) }
+  claim if @is_overriding() { identical(@value(), (old self).value()) }
 
   @control = match replace(edit @control, :reading) {
     :latched(hold) => :gliding(Glide.new(hold, @curve(), @playhead, @landing()))

@@ -90,5 +90,8 @@ pub fn Gesture.through(self, time: Int) -> List<Point> {
     if @has_sample(sample) and sample.point.time <= time { plays_back(result, sample, time + 1) }
   }
 
+  // The last value is held to the end.
+  claim if time >= @latest().time { identical(result.last(), Point { ..@latest(), time }) }
+
   @points[..@fresh] + thin(through(@points[@fresh..], time), @tolerance)
 }

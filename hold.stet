@@ -3,7 +3,8 @@
 import ./curve { Curve }
 import ./gesture { Gesture }
 import ./points {
-  Point, Time, count_before, in_order, last_time, lies_in, on_line, through, value_at,
+  Point, Time, count_before, has_point, height, spans, in_order, last_time, lies_in, on_line,
+  through, value_at,
 }
 import ./thinning { Sample, plays_back }
 
@@ -79,6 +80,14 @@ pub fn Hold.through(self, time: Int) -> List<Point> {
     if @has_sample(sample) and sample.point.time <= time { plays_back(result, sample, time + 1) }
   }
 
+  claim if time >= @gesture.latest().time {
+    identical(result.last(), Point { time, value: @value_at(time) })
+  }
+
+  // A trim's stroke has a point at each corner of its offsets and of the curve under it, and each
+  // of its points is the sum of the two.
+  claim if @trim is some(trim) { is_sum(result, trim.reference.value, @gesture.through(time)) }
+
   levels = @gesture.through(time)
   trim = @trim else return levels
   first = levels.first() else return []
@@ -95,6 +104,10 @@ pub fn Hold.with_glide(self, curve: Curve, from: Time, to: Time) -> List<Point> 
   claim identical(result[result.size - 1], Point { time: to, value: curve.value_at(to) })
   claim every sample: Sample {
     if @has_sample(sample) and sample.point.time < to { plays_back(result, sample, from + 1) }
+  }
+
+  claim if from < to {
+    has_point(result, Point { time: from, value: @value_at(from) })
   }
 
   var stroke = @through(min(from, to - 1))
@@ -167,6 +180,9 @@ pub fn Glide.into_stroke(take self) -> List<Point> { take @stroke }
 // Returns the times of a curve's points that are strictly between two others.
 fn times_between(curve: Curve, from: Time, to: Int) -> List<Time> {
   claim is_rising(result) and every time in result { from < time < to }
+  claim every point in curve.points {
+    if from < point.time < to { result.has(point.time) }
+  }
 
   start = count_before(curve.points, from + 1)
   end = max(start, count_before(curve.points, to))
@@ -176,11 +192,28 @@ fn times_between(curve: Curve, from: Time, to: Int) -> List<Time> {
 // Returns the times that are in either list, in order and once each.
 fn merged(a: [Time], b: [Time]) -> List<Time> {
   claim is_rising(result) and every time in result { a.has(time) or b.has(time) }
+  claim (every time in a { result.has(time) }) and every time in b { result.has(time) }
 
   var times = a + b
   times.sort()
   times.dedup()
   times
+}
+
+// Whether a stroke is a curve with offsets added, for as long as the offsets last.
+spec fn is_sum(stroke: [Point], curve: Curve, offsets: [Point]) -> Bool {
+  (every point in stroke {
+    spans(offsets, point.time)
+      and identical(point.value, curve.value_at(point.time) + height(offsets, point.time))
+  })
+    and (every corner in offsets {
+      any point in stroke { point.time == corner.time }
+    })
+    and every corner in curve.points {
+      if spans(offsets, corner.time) {
+        any point in stroke { point.time == corner.time }
+      }
+    }
 }
 
 spec fn is_rising(times: [Time]) -> Bool {

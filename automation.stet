@@ -163,6 +163,9 @@ pub spec fn Recorder.has_begun_glide(self) -> Bool {
   @control is :gliding(glide) and glide.landing() == min(@playhead + @settings.glide, last_time)
 }
 
+// Whether the control is out of use, and this pass hasn't started to write.
+pub spec fn Recorder.is_idle(self) -> Bool { @control is :reading and @track.draft is none }
+
 pub spec fn Recorder.is_held(self) -> Bool { @control is :held(_) }
 
 pub spec fn Recorder.is_latched(self) -> Bool { @control is :latched(_) }
@@ -344,6 +347,7 @@ pub fn Recorder.stop(edit self) -> Edit? {
   claim not @is_playing() and @playhead == old @playhead
   claim @is_overriding() == (old self).is_held()
   claim identical(@curve().points, (old self).preview().points)
+  claim if (old self).start() == @playhead { result is none }
   claim every time: Time {
     if (old self).has_spared(time) and not (time < @landing() and (old self).will_override(time)) {
       @curve().follows((old self).curve(), time)
@@ -426,10 +430,20 @@ pub fn Recorder.unlatch(edit self) {
 }
 
 // Takes back a pass. This works during playback too, until the current pass starts to write.
-pub fn Recorder.undo(edit self, change: Edit) fails Refusal | StaleEdit { @redo(change.reversed()) }
+pub fn Recorder.undo(edit self, change: Edit) fails Refusal | StaleEdit {
+  claim succeeds == ((old self).is_idle() and change.reversed().fits((old self).curve().points))
+  claim if succeeds {
+    change.reversed().turns((old self).curve().points, @curve().points)
+  }
+
+  @redo(change.reversed())
+}
 
 // Makes a pass's edit again.
 pub fn Recorder.redo(edit self, change: Edit) fails Refusal | StaleEdit {
+  claim succeeds == ((old self).is_idle() and change.fits((old self).curve().points))
+  claim if succeeds { change.turns((old self).curve().points, @curve().points) }
+
   // The pass's own edit would put back the points that this one replaces.
   if @control is not :reading or @track.draft is not none { fail Refusal.recording }
   @track.apply(change)

@@ -1,7 +1,45 @@
 // Laws about several calls. This file is only here for its proofs, and users can't import it.
 
-import ./automation { Recorder }
+import ./automation { Recorder, Settings }
 import ./curve { Curve, Edit }
+import ./points { Point, Time }
+import ./thinning { Sample, is_close }
+
+// Everything that a host can do during a pass, and each way that it can end one.
+pub type Call =
+  | play
+  | advance(Time)
+  | touch(F64)
+  | move(F64)
+  | release
+  | unlatch
+  | configure(Settings)
+  | undo(Edit)
+  | redo(Edit)
+
+pub type Ending = stop | seek(Time) | loop_to(Time)
+
+fn make(edit recorder: Recorder, call: Call) {
+  match call {
+    :play => recorder.play()
+    :advance(to) => recorder.advance(to)
+    :touch(value) => recorder.touch(value)
+    :move(value) => recorder.move(value)
+    :release => recorder.release()
+    :unlatch => recorder.unlatch()
+    :configure(settings) => recorder.configure(settings)
+    :undo(change) => recorder.undo(change)
+    :redo(change) => recorder.redo(change)
+  }
+}
+
+fn end_pass(edit recorder: Recorder, ending: Ending) -> Edit? {
+  match ending {
+    :stop => recorder.stop()
+    :seek(to) => recorder.seek(to)
+    :loop_to(start) => recorder.loop_to(start)
+  }
+}
 
 // The reverse of an edit always fits the curve that the edit made, and restores its points exactly.
 pub fn undo(edit curve: Curve, change: Edit, before: Curve) {
@@ -19,4 +57,84 @@ pub fn stop_and_undo(edit recorder: Recorder) {
   change = recorder.stop() else return
   recorder.release()
   recorder.undo(change)
+}
+
+// The same however the pass ended, once the control has been let go and the recorder has stopped.
+pub fn end_and_undo(edit recorder: Recorder, ending: Ending) {
+  claim succeeds and identical(recorder.curve().points, (old recorder).curve().points)
+
+  change = end_pass(edit recorder, ending) else return
+  spec after = recorder.curve().points
+  prove change.turns((old recorder).curve().points, after)
+  recorder.release()
+  _ = recorder.stop()
+  prove recorder.is_idle() and identical(recorder.curve().points, after)
+  prove change.reversed().turns(after, (old recorder).curve().points)
+  recorder.undo(change)
+}
+
+// In touch or latch mode, a value that's played for at least a tick is on the curve that the pass
+// leaves, within the tolerance, whatever the host does next and however the pass ends.
+pub fn perform_and_play_back(
+  edit recorder: Recorder,
+  value: F64,
+  is_touch: Bool,
+  to: Time,
+  calls: [Call],
+  ending: Ending,
+) {
+  proved require recorder.settings.mode is not :trim and value.is_finite()
+  proved require recorder.is_playing()
+    and recorder.playhead < to
+    and (is_touch or recorder.is_held())
+  spec point = Point { time: old recorder.playhead, value }
+  spec tolerance = old recorder.settings.tolerance
+  claim succeeds and is_close(recorder.curve().value_at(point.time), point, tolerance)
+
+  if is_touch { recorder.touch(value) } else { recorder.move(value) }
+  recorder.advance(to)
+  for call in calls {
+    invariant recorder.start() <= point.time < recorder.playhead
+    invariant recorder.has_sample(Sample { point, tolerance })
+
+    make(edit recorder, call) catch _ {}  // A refused call changes nothing.
+  }
+
+  _ = end_pass(edit recorder, ending)
+}
+
+// A pass leaves a tick on the old curve, unless it played that tick while the control was
+// overriding it, or it stopped with the control in use, less than a glide before.
+pub fn pass_spares(
+  edit recorder: Recorder,
+  time: Time,
+  calls: [Call],
+  ending: Ending,
+) -> ProofOnly<Bool> {
+  proved require recorder.start() == recorder.playhead
+  claim result
+
+  var is_written = false
+  for call in calls {
+    invariant is_written or recorder.has_spared(time)
+
+    if call is :advance(to) and time < to and is_overriding_at(copy recorder, time) {
+      is_written = true
+    }
+
+    make(edit recorder, call) catch _ {}
+  }
+
+  is_in_glide = recorder.playhead <= time < recorder.playhead + recorder.settings.glide
+  if ending is :stop and recorder.is_overriding() and is_in_glide { is_written = true }
+
+  before = copy recorder.curve()
+  _ = end_pass(edit recorder, ending)
+  proof_only(is_written or recorder.curve().follows(before, time))
+}
+
+// Plays a copy of the recorder on to a time, if it can, and asks it there.
+fn is_overriding_at(take recorder: Recorder, time: Time) -> Bool {
+  recorder.advance(time) catch _ { return false }
+  recorder.is_overriding()
 }

@@ -29,6 +29,14 @@ pub BadCurve is Shown {
 
 // The fallback is the curve's value for as long as it has no points.
 pub fn Curve.new(take points: List<Point>, fallback: F64 = 0.0) -> Curve fails BadCurve {
+  claim succeeds
+    == (fallback.is_finite()
+      and in_order(old points)
+      and (old points).all(point => point.value.is_finite()))
+  claim if succeeds {
+    identical(result.points, old points) and identical(result.fallback, fallback)
+  }
+
   if not fallback.is_finite() { fail :fallback_not_finite }
   for index, point in points {
     if not point.value.is_finite() { fail :not_finite(index) }

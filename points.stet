@@ -91,11 +91,37 @@ pub fn through(points: [Point], time: Int) -> List<Point> {
 
 // Returns the value on the line from one point to another, at a time between them.
 pub fn on_line(from: Point, to: Point, time: Time) -> F64 {
+  // The other claims read curves through this function, so these say that it draws a straight line.
+  spec along = F64(time - from.time) / F64(to.time - from.time)
+  claim if from.value.abs() <= 1e6 and to.value.abs() <= 1e6 and from.time < time < to.time {
+    (result - (from.value + (to.value - from.value) * along)).abs() <= 1e-8
+  }
+
   fraction = F64(time - from.time) / F64(to.time - from.time)
 
   // Weighing the two ends can't overflow, as subtracting them could. The clamp only takes off
   // rounding, so that a level line is exactly level and no line overshoots its ends.
   weighed = from.value * (1.0 - fraction) + to.value * fraction
+  prove if from.time < time < to.time { 0.0 <= fraction <= 1.001 }
+  prove if from.value.abs() <= 1e6 and to.value.abs() <= 1e6 and from.time < time < to.time {
+    (weighed - (from.value + (to.value - from.value) * fraction)).abs() <= 4e-9
+  }
+
+  prove if from.time < time < to.time { fraction <= 1.0 }
+  prove if from.value.abs() <= 1e6
+      and from.value <= to.value
+      and to.value.abs() <= 1e6
+      and from.time < time < to.time {
+    from.value - 4e-9 <= weighed <= to.value + 4e-9
+  }
+
+  prove if from.value.abs() <= 1e6
+      and from.value >= to.value
+      and to.value.abs() <= 1e6
+      and from.time < time < to.time {
+    to.value - 4e-9 <= weighed <= from.value + 4e-9
+  }
+
   weighed.clamp(min(from.value, to.value), max(from.value, to.value))
 }
 

@@ -5,6 +5,8 @@
 
 pub module
 
+part terms
+
 // A panic in the middle of a pass would cost someone their performance.
 must only panic explicitly
 
@@ -42,11 +44,6 @@ pub data Settings {
 
   // How far thinning may take the curve from a recorded sample.
   tolerance: Tolerance,
-}
-
-// Whether a hold records as these settings say.
-spec fn Settings.shapes(self, hold: Hold) -> Bool {
-  hold.is_trim() == (@mode is :trim) and hold.gesture.is_shaped_by(@smoothing, @tolerance)
 }
 
 // Why a call was refused. A refused call changes nothing.
@@ -147,77 +144,6 @@ pub type Recorder {
       if (old self).has_sample(sample) and @is_overriding() { @has_sample(sample) }
     }
   }
-
-// Whether the control or its glide would decide the value at a tick, if playback just went on to
-// it.
-pub spec fn Recorder.will_override(self, time: Int) -> Bool {
-  @playhead <= time and match @control {
-    :reading => false
-    :held(_) | :latched(_) => true
-    :gliding(glide) => time < glide.landing()
-  }
-}
-
-// Whether the value is on its way back to the curve, and gets there after the chosen glide.
-pub spec fn Recorder.has_begun_glide(self) -> Bool {
-  @control is :gliding(glide) and glide.landing() == min(@playhead + @settings.glide, last_time)
-}
-
-// Whether the control is out of use, and this pass hasn't started to write.
-pub spec fn Recorder.is_idle(self) -> Bool { @control is :reading and @track.draft is none }
-
-pub spec fn Recorder.is_held(self) -> Bool { @control is :held(_) }
-
-pub spec fn Recorder.is_latched(self) -> Bool { @control is :latched(_) }
-
-// Whether this pass has left a tick as it was, both in its finished strokes and in the part of an
-// unfinished one that has been played.
-pub spec fn Recorder.has_spared(self, time: Time) -> Bool {
-  @track.is_unchanged_at(time) and not (@stroke_start() <= time < @playhead)
-}
-
-// Whether this pass has recorded a sample in touch or latch mode.
-pub spec fn Recorder.has_sample(self, sample: Sample) -> Bool {
-  @track.has_sample(sample, @stroke_start()) or match @control {
-    :reading => false
-    :held(hold) | :latched(hold) => hold.has_sample(sample)
-    :gliding(glide) => glide.has_sample(sample)
-  }
-}
-
-// Whether this is the live value, and is recorded as a sample with the chosen tolerance.
-pub spec fn Recorder.has_sampled(self, value: F64) -> Bool {
-  identical(@value(), value) and @has_sample(Sample {
-    point: Point { time: @playhead, value },
-    tolerance: @settings.tolerance,
-  })
-}
-
-// Whether a curve is within the tolerance of each sample that this pass recorded before a time.
-pub spec fn Recorder.is_played_back_by(self, after: Curve, until: Int) -> Bool {
-  every sample: Sample {
-    if @has_sample(sample) and sample.point.time < until {
-      is_close(after.value_at(sample.point.time), sample.point, sample.tolerance)
-    }
-  }
-}
-
-// Where the unfinished stroke began, or the playhead if there's none.
-spec fn Recorder.stroke_start(self) -> Int {
-  match @control {
-    :reading => @playhead
-    :held(hold) | :latched(hold) => hold.start()
-    :gliding(glide) => glide.hold.start()
-  }
-}
-
-// Where the pass began, or the playhead while stopped.
-pub spec fn Recorder.start(self) -> Int { @pass_start else @playhead }
-
-// Whether a jump from this recorder's playhead could leave a curve with these points.
-pub spec fn Recorder.wrote_only_played(self, after: [Point]) -> Bool {
-  same_outside(@curve().points, after, @start(), @playhead)
-}
 
 // A new recorder is stopped.
 pub fn Recorder.new(take curve: Curve, settings: Settings, playhead: Time = 0) -> Recorder {

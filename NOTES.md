@@ -20,6 +20,7 @@ SPEC.md doesn't settle these. Each has the answer that the package gives today.
 - While stopped, a held control is heard but not written, and letting it go doesn't latch. If it's still held at the next play, writing starts there.
 - A pass that played no ticks writes nothing, not even a glide.
 - Each pass records over what the last one wrote, and glides back to that.
+- A glide that would run past the last possible tick lands on that tick.
 - A touch cuts a glide short. In trim mode it takes over the offset that's left, so the value doesn't jump.
 - A touch of a control that's held or latched is a move. A move with no touch is refused, and a release with no touch does nothing.
 - Of several values at one tick, the last is the recorded sample.

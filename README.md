@@ -64,16 +64,28 @@ A curve is points joined by straight lines, level beyond its ends, with at most 
 A move takes well under a microsecond on average. Writing a finished stroke (which `advance` does when a glide ends), ending a pass and `preview` take time in proportion to the curve: about 50 ms with three million points. They allocate, so keep the recorder off a hard real-time audio thread.
 
 ## What's proved
-- The edit from a stop, a seek or a loop leads from the points before the pass to those after it. Its reverse always fits the result, and restores the points bit for bit.
-- A pass that ends in a seek or a loop changes no point outside the time that it played, and adds none there, except on the one tick at each side that pins the old curve. After a stop, that range runs on past the playhead by the length of a glide.
-- Writing one stroke keeps every point outside it, and any point that it adds outside has the old curve's value.
-- Thinning a batch of samples keeps its ends, and leaves each sample within the tolerance.
+proved.stet states the first three for a whole pass, whatever calls the host makes during it.
+
+- **What you perform is written.** In touch and latch mode, each value that you touch or move to, and that still overrides the curve when its tick is played, is on the curve that the pass leaves, within the tolerance that was set at the time. That's exact, and holds for any number of batches and strokes, and however the pass ends.
+- **The rest is left alone.** A pass only changes a tick that it played while `is_overriding()` was true, or that's in a stop's glide. At every other tick, in any mode, an old point is kept bit for bit, and a new one, such as a pin beside a stroke, has exactly the old curve's value. Between points, the curve runs along a piece of the old line, whose ends are both on that line.
+- **Undo is exact.** The edit from a stop, a seek or a loop leads from the points before the pass to those after it. Its reverse always fits the result, and restores the points bit for bit. The recorder accepts an undo or a redo just when the edit fits, the control is out of use and the pass hasn't started to write.
+- A pass that ends in a seek or a loop adds no point outside the time that it played, except on the one tick at each side that pins the old curve. After a stop, that range runs on past the playhead by the length of a glide.
+- Only a touch starts an override. A release during playback latches in latch mode, and otherwise starts a glide of the chosen length, as `unlatch` does. Given a glide, the value doesn't jump at that moment. Whenever nothing overrides it, the live value is exactly that of `curve()`.
+- Every stroke, on every lap, is given the current mode, smoothing and tolerance. `configure` takes all of its settings, and is only refused during an override.
 - The preview has exactly the points that a stop leaves.
-- A curve's points stay in order, a refused call changes nothing, and no index or integer arithmetic in the package can panic.
+- `Curve.new` accepts just the points that are finite and in order, and a curve's points stay in order. A refused call changes nothing, and no index or integer arithmetic in the package can panic.
+
+### Where the proofs stop
+- **A trim's values are proved only as far as its stroke.** Thinning keeps each offset that it's given within the tolerance. The stroke has a point at every corner of the offsets and of the curve under them, and each point is the sum of the two. Working out the offsets, and playing them back from the finished curve, are only tested.
+- **Tolerance is proved at the ticks that have a sample,** and not at those in between.
+- **A piece of a line can round differently from the whole line.** So on a slope that a stroke has cut, values between points may differ from the old ones in their last bits. That a line is straight is proved to within 1e-8, for values up to a million.
 
 ## What's only tested
-- That each mode and glide gives the right live value and writes the right strokes. Generated sessions are compared with a plain tape that has one value for each tick.
-- That the values between points stay the same outside those strokes, and that a whole pass plays back within the tolerance. Both hold up to floating-point rounding, which comes in where a sloping line is cut or an offset is added.
+- The value at every tick, in each mode: between samples, on a smoothed slope and during a glide. Generated sessions, with no thinning, are compared with a plain tape that has one value for each tick. They change the settings, undo, redo and play negative times.
+- That a trim plays back within the tolerance, and that values on a cut slope stay the same, both up to rounding. Generated sessions check this with thinning on, some of them over thousands of moves, and test/long_session.stet checks every tick of an hour.
+- That thinning drops the points that it can. Keeping them all would satisfy the proofs.
 - That values stay finite, and that how often you call `advance` makes no difference.
+
+At run time, the package checks only what it's given: a curve's points, the control's values, whether an edit fits and whether a call makes sense just then. It never relies on checking its own results.
 
 NOTES.md has the decisions that SPEC.md left open.

@@ -56,6 +56,17 @@ test "nothing is undone under a pass that has started to write" {
   expect recorder.undo(change) fails :recording
 }
 
+test "a tap that overrides nothing doesn't stand in the way of an undo" {
+  var recorder = Recorder.new(slope(), Settings { ..settings, glide: 0 })
+  change = record(edit recorder, 100.0, 64, 96)
+  recorder.touch(5.0)
+  recorder.release()
+  recorder.unlatch()
+  recorder.advance(each(0, 20))
+  recorder.undo(change)
+  expect recorder.curve() == slope()
+}
+
 test "the mode can change between gestures, but not during one" {
   var recorder = Recorder.new(slope(), settings, playhead: 16)
   trim = Settings { ..settings, mode: :trim }

@@ -1,4 +1,4 @@
-import automation { Curve, Recorder, Settings }
+import automation { Curve, Mode, Recorder, Settings }
 import ../helpers { curve_of, slope }
 
 const settings = Settings { mode: :touch, glide: 8, smoothing: 0, tolerance: 0.0 }
@@ -57,6 +57,20 @@ test "with no glide, the value jumps back at the release" {
   _ = recorder.stop()
   expect recorder.curve()
     == curve_of([(0, 0.0), (15, 15.0), (16, 100.0), (31, 100.0), (32, 32.0), (128, 128.0)])
+}
+
+test "with no glide, a tap that lasts no ticks leaves the curve alone" {
+  var recorder = Recorder.new(slope(), Settings { ..settings, mode: each(Mode.all), glide: 0 })
+  recorder.play()
+  recorder.advance(30)
+  recorder.touch(5.0)
+  if each(true, false) {
+    recorder.release()
+    recorder.unlatch()
+    recorder.advance(60)
+  }
+
+  expect recorder.stop() is none and recorder.curve() == slope()
 }
 
 test "a touch cuts a glide short" {

@@ -132,6 +132,12 @@ pub type Recorder {
     }
   }
 
+  // A pass that has overridden no tick has nothing to write, and doesn't hold up an undo.
+  claim every pub method except [advance] {
+    if (old self).is_unwritten() { @is_unwritten() }
+  }
+  claim if @is_unwritten() and not @is_overriding() { @is_idle() }
+
   // A pass keeps each sample until it ends. Only one at the playhead can still be lost, to a later
   // move there or to a release with no glide.
   claim every pub method except [seek, loop_to, stop] {
@@ -214,6 +220,10 @@ pub fn Recorder.advance(edit self, to: Time) fails Refusal {
     }
   }
 
+  claim if (old self).is_unwritten() and not (old @playhead < to and (old self).is_overriding()) {
+    @is_unwritten()
+  }
+
   if not @is_playing() { fail :not_playing }
   if to < @playhead { fail :backward }
 
@@ -274,6 +284,7 @@ pub fn Recorder.stop(edit self) -> Edit? {
   claim @is_overriding() == (old self).is_held()
   claim identical(@curve().points, (old self).preview().points)
   claim if (old self).start() == @playhead { result is none }
+  claim if (old self).is_unwritten() and @settings.glide == 0 { result is none }
   claim every time: Time {
     if (old self).has_spared(time) and not (time < @landing() and (old self).will_override(time)) {
       @curve().follows((old self).curve(), time)

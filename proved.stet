@@ -133,6 +133,32 @@ pub fn pass_spares(
   proof_only(is_written or recorder.curve().follows(before, time))
 }
 
+// A pass that overrides no tick, either as it plays or with a stop's glide, makes no edit. Nor does
+// it stand in the way of an undo, while the control is out of use.
+pub fn silent_pass(edit recorder: Recorder, calls: [Call], ending: Ending) -> ProofOnly<Bool> {
+  proved require recorder.start() == recorder.playhead
+  claim result
+
+  var is_written = false
+  for call in calls {
+    invariant is_written or recorder.is_unwritten()
+
+    if call is :advance(to) and recorder.playhead < to and recorder.is_overriding() {
+      is_written = true
+    }
+
+    make(edit recorder, call) catch _ {}
+  }
+
+  spec allows_undo = is_written or recorder.is_overriding() or recorder.is_idle()
+  if ending is :stop and recorder.is_overriding() and recorder.settings.glide > 0 {
+    is_written = true
+  }
+
+  change = end_pass(edit recorder, ending)
+  proof_only(allows_undo and (is_written or change is none))
+}
+
 // Plays a copy of the recorder on to a time, if it can, and asks it there.
 fn is_overriding_at(take recorder: Recorder, time: Time) -> Bool {
   recorder.advance(time) catch _ { return false }

@@ -35,6 +35,11 @@ pub spec fn Recorder.has_spared(self, time: Time) -> Bool {
   @track.is_unchanged_at(time) and not (@stroke_start() <= time < @playhead)
 }
 
+// Whether this pass has no finished stroke, and has played none of an unfinished one.
+pub spec fn Recorder.is_unwritten(self) -> Bool {
+  @track.draft is none and @stroke_start() == @playhead
+}
+
 // Whether this pass has recorded a sample in touch or latch mode.
 pub spec fn Recorder.has_sample(self, sample: Sample) -> Bool {
   @track.has_sample(sample, @stroke_start()) or match @control {

@@ -31,6 +31,11 @@ fn Pass.check(self, after: Curve, reach: Int) {
   expect after.points.all(
     point => @written.has(point.time) or point.value == @before.value_at(point.time)
   )
+
+  // A new point is part of a stroke, or pins the old curve on the tick beside one.
+  expect after.points.all(
+    point => [-1, 0, 1].any(step => @written.has(point.time + step)) or @before.points.has(point)
+  )
 }
 
 test "every session keeps the rules" (

@@ -19,6 +19,7 @@ SPEC.md doesn't settle these. Each has the answer that the package gives today.
 ## Other rules
 - While stopped, a held control is heard but not written, and letting it go doesn't latch. If it's still held at the next play, writing starts there.
 - A pass that played no ticks writes nothing, not even a glide.
+- With no glide, a touch that ends on the tick where it began writes nothing.
 - Each pass records over what the last one wrote, and glides back to that.
 - A glide that would run past the last possible tick lands on that tick.
 - A touch cuts a glide short. In trim mode it takes over the offset that's left, so the value doesn't jump.

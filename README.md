@@ -67,7 +67,7 @@ A move takes well under a microsecond on average. Writing a finished stroke (whi
 proved.stet states the first three for a whole pass, whatever calls the host makes during it.
 
 - **What you perform is written.** In touch and latch mode, each value that you touch or move to, and that still overrides the curve when its tick is played, is on the curve that the pass leaves, within the tolerance that was set at the time. That's exact, and holds for any number of batches and strokes, and however the pass ends.
-- **The rest is left alone.** A pass only changes a tick that it played while `is_overriding()` was true, or that's in a stop's glide. At every other tick, in any mode, an old point is kept bit for bit, and a new one, such as a pin beside a stroke, has exactly the old curve's value. Between points, the curve runs along a piece of the old line, whose ends are both on that line.
+- **The rest is left alone.** A pass only changes a tick that it played while `is_overriding()` was true, or that's in a stop's glide. At every other tick, in any mode, an old point is kept bit for bit, and a new one, such as a pin beside a stroke, has exactly the old curve's value. Between points, the curve runs along a piece of the old line, whose ends are both on that line. A pass that overrides no tick makes no edit.
 - **Undo is exact.** The edit from a stop, a seek or a loop leads from the points before the pass to those after it. Its reverse always fits the result, and restores the points bit for bit. The recorder accepts an undo or a redo just when the edit fits, the control is out of use and the pass hasn't started to write.
 - A pass that ends in a seek or a loop adds no point outside the time that it played, except on the one tick at each side that pins the old curve. After a stop, that range runs on past the playhead by the length of a glide.
 - Only a touch starts an override. A release during playback latches in latch mode, and otherwise starts a glide of the chosen length, as `unlatch` does. Given a glide, the value doesn't jump at that moment. Whenever nothing overrides it, the live value is exactly that of `curve()`.

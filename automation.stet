@@ -73,6 +73,14 @@ fn Control.restarted_at(self, time: Time) -> Control {
   }
 }
 
+// Starts a glide from one time to another. A hold that would land where it began has overridden no
+// tick, so it's dropped.
+fn Control.let_go(take hold: Hold, curve: Curve, from: Time, to: Time) -> Control {
+  proved require hold.is_within(hold.start(), from) and from <= to
+
+  if hold.start() < to { :gliding(Glide.new(hold, curve, from, to)) } else { :reading }
+}
+
 pub type Recorder {
   pub readonly settings: Settings,
 
@@ -240,6 +248,7 @@ pub fn Recorder.advance(edit self, to: Time) fails Refusal {
 pub fn Recorder.seek(edit self, to: Time) -> Edit? {
   claim @start() == to and @playhead == to
   claim @is_overriding() == (old self).is_held()
+  claim if (old self).is_unwritten() { result is none }
   claim (old self).wrote_only_played(@curve().points)
   claim every time: Time {
     if (old self).has_spared(time) { @curve().follows((old self).curve(), time) }
@@ -261,6 +270,7 @@ pub fn Recorder.seek(edit self, to: Time) -> Edit? {
 pub fn Recorder.loop_to(edit self, start: Time) -> Edit? {
   claim @start() == start and @playhead == start
   claim @is_overriding() == ((old self).is_held() or (old self).is_latched())
+  claim if (old self).is_unwritten() { result is none }
   claim (old self).wrote_only_played(@curve().points)
   claim every time: Time {
     if (old self).has_spared(time) { @curve().follows((old self).curve(), time) }
@@ -350,7 +360,7 @@ pub fn Recorder.release(edit self) {
     // A nudge while stopped mustn't latch, and overwrite all that's played next.
     :held(_) if not @is_playing() => :reading
     :held(hold) if @settings.mode is :latch => :latched(hold)
-    :held(hold) => :gliding(Glide.new(hold, @curve(), @playhead, @landing()))
+    :held(hold) => Control.let_go(hold, @curve(), @playhead, @landing())
     other => other
   }
 }
@@ -361,7 +371,7 @@ pub fn Recorder.unlatch(edit self) {
   claim if @is_overriding() { identical(@value(), (old self).value()) }
 
   @control = match replace(edit @control, :reading) {
-    :latched(hold) => :gliding(Glide.new(hold, @curve(), @playhead, @landing()))
+    :latched(hold) => Control.let_go(hold, @curve(), @playhead, @landing())
     other => other
   }
 }
@@ -429,6 +439,7 @@ fn Recorder.closing_stroke(self) -> List<Point> {
   if (@pass_start else @playhead) == @playhead { return [] }
   match @control {
     :reading => []
+    :held(hold) | :latched(hold) if hold.start() == @landing() => []
     :held(hold) | :latched(hold) => hold.with_glide(@curve(), @playhead, @landing())
     :gliding(glide) => glide.stroke
   }

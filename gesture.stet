@@ -22,7 +22,7 @@ pub fn Gesture.restarted_at(self, time: Time) -> Gesture {
   Gesture.new(Point { time, value: @latest().value }, @smoothing, @tolerance)
 }
 
-pub spec fn Gesture.start(self) -> Int { @points[0].time }
+pub fn Gesture.start(self) -> Time { @points[0].time }
 
 pub spec fn Gesture.is_shaped_by(self, smoothing: Int, tolerance: F64) -> Bool {
   @smoothing == smoothing and identical(@tolerance, tolerance)

@@ -23,7 +23,7 @@ pub spec fn Hold.is_within(self, from: Int, to: Int) -> Bool {
   from <= @start() and @gesture.latest().time <= to
 }
 
-pub spec fn Hold.start(self) -> Int { @gesture.start() }
+pub fn Hold.start(self) -> Time { @gesture.start() }
 
 pub spec fn Hold.is_trim(self) -> Bool { @trim is not none }
 
@@ -100,6 +100,9 @@ pub fn Hold.through(self, time: Int) -> List<Point> {
 // fades out along the curve's shape, and any other glide is straight.
 pub fn Hold.with_glide(self, curve: Curve, from: Time, to: Time) -> List<Point> {
   proved require @is_within(@start(), from) and from <= to
+
+  // With no tick before the landing, the stroke would be a stray point on the old curve.
+  proved require @start() < to
   claim result.size > 0 and lies_in(result, @start(), to + 1)
   claim identical(result[result.size - 1], Point { time: to, value: curve.value_at(to) })
   claim every sample: Sample {
@@ -139,7 +142,7 @@ pub type Glide { pub readonly hold: Hold, from: Time, pub readonly stroke: List<
   }
 
 pub fn Glide.new(take hold: Hold, curve: Curve, from: Time, to: Time) -> Glide {
-  proved require hold.is_within(hold.start(), from) and from <= to
+  proved require hold.is_within(hold.start(), from) and from <= to and hold.start() < to
 
   stroke = hold.with_glide(curve, from, to)
   Glide { hold, from, stroke }

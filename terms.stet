@@ -17,9 +17,15 @@ pub spec fn Recorder.will_override(self, time: Int) -> Bool {
   }
 }
 
-// Whether the value is on its way back to the curve, and gets there after the chosen glide.
+// Whether the value is on its way back to the curve, and gets there after the chosen glide. If that
+// takes no time, it may be there already.
 pub spec fn Recorder.has_begun_glide(self) -> Bool {
-  @control is :gliding(glide) and glide.landing() == min(@playhead + @settings.glide, last_time)
+  landing = min(@playhead + @settings.glide, last_time)
+  match @control {
+    :reading => landing == @playhead
+    :held(_) | :latched(_) => false
+    :gliding(glide) => glide.landing() == landing
+  }
 }
 
 // Whether the control is out of use, and this pass hasn't started to write.

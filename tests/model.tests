@@ -22,7 +22,7 @@ type Tape {
   now: Int = -reach - tape_start,
   is_playing: Bool = false,
   has_played: Bool = false,
-  has_let_go: Bool = false,
+  has_written: Bool = false,
   is_held: Bool = false,
   is_latched: Bool = false,
   control: F64 = 0.0,
@@ -57,7 +57,7 @@ fn Tape.smooth(edit self) {
   }
 }
 
-fn Tape.is_in_use(self) -> Bool { @is_held or @is_latched or @has_let_go }
+fn Tape.is_overriding(self) -> Bool { @is_held or @is_latched or not @returning.is_empty() }
 
 fn Tape.keep_version(edit self) {
   @version += 1
@@ -81,6 +81,7 @@ fn Tape.perform(edit self, step: Step) {
     :play => @is_playing = true
     :advance(time) => while @now < time - tape_start {
       @values[@now] = @live()
+      if @is_overriding() { @has_written = true }
       if not @returning.is_empty() { @returning.remove(0) }
       @now += 1
       @has_played = true
@@ -90,7 +91,7 @@ fn Tape.perform(edit self, step: Step) {
       @moved_at = @now
       @earlier = none
       @has_played = false
-      @has_let_go = false
+      @has_written = false
       @returning = []
       if step is :seek(_) { @is_latched = false }
     }
@@ -125,12 +126,10 @@ fn Tape.perform(edit self, step: Step) {
     :release => if @is_held {
       @is_latched = @is_playing and @settings.mode is :latch
       if @is_playing and not @is_latched { @returning = @glide_from_here() }
-      @has_let_go = @is_playing
       @is_held = false
     }
     :unlatch => if @is_latched {
       @returning = @glide_from_here()
-      @has_let_go = true
       @is_latched = false
     }
     :configure(settings) => @settings = settings
@@ -155,7 +154,7 @@ test "the recorder agrees with a tape" (
   var tape = Tape { settings, values, versions: [values] }
   for _ in 0..Length.brief.steps {
     step = session.next_step()
-    if step is :undo | :redo and tape.is_in_use() {
+    if step is :undo | :redo and (tape.is_overriding() or tape.has_written) {
       expect session.perform(step) fails :recording
       continue
     }
@@ -164,6 +163,7 @@ test "the recorder agrees with a tape" (
     tape.perform(step)
     if change is not none { tape.keep_version() }
 
+    expect session.recorder.is_overriding() == tape.is_overriding()
     expect session.recorder.value().is_near(tape.live(), 1e-9)
     if step is :seek(_) | :loop_to(_) | :stop | :undo | :redo {
       for index, value in tape.values {

@@ -1,30 +1,36 @@
-// Checks that a stroke takes no longer when there's a large curve behind the playhead. If it did,
-// a pass of many strokes would get slower and slower.
+// Checks that no call during a pass takes longer when there's a large curve behind the playhead. If
+// one did, a pass of many strokes would get slower and slower.
 
-import automation { Curve, Point, Recorder, Settings }
+import automation { Curve, Mode, Point, Recorder, Settings }
+import random
 
 // Copying the large curve takes hundreds of times as long as a stroke, so this leaves plenty of
 // room for a busy machine.
 const allowed_ratio = 30
 
+// Makes any call that doesn't end the pass.
+fn make_call(edit recorder: Recorder, edit rng: random.Rng) {
+  match rng.below(8) {
+    0 | 1 => recorder.touch(rng.float())
+    2 => recorder.move(rng.float()) catch :not_held {}
+    3 | 4 => recorder.release()
+    5 => recorder.unlatch()
+    _ => recorder.advance(recorder.playhead + rng.below(4))
+  }
+
+  if not recorder.value().is_finite() { panic("the live value isn't finite") }
+}
+
 // Returns the time for the quickest of several rounds. That leaves out the first, in which the pass
 // copies the curve once.
-fn time_strokes(curve: Curve) -> Duration {
-  var recorder =
-    Recorder.new(curve, Settings { mode: :trim, glide: 500, smoothing: 2, tolerance: 0.01 })
+fn time_calls(curve: Curve, settings: Settings) -> Duration {
+  var recorder = Recorder.new(curve, settings), rng = random.new(1)
   recorder.play()
 
   var quickest = 1h
   for _ in 0..8 {
     began = Clock.monotonic()
-    for _ in 0..200 {
-      recorder.touch(0.0)
-      recorder.advance(recorder.playhead + 2)
-      recorder.move(1.0)
-      recorder.release()
-      recorder.advance(recorder.playhead + 8)
-    }
-
+    for _ in 0..2000 { make_call(edit recorder, edit rng) }
     quickest = min(quickest, Clock.monotonic() - began)
   }
 
@@ -35,10 +41,22 @@ fn curve_behind(size: Size) -> Curve {
   Curve.new(List.filled_by(size, i => Point { time: i - size, value: F64(i % 2) }))
 }
 
-fn main() {
-  small = time_strokes(curve_behind(2))
-  large = time_strokes(curve_behind(1_000_000))
-  if large > small * allowed_ratio {
-    panic("{large} after a large curve, but {small} after a small one")
+fn main() -> u8 {
+  small_curve = curve_behind(2)
+  large_curve = curve_behind(1_000_000)
+  var is_slow = false
+  for mode in Mode.all {
+    // With these, a touch comes after a glide, just as it lands, or while it's under way.
+    for glide in [0, 2, 500] {
+      settings = Settings { mode, glide, smoothing: 2, tolerance: 0.01 }
+      small = time_calls(small_curve, settings)
+      large = time_calls(large_curve, settings)
+      if large > small * allowed_ratio {
+        Log.line("{mode}, glide {glide}: {large} after a large curve, {small} after a small one")
+        is_slow = true
+      }
+    }
   }
+
+  if is_slow { 1 } else { 0 }
 }

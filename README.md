@@ -61,7 +61,7 @@ The three calls that end a pass return its `Edit`, or none if the curve didn't c
 
 A curve is points joined by straight lines, level beyond its ends, with at most one point at a tick. A jump is two points one tick apart, so choose ticks as fine as you'll ever read the curve. Times are within ±(2^62 − 1), and values are finite. Check a time from outside with `Time.of`.
 
-A move takes well under a microsecond on average. Writing a finished stroke (which `advance` does when a glide ends), ending a pass and `preview` take time in proportion to the curve: about 50 ms with three million points. They allocate, so keep the recorder off a hard real-time audio thread.
+A move takes well under a microsecond on average. Letting go takes time in proportion to the stroke. Writing a finished stroke, which `advance` does when a glide ends and `touch` does when it cuts one short, shifts the points that come after it, and the first in a pass copies the curve. That copy, ending a pass and `preview` take time in proportion to the curve: about 50 ms with three million points. They allocate, so keep the recorder off a hard real-time audio thread.
 
 ## What's proved
 proved.stet states the first three for a whole pass, whatever calls the host makes during it.
@@ -84,6 +84,7 @@ proved.stet states the first three for a whole pass, whatever calls the host mak
 - The value at every tick, in each mode: between samples, on a smoothed slope and during a glide. Generated sessions, with no thinning, are compared with a plain tape that has one value for each tick. They change the settings, undo, redo and play negative times.
 - That a trim plays back within the tolerance, and that values on a cut slope stay the same, both up to rounding. Generated sessions check this with thinning on, some of them over thousands of moves, and test/long_session.stet checks every tick of an hour.
 - That thinning drops the points that it can. Keeping them all would satisfy the proofs.
+- That no call in a pass, after its first stroke, slows down with the size of the curve behind the playhead. test/many_strokes.stet times this.
 - That values stay finite, and that how often you call `advance` makes no difference.
 
 At run time, the package checks only what it's given: a curve's points, the control's values, whether an edit fits and whether a call makes sense just then. It never relies on checking its own results.

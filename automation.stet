@@ -62,7 +62,8 @@ pub Refusal is Shown {
   }
 }
 
-// What decides the live value.
+// What decides the live value. A trim shares the track's curve, so drop a control that's finished
+// before writing its stroke, or the write will copy the whole curve.
 type Control = reading | held(Hold) | latched(Hold) | gliding(Glide)
 
 // Drops the unfinished stroke. Only a control that's held starts a new one.
@@ -258,10 +259,11 @@ pub fn Recorder.seek(edit self, to: Time) -> Edit? {
   claim if @is_overriding() and @settings.mode is not :trim { @has_sampled((old self).value()) }
   claim leads(result, (old self).curve().points, @curve().points)
 
-  @track.write(@played_stroke())
+  stroke = @played_stroke()
   if @is_playing() { @pass_start = to }
   @playhead = to
   @control = @control.restarted_at(to)
+  @track.write(stroke)
   @track.commit()
 }
 
@@ -311,9 +313,10 @@ pub fn Recorder.stop(edit self) -> Edit? {
   )
   claim leads(result, (old self).curve().points, @curve().points)
 
-  @track.write(@closing_stroke())
+  stroke = @closing_stroke()
   @pass_start = none
   @control = @control.restarted_at(@playhead)
+  @track.write(stroke)
   @track.commit()
 }
 
@@ -410,8 +413,10 @@ fn Recorder.start_hold(edit self, value: F64) fails Refusal {
   offset = @value() - @curve().value_at(@playhead)
   if @settings.mode is :trim and not is_safe_offset(offset) { fail :bad_value }
 
-  // This comes first, so that the curve under a trim includes it on the next lap.
-  @track.write(@played_stroke())
+  // The last stroke is written first, so that the curve under a trim includes it on the next lap.
+  stroke = @played_stroke()
+  @control = :reading
+  @track.write(stroke)
   @control = :held(match @settings.mode {
     :touch | :latch => Hold.absolute(@gesture_from(value))
     :trim => Hold.trimming(@gesture_from(offset), @track.current(), value)

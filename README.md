@@ -82,7 +82,7 @@ proved.stet states the first three for a whole pass, whatever calls the host mak
 
 ## What's only tested
 - The value at every tick, in each mode: between samples, on a smoothed slope and during a glide. Generated sessions, with no thinning, are compared with a plain tape that has one value for each tick. They change the settings, undo, redo and play negative times.
-- That a trim plays back within the tolerance, and that values on a cut slope stay the same, both up to rounding. Generated sessions check this with thinning on, some of them over thousands of moves, and test/long_session.stet checks every tick of an hour.
+- That a trim, and a tick between samples, play back within the tolerance of what was heard, unless smoothing has changed them, and that values on a cut slope stay the same, all up to rounding. Generated sessions check this with thinning on, some of them over thousands of moves, and test/long_session.stet checks every tick of an hour.
 - That thinning drops the points that it can. Keeping them all would satisfy the proofs.
 - That no call in a pass, after its first stroke, slows down with the size of the curve behind the playhead. test/many_strokes.stet times this.
 - That values stay finite, and that how often you call `advance` makes no difference.

@@ -16,6 +16,9 @@ type Pass {
 
   // The live value at each tick where the control was touched or moved, and how far off it may be.
   samples: Map<Int, (F64, F64)> = Map(),
+
+  // The same for every tick that was overridden as it played, unless smoothing may have changed it.
+  heard: Map<Int, (F64, F64)> = Map(),
 }
 
 fn Pass.check(self, after: Curve, reach: Int) {
@@ -23,6 +26,8 @@ fn Pass.check(self, after: Curve, reach: Int) {
     if not @written.has(time) {
       expect after.value_at(time).is_near(@before.value_at(time), rounding)
     } else if @samples.get(time) is some((value, allowed)) {
+      expect after.value_at(time).is_near(value, allowed)
+    } else if @heard.get(time) is some((value, allowed)) {
       expect after.value_at(time).is_near(value, allowed)
     }
   }
@@ -66,13 +71,19 @@ test "every session keeps the rules" (
         // Only adding a trim's offset may round a value out of the tolerance.
         extra = if recorder.settings.mode is :trim { rounding } else { 0.0 }
         pass.samples[recorder.playhead] = (recorder.value(), recorder.settings.tolerance + extra)
+        for time in recorder.playhead - recorder.settings.smoothing + 1..recorder.playhead {
+          _ = pass.heard.swap_remove(time)
+        }
       }
       :release | :unlatch => {
         if recorder.is_playing() and recorder.settings.glide > 0 {
           expect recorder.value() == earlier.value()
         }
       }
-      :advance(to) => pass.written.extend(overridden_ticks(earlier, to))
+      :advance(to) => for (time, value) in overridden_ticks(earlier, to) {
+        pass.written.add(time)
+        pass.heard[time] = (value, recorder.settings.tolerance + rounding)
+      }
       :stop | :seek(_) | :loop_to(_) => {
         if step is :stop {
           expect recorder.curve() == earlier.preview()
@@ -109,12 +120,13 @@ test "every session keeps the rules" (
   }
 }
 
-// Plays a copy of the recorder a tick at a time, and lists the ticks that it overrides.
-fn overridden_ticks(take recorder: Recorder, to: Int) -> List<Int> {
-  var ticks = List<Int>()
+// Plays a copy of the recorder a tick at a time, and lists each tick that it overrides, with the
+// live value there.
+fn overridden_ticks(take recorder: Recorder, to: Int) -> List<(Int, F64)> {
+  var ticks = List<(Int, F64)>()
   for time in recorder.playhead..to {
     recorder.advance(time)
-    if recorder.is_overriding() { ticks.push(time) }
+    if recorder.is_overriding() { ticks.push((time, recorder.value())) }
   }
 
   ticks

@@ -81,7 +81,7 @@ proved.stet states the first three for a whole pass, whatever calls the host mak
 - **A piece of a line can round differently from the whole line.** So on a slope that a stroke has cut, values between points may differ from the old ones in their last bits. That a line is straight is proved to within 1e-8, for values up to a million.
 
 ## What's only tested
-- The value at every tick, in each mode: between samples, on a smoothed slope and during a glide. Generated sessions, with no thinning, are compared with a plain tape that has one value for each tick. They change the settings, undo, redo and play negative times.
+- The value at every tick, in each mode: between samples, on a smoothed slope and during a glide. Generated sessions, with no thinning, are compared with a plain tape that has one value for each tick. They change the settings, undo, redo and play negative times. Another test has glides of any length, out to both ends of time.
 - That a trim, and a tick between samples, play back within the tolerance of what was heard, unless smoothing has changed them, and that values on a cut slope stay the same, all up to rounding. Generated sessions check this with thinning on, some of them over thousands of moves, and test/long_session.stet checks every tick of an hour.
 - That thinning drops the points that it can. Keeping them all would satisfy the proofs.
 - That no call in a pass, after its first stroke, slows down with the size of the curve behind the playhead. test/many_strokes.stet times this.

@@ -76,7 +76,7 @@ proved.stet states the first three for a whole pass, whatever calls the host mak
 - `Curve.new` accepts just the points that are finite and in order, and a curve's points stay in order. A refused call changes nothing, and no index or integer arithmetic in the package can panic.
 
 ### Where the proofs stop
-- **A trim's values are proved only as far as its stroke.** Thinning keeps each offset that it's given within the tolerance. The stroke has a point at every corner of the offsets and of the curve under them, and each point is the sum of the two. Working out the offsets, and playing them back from the finished curve, are only tested.
+- **A trim's values are proved only as far as its stroke.** A move's offset is the first one plus the distance from the touch, and is only refused beyond 1e290. Thinning keeps each offset within the tolerance. The stroke has a point at every corner of the offsets and of the curve under them, and each point is the sum of the two. Setting a trim up at the touch, and playing it back from the finished curve, are only tested.
 - **Tolerance is proved at the ticks that have a sample,** and not at those in between.
 - **A piece of a line can round differently from the whole line.** So on a slope that a stroke has cut, values between points may differ from the old ones in their last bits. That a line is straight is proved to within 1e-8, for values up to a million.
 

@@ -50,6 +50,13 @@ pub fn Hold.move(edit self, time: Time, value: F64) -> Bool {
   claim @start() == (old self).start()
   claim if result { @is_within(@start(), time) } else { identical(self, old self) }
 
+  // A trim follows the control by any amount up to its limit.
+  claim if @trim is some(trim) {
+    offset = trim.first_offset + (value - trim.touched_value)
+    result == (offset.abs() <= 1e290)
+      and (not result or identical(@gesture.latest(), Point { time, value: offset }))
+  }
+
   var level = value
   if @trim is some(trim) {
     level = trim.first_offset + (value - trim.touched_value)

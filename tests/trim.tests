@@ -66,6 +66,18 @@ test "a touch during a glide takes over the offset that's left" {
   expect recorder.value() == 69.0
 }
 
+test "a trim follows a move of any size up to its limit" {
+  distance = each(1.0, -1.0) * 10.0.powi(each(-300..290))
+  var recorder = Recorder.new(Curve.new([]), settings)
+  recorder.play()
+  recorder.touch(-distance)
+  recorder.move(distance)
+  expect recorder.value() == 2.0 * distance
+  recorder.advance(2)
+  _ = recorder.stop()
+  expect recorder.curve().value_at(1) == 2.0 * distance
+}
+
 test "a trim can't make a value infinite" {
   var recorder = raised(curve_of([(0, F64.max_value())]))
   expect recorder.move(F64.max_value()) fails :bad_value

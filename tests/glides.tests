@@ -22,9 +22,10 @@ test "a glide of any length has its shape, both live and on the curve" (
     Recorder.new(before, Settings { mode, glide: length, smoothing: 0, tolerance: 0.5 }, start)
   recorder.play()
   recorder.touch(0.0)
-  recorder.move(3.0)
+  recorder.move(1.0)
   let_go = start + held_for * spacing
   recorder.advance(let_go)
+  recorder.move(3.0)
   recorder.release()
   recorder.unlatch()
 

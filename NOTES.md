@@ -1,33 +1,51 @@
 # Notes
 
 ## Open questions
-SPEC.md doesn't settle these. Each has the answer that the package gives today.
+Each has the answer that the package gives today.
 
-- **May a stop glide over time that wasn't played?** Yes. That's how a latched pass gets back to the old curve, and SPEC.md forbids such a line only for a loop or a seek. Those two cut the glide off instead. So a stop near the end of a loop glides on past that end, which the recorder doesn't know in advance.
-- **Does a latch survive a jump?** It survives a loop, but not a seek, which would overwrite some other part of the timeline with no hand on the control.
-- **Does a trim that's held through a loop add up on each lap?** No. It stays an offset from the curve as it was when the control was touched, so holding it still doesn't raise the value on every lap. But a new touch trims all that was written before it. If it also takes over an offset from a glide, the next lap adds that offset to the earlier stroke, once.
-- **Should a trim stop at the ends of the control's range?** It doesn't, since SPEC.md gives values no range. The caller limits the value where it uses it.
-- **Do "unchanged" and "within the tolerance" allow for rounding?** Yes, by about 1e-15 of the nearby points' size, in two places. Values between the points of a slope that a stroke has cut can move by that much, which no list of points can avoid. A trim can also miss the tolerance, or step at the touch, by that much. Making its samples exact would mean keeping nearly all of them when the tolerance is 0.
+- **May a pass that has already written be given a range that leaves that writing out?** No. The ticket blocks a change of range only while the control overrides or waits, but this pass's edit would then change the curve outside the range, against rule 7. So such a range is refused until the pass ends. Clearing the range, or setting one that takes in all that the pass wrote, is accepted. The alternative is to apply rule 7 only to what's written after the range is set.
 
 ## Rules that must always hold
 1. Recording changes nothing outside the span that I wrote and its glide.
-2. Every value that I performed plays back within the tolerance that I chose.
+2. Every value that I performed plays back within the tolerance that I chose. With a punch range, those are the values that were heard.
 3. A loop or a seek never writes to time that I didn't play.
 4. Undoing a pass gives me back exactly the points that I had.
 5. Given a glide, the value doesn't jump when I let go, and it's back on the old curve when the glide ends.
 6. The preview is what I get if I stop now.
+7. While a punch range is set, no pass changes the curve outside it, whatever I do.
+8. Given a glide, the value doesn't jump where writing glides in at the start, or out at the punch-out.
 
 ## Other rules
-- While stopped, a held control is heard but not written, and letting it go doesn't latch. If it's still held at the next play, writing starts there.
+### Settled by the owner
+- A stop may glide over time that wasn't played, even past the end of a loop. A loop or a seek cuts the glide off instead.
+- A latch survives a loop, but not a seek. A punch range can end it sooner, as below.
+- A trim that's held through a loop doesn't add up. It stays an offset from the curve as it was at the touch. But a new touch trims all that was written before it. If it also takes over an offset from a glide, the next lap adds that offset to the earlier stroke, once.
+- A trim doesn't stop at the ends of the control's range. The caller limits the value where it uses it.
+- "Unchanged" and "within the tolerance" allow for rounding, by about 1e-15 of the nearby points' size, in two places. Values between the points of a slope that has been cut can move by that much. A trim can also miss the tolerance, or step at the touch, by that much.
+- The slope up to a move is written even if a seek, a loop or a release with no glide comes on the move's own tick.
+
+### The punch range
+- There's one range at most, from its start up to but not including its end. It must be longer than the glide, and a range or a change of glide that would break that is refused.
+- The punch-out is one glide before the end. During playback, the control takes effect from the start up to but not including the punch-out. At any other tick a held control waits: its touches and moves are remembered, but aren't heard or written, and don't cut a glide short. Letting it go never latches.
+- Waiting isn't overriding, though a glide may still override while the control waits. Either one blocks undo, redo, and changes of the settings or the range.
+- Writing that begins on the start glides in, however it begins there. The value runs straight from the curve's to the control's, and arrives one glide later. A move on the way aims the line afresh from the value that it has reached, to arrive on the same tick. A move on that very tick is heard at once. Smoothing doesn't reach back into this glide.
+- A release, an unlatch or a stop during the glide in glides back from the live value, even on the start itself. But a release in latch mode latches, and lets it finish.
+- In trim mode the offset glides in, from zero. It's measured from where the control was touched, even while waiting. A touch that waits takes over no offset from a glide, and trims as much of that glide as gets written.
+- At the punch-out, before any event on that tick, a held or latched control glides back and lands on the end, even if it's still gliding in. A held control then waits, and a latch is over. A loop to a tick where the control can't take effect also ends a latch.
+- With a glide of 0, both edges are steps.
+- The range doesn't limit undo or redo.
+
+### The rest
+- While stopped, a held control is heard anywhere but not written, and letting it go doesn't latch. If it's still held at the next play, writing starts there, unless it has to wait.
 - A pass that played no ticks writes nothing, not even a glide.
 - With no glide, a touch that ends on the tick where it began writes nothing.
 - Each pass records over what the last one wrote, and glides back to that.
 - A glide that would run past the last possible tick lands on that tick.
-- A touch cuts a glide short. In trim mode it takes over the offset that's left, so the value doesn't jump.
+- A touch that doesn't wait cuts a glide short. In trim mode it takes over the offset that's left, so the value doesn't jump.
 - A touch of a control that's held or latched is a move. A move with no touch is refused, and a release with no touch does nothing.
 - Of several values at one tick, the last is the recorded sample.
-- The live value follows each move at once. Smoothing shapes only what's recorded. The slope up to a move is written even if a seek, a loop or a release with no glide comes on the move's own tick.
+- The live value follows each move at once, unless the control is waiting or gliding in. Smoothing shapes only what's recorded.
 - A trim thins only its own offsets, so the old curve keeps every corner. An offset beyond 1e290 is refused, since it could make a value infinite.
 - Thinning works on 256 samples at a time, and may keep one spare point for each batch.
-- Undo and redo are refused while the control is overriding, or once the current pass has started to write. An edit is also refused if the points that it replaces, or their nearest neighbors, have changed.
+- Undo and redo are refused while the control is overriding or waiting, or once the current pass has started to write. An edit is also refused if the points that it replaces, or their nearest neighbors, have changed.
 - A curve with no points has its fallback value, which is 0 unless the caller gives another.

@@ -14,6 +14,7 @@ import ./curve as curves
 import ./gesture { Gesture }
 import ./hold { Glide, Hold, is_safe_offset }
 import ./points { last_time, same_outside, value_at }
+import ./punch as punches
 import ./thinning { is_close }
 import ./track { Track, leads }
 
@@ -24,6 +25,7 @@ pub type Curve = curves.Curve
 pub type BadCurve = curves.BadCurve
 pub type Edit = curves.Edit
 pub type StaleEdit = curves.StaleEdit
+pub type Punch = punches.Punch
 pub type Tolerance = thinning.Tolerance
 pub type Sample = thinning.Sample
 
@@ -46,7 +48,8 @@ pub data Settings {
   tolerance: Tolerance,
 }
 
-// Why a call was refused. A refused call changes nothing.
+// Why a call was refused. A refused call changes nothing. A host may match on every case, so a new
+// one would stop it from building.
 pub type Refusal = not_playing | backward | not_held | bad_value | recording
 
 pub Refusal is Shown {
@@ -55,7 +58,8 @@ pub Refusal is Shown {
       :not_playing => "the playhead can't advance while it's stopped"
       :backward => "the playhead can't advance to an earlier time"
       :not_held => "the control has to be touched before it's moved"
-      :bad_value => "the control's value isn't finite, or would trim by more than 1e290"
+      :bad_value =>
+        "a value isn't finite, a trim is over 1e290, or the punch range isn't longer than the glide"
       :recording =>
         "that can't be done while the control is in use or a pass has unfinished changes"
     }
@@ -85,6 +89,9 @@ fn Control.let_go(take hold: Hold, curve: Curve, from: Time, to: Time) -> Contro
 pub type Recorder {
   pub readonly settings: Settings,
 
+  // The only part of the timeline that recording may change, or none if it may change any.
+  pub readonly punch: Punch? = none,
+
   // The next tick to be played. Control events take effect at it.
   pub readonly playhead: Time,
 
@@ -94,6 +101,7 @@ pub type Recorder {
   control: Control = :reading,
 }
   claim @start() <= @playhead
+  claim if @punch is some(punch) { punch.end - punch.start > @settings.glide }
 
   // All that a pass has written, or has yet to write, is in the time that it played, or in a glide.
   claim if @track.draft is some(draft) {
@@ -113,6 +121,7 @@ pub type Recorder {
   // Every stroke, on every lap, is made with the settings, and only `configure` changes those.
   claim if @control is :held(hold) | :latched(hold) { @settings.shapes(hold) }
   claim every pub method except [configure] { identical(@settings, old @settings) }
+  claim every pub method except [set_punch] { @punch == old @punch }
 
   claim every pub method {
     if fails { identical(self, old self) }
@@ -163,6 +172,7 @@ pub type Recorder {
 // A new recorder is stopped.
 pub fn Recorder.new(take curve: Curve, settings: Settings, playhead: Time = 0) -> Recorder {
   claim identical(result.settings, settings) and identical(result.curve(), old curve)
+  claim result.punch is none
   claim result.playhead == playhead and not result.is_playing() and not result.is_overriding()
 
   Recorder { settings, playhead, track: Track.new(curve) }
@@ -401,11 +411,26 @@ pub fn Recorder.redo(edit self, change: Edit) fails Refusal | StaleEdit {
 
 // Changes the settings, between one use of the control and the next.
 pub fn Recorder.configure(edit self, settings: Settings) fails Refusal {
-  claim fails == (old self).is_overriding()
+  claim fails
+    == ((old self).is_overriding()
+      or (@punch is some(punch) and punch.end - punch.start <= settings.glide))
   claim if succeeds { identical(@settings, settings) }
 
   if @is_overriding() { fail :recording }
+  if @punch is some(punch) and not punch.outlasts(settings.glide) { fail :bad_value }
   @settings = settings
+}
+
+// Sets the punch range, or clears it if given none, between one use of the control and the next.
+pub fn Recorder.set_punch(edit self, punch: Punch?) fails Refusal {
+  claim fails
+    == ((old self).is_overriding()
+      or (punch is some(range) and range.end - range.start <= @settings.glide))
+  claim if succeeds { @punch == punch }
+
+  if @is_overriding() { fail :recording }
+  if punch is some(range) and not range.outlasts(@settings.glide) { fail :bad_value }
+  @punch = punch
 }
 
 // A trim takes over whatever is left of a glide, so that touching it never makes the value jump.

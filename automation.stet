@@ -421,16 +421,29 @@ pub fn Recorder.configure(edit self, settings: Settings) fails Refusal {
   @settings = settings
 }
 
-// Sets the punch range, or clears it if given none, between one use of the control and the next.
+// Sets the punch range, or clears it if given none, between one use of the control and the next. A
+// range has to take in all that the current pass has written, or its edit would reach outside.
 pub fn Recorder.set_punch(edit self, punch: Punch?) fails Refusal {
   claim fails
     == ((old self).is_overriding()
-      or (punch is some(range) and range.end - range.start <= @settings.glide))
+      or (punch is some(range)
+        and (range.end - range.start <= @settings.glide or not (old self).wrote_within(range))))
   claim if succeeds { @punch == punch }
 
   if @is_overriding() { fail :recording }
-  if punch is some(range) and not range.outlasts(@settings.glide) { fail :bad_value }
+  if punch is some(range) {
+    if not range.outlasts(@settings.glide) { fail :bad_value }
+    if not @wrote_within(range) { fail :recording }
+  }
+
   @punch = punch
+}
+
+// Whether a range takes in this pass's finished strokes, and any that has been let go.
+fn Recorder.wrote_within(self, punch: Punch) -> Bool {
+  if not @track.is_within(punch.start, punch.end) { return false }
+  :gliding(glide) = @control else return true
+  punch.start <= glide.hold.start() and glide.landing() <= punch.end
 }
 
 // A trim takes over whatever is left of a glide, so that touching it never makes the value jump.

@@ -1,7 +1,7 @@
 // A curve that collects a pass's strokes, and turns them into one edit.
 
 import ./curve { Curve, Edit, StaleEdit }
-import ./points { Point, Time, in_order, lies_in, same_outside, spans }
+import ./points { Point, Time, in_order, is_same, lies_in, same_outside, spans }
 import ./thinning { Sample, plays_back }
 
 // The curves are Frozen so that a trim can keep one without copying it.
@@ -11,6 +11,9 @@ pub type Track {
 
   // The same with this pass's finished strokes, if it has any.
   pub readonly draft: Frozen<Curve>?,
+
+  // The ticks that those strokes cover, from the first up to but not including the second.
+  written: (Int, Int)? = none,
 }
   claim if @draft is some(draft) { identical(draft.fallback, @committed.fallback) }
 
@@ -28,6 +31,12 @@ pub spec fn Track.has_sample(self, sample: Sample, until: Int) -> Bool {
 // Whether this pass's finished strokes have left a tick as it was.
 pub spec fn Track.is_unchanged_at(self, time: Time) -> Bool {
   @current().value.follows(@committed.value, time)
+}
+
+// Whether this pass's finished strokes are all from one time up to but not including another.
+pub fn Track.is_within(self, from: Int, to: Int) -> Bool {
+  (first, end) = @written else return true
+  from <= first and end <= to
 }
 
 pub fn Track.write(edit self, stroke: [Point]) {
@@ -64,6 +73,13 @@ pub fn Track.write(edit self, stroke: [Point]) {
   var draft = @draft.take() else @committed
   draft.edit_value(curve => curve.overwrite(stroke, @committed.value))
   @draft = draft
+
+  // A glide's last point is back on the curve, so it may be on the tick after a punch range.
+  last = stroke[stroke.size - 1]
+  has_landed = is_same(last, Point { ..last, value: @committed.value_at(last.time) })
+  end = if has_landed { last.time } else { last.time + 1 }
+  (from, to) = @written else (stroke[0].time, end)
+  @written = (min(from, stroke[0].time), max(to, end))
 }
 
 // Ends the pass, and returns its edit if it changed the curve.
@@ -71,6 +87,7 @@ pub fn Track.commit(edit self) -> Edit? {
   claim @draft is none and identical(@committed.points, (old self).current().points)
   claim leads(result, old @committed.points, @committed.points)
 
+  @written = none
   draft = try @draft.take()
   before = replace(edit @committed, draft)
   Edit.between(before.value, @committed.value)

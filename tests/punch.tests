@@ -43,3 +43,23 @@ test "the range can't change while the control or its glide overrides the curve"
   expect recorder.set_punch(none) fails :recording
   expect recorder.set_punch(Punch { start: 0, end: 3000 }) fails :recording
 }
+
+test "a new range has to take in all that the pass has written" {
+  var recorder = Recorder.new(level(), settings)
+  recorder.play()
+  for start in [1000, 1700] {
+    recorder.advance(start)
+    recorder.touch(0.9)
+    recorder.advance(start + 200)
+    recorder.release()
+  }
+
+  recorder.advance(each(2000, 2500))
+  expect recorder.set_punch(Punch { start: 1001, end: 2000 }) fails :recording
+  expect recorder.set_punch(Punch { start: 1000, end: 1999 }) fails :recording
+  recorder.set_punch(chorus)
+  recorder.set_punch(none)
+
+  expect recorder.loop_to(0) is not none
+  recorder.set_punch(Punch { start: 3000, end: 4000 })
+}

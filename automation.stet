@@ -12,7 +12,7 @@ must only panic explicitly
 
 import ./curve as curves
 import ./gesture { Gesture }
-import ./hold { Glide, Hold, is_safe_offset }
+import ./hold { Glide, Hand, Hold, is_safe_offset }
 import ./points { last_time, same_outside, value_at }
 import ./punch as punches
 import ./thinning { is_close }
@@ -70,14 +70,6 @@ pub Refusal is Shown {
 // before writing its stroke, or the write will copy the whole curve.
 type Control = reading | held(Hold) | latched(Hold) | gliding(Glide)
 
-// Drops the unfinished stroke. Only a control that's held starts a new one.
-fn Control.restarted_at(self, time: Time) -> Control {
-  match self {
-    :held(hold) => :held(hold.restarted_at(time))
-    :reading | :latched(_) | :gliding(_) => :reading
-  }
-}
-
 // Starts a glide from one time to another. A hold that would land where it began has overridden no
 // tick, so it's dropped.
 fn Control.let_go(take hold: Hold, curve: Curve, from: Time, to: Time) -> Control {
@@ -99,6 +91,9 @@ pub type Recorder {
   pass_start: Time? = none,
   track: Track,
   control: Control = :reading,
+
+  // A control that's held where it can't take effect. The last stroke may still be gliding back.
+  waiting: Hand? = none,
 }
   claim @start() <= @playhead
   claim if @punch is some(punch) { punch.end - punch.start > @settings.glide }
@@ -208,13 +203,20 @@ pub fn Recorder.is_overriding(self) -> Bool {
   }
 }
 
+// Whether the control is held where the punch range keeps it from taking effect.
+pub fn Recorder.is_waiting(self) -> Bool { @waiting is not none }
+
 pub fn Recorder.is_playing(self) -> Bool { @pass_start is not none }
 
 // Starts a pass at the playhead, unless one is under way.
 pub fn Recorder.play(edit self) {
   claim @is_playing()
 
-  if not @is_playing() { @pass_start = @playhead }
+  if @is_playing() { return }
+  hand = @hand()
+  @control = :reading
+  @pass_start = @playhead
+  @resume(hand)
 }
 
 // Plays the ticks from the playhead up to, but not including, a time. How playback is divided into
@@ -246,6 +248,11 @@ pub fn Recorder.advance(edit self, to: Time) fails Refusal {
   if not @is_playing() { fail :not_playing }
   if to < @playhead { fail :backward }
 
+  if @punch is some(punch) {
+    if @playhead < punch.start <= to { @punch_in(punch) }
+    if punch.out(@settings.glide) <= to { @punch_out(punch) }
+  }
+
   @playhead = to
   match replace(edit @control, :reading) {
     :gliding(glide) if glide.landing() < to => @track.write(glide.into_stroke())
@@ -255,7 +262,7 @@ pub fn Recorder.advance(edit self, to: Time) fails Refusal {
 
 // Jumps to a time. If playing, that ends the pass and starts another, and returns the edit if the
 // pass changed the curve. Nothing is written past the last tick that was played, so a glide is cut
-// off. A held control goes on writing from the new time.
+// off. A held control goes on writing from the new time, or waits there.
 pub fn Recorder.seek(edit self, to: Time) -> Edit? {
   claim @start() == to and @playhead == to
   claim @is_overriding() == (old self).is_held()
@@ -269,16 +276,11 @@ pub fn Recorder.seek(edit self, to: Time) -> Edit? {
   claim if @is_overriding() and @settings.mode is not :trim { @has_sampled((old self).value()) }
   claim leads(result, (old self).curve().points, @curve().points)
 
-  stroke = @played_stroke()
-  if @is_playing() { @pass_start = to }
-  @playhead = to
-  @control = @control.restarted_at(to)
-  @track.write(stroke)
-  @track.commit()
+  @end_pass(@played_stroke(), to, is_playing: @is_playing())
 }
 
-// Jumps like a seek, but a latch carries on. Call it after advancing to the loop's end, which is
-// the first tick outside the loop.
+// Jumps like a seek, but a latch carries on if it can take effect there. Call it after advancing to
+// the loop's end, which is the first tick outside the loop.
 pub fn Recorder.loop_to(edit self, start: Time) -> Edit? {
   claim @start() == start and @playhead == start
   claim @is_overriding() == ((old self).is_held() or (old self).is_latched())
@@ -295,7 +297,7 @@ pub fn Recorder.loop_to(edit self, start: Time) -> Edit? {
   :latched(hold) = @control else return @seek(start)
   carried = hold.restarted_at(start)
   change = @seek(start)
-  @control = :latched(carried)
+  if @can_take_effect() { @control = :latched(carried) }
   change
 }
 
@@ -323,11 +325,7 @@ pub fn Recorder.stop(edit self) -> Edit? {
   )
   claim leads(result, (old self).curve().points, @curve().points)
 
-  stroke = @closing_stroke()
-  @pass_start = none
-  @control = @control.restarted_at(@playhead)
-  @track.write(stroke)
-  @track.commit()
+  @end_pass(@closing_stroke(), @playhead, is_playing: false)
 }
 
 // Takes hold of the control, which is at this value. If it's held or latched, this is a move.
@@ -338,6 +336,7 @@ pub fn Recorder.touch(edit self, value: F64) fails Refusal {
   }
 
   if not value.is_finite() { fail :bad_value }
+  if @is_waiting() { return @move(value) }
 
   :held(hold) | :latched(hold) = edit @control else return @start_hold(value)
   if not hold.move(@playhead, value) { fail :bad_value }
@@ -351,6 +350,11 @@ pub fn Recorder.move(edit self, value: F64) fails Refusal {
   }
 
   if not value.is_finite() { fail :bad_value }
+  if edit @waiting is some(hand) {
+    if not hand.move(value) { fail :bad_value }
+    return
+  }
+
   :held(hold) = edit @control else fail :not_held
   if not hold.move(@playhead, value) { fail :bad_value }
 }
@@ -369,6 +373,7 @@ pub fn Recorder.release(edit self) {
 
   claim if @is_overriding() { identical(@value(), (old self).value()) }
 
+  @waiting = none
   @control = match replace(edit @control, :reading) {
     // A nudge while stopped mustn't latch, and overwrite all that's played next.
     :held(_) if not @is_playing() => :reading
@@ -405,7 +410,10 @@ pub fn Recorder.redo(edit self, change: Edit) fails Refusal | StaleEdit {
   claim if succeeds { change.turns((old self).curve().points, @curve().points) }
 
   // The pass's own edit would put back the points that this one replaces.
-  if @control is not :reading or @track.draft is not none { fail Refusal.recording }
+  if @control is not :reading or @is_waiting() or @track.draft is not none {
+    fail Refusal.recording
+  }
+
   @track.apply(change)
 }
 
@@ -416,7 +424,7 @@ pub fn Recorder.configure(edit self, settings: Settings) fails Refusal {
       or (@punch is some(punch) and punch.end - punch.start <= settings.glide))
   claim if succeeds { identical(@settings, settings) }
 
-  if @is_overriding() { fail :recording }
+  if @is_in_use() { fail :recording }
   if @punch is some(punch) and not punch.outlasts(settings.glide) { fail :bad_value }
   @settings = settings
 }
@@ -430,13 +438,68 @@ pub fn Recorder.set_punch(edit self, punch: Punch?) fails Refusal {
         and (range.end - range.start <= @settings.glide or not (old self).wrote_within(range))))
   claim if succeeds { @punch == punch }
 
-  if @is_overriding() { fail :recording }
+  if @is_in_use() { fail :recording }
   if punch is some(range) {
     if not range.outlasts(@settings.glide) { fail :bad_value }
     if not @wrote_within(range) { fail :recording }
   }
 
   @punch = punch
+}
+
+fn Recorder.is_in_use(self) -> Bool { @is_overriding() or @is_waiting() }
+
+// Whether a control that's held at the playhead is heard. While stopped, it's heard anywhere.
+fn Recorder.can_take_effect(self) -> Bool {
+  punch = @punch else return true
+  not @is_playing() or punch.start <= @playhead < punch.out(@settings.glide)
+}
+
+// Returns the control if it's held, whether or not it's waiting.
+fn Recorder.hand(self) -> Hand? {
+  if @control is :held(hold) { Hand.new(hold) } else { @waiting }
+}
+
+// Has a control that's still held begin a stroke at the playhead, or wait there.
+fn Recorder.resume(edit self, take held: Hand?) {
+  hand = held else return
+  if @can_take_effect() {
+    @control = :held(hand.hold_at(@playhead, @track.current()))
+  } else {
+    @waiting = hand
+  }
+}
+
+// Plays on to the start of the range, where a waiting control takes effect.
+fn Recorder.punch_in(edit self, punch: Punch) {
+  hand = @waiting.take()
+  @playhead = punch.start
+  @resume(hand)
+}
+
+// Plays a held or latched control on to the punch-out, and starts its glide to the end.
+fn Recorder.punch_out(edit self, punch: Punch) {
+  @waiting = @hand()
+  @control = match replace(edit @control, :reading) {
+    :held(hold) | :latched(hold) => {
+      @playhead = punch.out(@settings.glide)
+      Control.let_go(hold, @curve(), @playhead, punch.end)
+    }
+    other => other
+  }
+}
+
+// Writes the pass's last stroke, puts the playhead at a time, and returns the pass's edit.
+fn Recorder.end_pass(edit self, stroke: [Point], to: Time, is_playing: Bool) -> Edit? {
+  hand = @hand()
+  @control = :reading
+  @waiting = none
+  @pass_start = if is_playing { to } else { none }
+  @playhead = to
+  @track.write(stroke)
+  change = @track.commit()
+  @resume(hand)
+  change
 }
 
 // Whether a range takes in this pass's finished strokes, and any that has been let go.
@@ -448,6 +511,11 @@ fn Recorder.wrote_within(self, punch: Punch) -> Bool {
 
 // A trim takes over whatever is left of a glide, so that touching it never makes the value jump.
 fn Recorder.start_hold(edit self, value: F64) fails Refusal {
+  if not @can_take_effect() {
+    @waiting = Hand.new(@new_hold(value, 0.0, @track.committed), needs_curve: true)
+    return
+  }
+
   offset = @value() - @curve().value_at(@playhead)
   if @settings.mode is :trim and not is_safe_offset(offset) { fail :bad_value }
 
@@ -455,10 +523,15 @@ fn Recorder.start_hold(edit self, value: F64) fails Refusal {
   stroke = @played_stroke()
   @control = :reading
   @track.write(stroke)
-  @control = :held(match @settings.mode {
+  @control = :held(@new_hold(value, offset, @track.current()))
+}
+
+// Only a trim uses the offset and the curve.
+fn Recorder.new_hold(self, value: F64, offset: F64, curve: Frozen<Curve>) -> Hold {
+  match @settings.mode {
     :touch | :latch => Hold.absolute(@gesture_from(value))
-    :trim => Hold.trimming(@gesture_from(offset), @track.current(), value)
-  })
+    :trim => Hold.trimming(@gesture_from(offset), curve, value)
+  }
 }
 
 fn Recorder.gesture_from(self, value: F64) -> Gesture {

@@ -136,6 +136,27 @@ pub fn Hold.with_glide(self, curve: Curve, from: Time, to: Time) -> List<Point> 
   stroke
 }
 
+// A control that's held between one stroke and the next. Its hold has only the last move.
+//
+// A trim that was touched while waiting doesn't have its curve yet. The glide before it may still
+// be under way, and a jump may cut that off.
+pub type Hand { pub readonly hold: Hold, needs_curve: Bool }
+  claim @hold.is_within(@hold.start(), @hold.start())
+
+pub fn Hand.new(hold: Hold, needs_curve: Bool = false) -> Hand {
+  Hand { hold: hold.restarted_at(hold.start()), needs_curve }
+}
+
+// Remembers the control's new value, unless `Hold.move` would refuse it.
+pub fn Hand.move(edit self, value: F64) -> Bool { @hold.move(@hold.start(), value) }
+
+// Returns the hold for a stroke that begins at a time, given the curve with all that's written.
+pub fn Hand.hold_at(self, time: Time, curve: Frozen<Curve>) -> Hold {
+  var hold = @hold.restarted_at(time)
+  if @needs_curve and edit hold.trim is some(trim) { trim.reference = curve }
+  hold
+}
+
 // A hold that has been let go, and its stroke with the glide back. The stroke isn't written until
 // the glide is over, since a touch or a jump may cut it short.
 pub type Glide { pub readonly hold: Hold, from: Time, pub readonly stroke: List<Point> }

@@ -14,6 +14,24 @@ fn punched(chosen: Settings = settings, punch: Punch = chorus, curve: Curve = le
   recorder
 }
 
+// Expects the same value as a curve with these points, at every tick of the song.
+fn expect_shape(curve: Curve, pairs: [(Int, F64)]) {
+  expected = curve_of(pairs)
+  for time in -10..=3010 {
+    expect curve.value_at(time).is_near(expected.value_at(time), 1e-12)
+  }
+}
+
+fn touch_at(edit recorder: Recorder, time: Int, value: F64) {
+  recorder.advance(time)
+  recorder.touch(value)
+}
+
+fn release_at(edit recorder: Recorder, time: Int) {
+  recorder.advance(time)
+  recorder.release()
+}
+
 test "a range can be set, read and cleared" {
   expect Recorder.new(level(), settings).punch is none
   var recorder = punched()
@@ -62,4 +80,132 @@ test "a new range has to take in all that the pass has written" {
 
   expect recorder.loop_to(0) is not none
   recorder.set_punch(Punch { start: 3000, end: 4000 })
+}
+
+test "a latch ends at the punch-out, so the next lap plays the ride back" {
+  var recorder = punched(Settings { ..settings, mode: :latch })
+  _ = recorder.seek(1000)
+  touch_at(edit recorder, 1200, 0.8)
+  recorder.advance(1500)
+  recorder.move(0.6)
+  release_at(edit recorder, each(1600, 1950))
+  recorder.advance(2000)
+  expect recorder.loop_to(1000) is not none
+  expect_shape(recorder.curve(), [
+    (1199, 0.5),
+    (1200, 0.8),
+    (1499, 0.8),
+    (1500, 0.6),
+    (1900, 0.6),
+    (2000, 0.5),
+  ])
+
+  for time in 1000..=2000 {
+    recorder.advance(time)
+    expect recorder.value() == recorder.curve().value_at(time)
+  }
+
+  expect recorder.loop_to(1000) is none
+}
+
+test "a latch only survives a loop from and to ticks where it takes effect" {
+  (from, to, survives) = each(
+    (1899, 1000, true),
+    (1899, 1899, true),
+    (1899, 999, false),
+    (1899, 1900, false),
+    (1900, 1000, false),
+  )
+
+  var recorder = punched(Settings { ..settings, mode: :latch })
+  touch_at(edit recorder, 1200, 0.8)
+  recorder.release()
+  recorder.advance(from)
+  _ = recorder.loop_to(to)
+  expect recorder.is_overriding() == survives and not recorder.is_waiting()
+}
+
+test "a touch that waits doesn't cut a glide short" {
+  var recorder = punched()
+  touch_at(edit recorder, 1500, 0.9)
+  release_at(edit recorder, 1880)
+  touch_at(edit recorder, 1930, 0.1)
+  expect recorder.is_waiting() and recorder.value().is_near(0.7, 1e-12)
+  recorder.advance(1950)
+  preview = recorder.preview()
+  _ = recorder.stop()
+  expect recorder.curve() == preview
+  expect_shape(preview, [(1499, 0.5), (1500, 0.9), (1880, 0.9), (1980, 0.5)])
+
+  // While stopped, it's heard anywhere.
+  expect recorder.value() == 0.1 and not recorder.is_waiting()
+  recorder.play()
+  expect recorder.is_waiting() and not recorder.is_overriding()
+}
+
+test "a waiting control blocks changes, and doesn't latch" {
+  var recorder = punched(Settings { ..settings, mode: :latch })
+  touch_at(edit recorder, 200, 0.9)
+  recorder.advance(500)
+  expect recorder.is_waiting() and not recorder.is_overriding()
+  expect recorder.set_punch(none) fails :recording
+  expect recorder.configure(settings) fails :recording
+  release_at(edit recorder, 800)
+  recorder.advance(900)
+
+  var other = copy recorder
+  other.set_punch(none)
+  other.configure(settings)
+
+  recorder.advance(3000)
+  expect recorder.stop() is none
+}
+
+test "a waiting control blocks undo and redo" {
+  var recorder = punched()
+  touch_at(edit recorder, 1500, 0.9)
+  recorder.advance(1600)
+  change = recorder.seek(0) else panic("no edit")
+  expect recorder.undo(change) fails :recording
+  recorder.release()
+  recorder.undo(change)
+  recorder.touch(0.9)
+  expect recorder.redo(change) fails :recording
+}
+
+test "a seek into the range writes at once, and a seek past the punch-out waits" {
+  var recorder = punched()
+  recorder.touch(0.9)
+  recorder.advance(500)
+  expect recorder.seek(1500) is none
+  recorder.advance(1600)
+  expect recorder.seek(1950) is not none
+  recorder.advance(2500)
+  expect recorder.stop() is none
+  expect_shape(recorder.curve(), [(1499, 0.5), (1500, 0.9), (1599, 0.9), (1600, 0.5)])
+}
+
+test "with no glide, both edges are steps" {
+  var recorder = punched(Settings { ..settings, glide: 0 })
+  touch_at(edit recorder, 500, 0.9)
+  release_at(edit recorder, 3000)
+  _ = recorder.stop()
+  expect_shape(recorder.curve(), [(999, 0.5), (1000, 0.9), (1999, 0.9), (2000, 0.5)])
+}
+
+test "a trim that's touched while waiting trims the glide before it, as far as that was written" {
+  (loop_end, under) = each((1900, 0.5), (1930, 0.6), (3000, 0.6))
+  var recorder = punched(Settings { ..settings, mode: :trim })
+  touch_at(edit recorder, 1500, 0.0)
+  recorder.move(0.2)
+  release_at(edit recorder, 1850)
+  touch_at(edit recorder, 1900, 3.0)
+  recorder.move(4.0)
+  expect recorder.move(1e300) fails :bad_value
+  recorder.advance(loop_end)
+  _ = recorder.loop_to(0)
+  for (time, value) in [(1400, 1.5), (1600, 1.7), (1875, 1.65), (1900, under + 1.0)] {
+    recorder.advance(time)
+    expect recorder.value().is_near(value, 1e-12)
+  }
 }

@@ -297,7 +297,7 @@ pub fn Recorder.loop_to(edit self, start: Time) -> Edit? {
   :latched(hold) = @control else return @seek(start)
   carried = hold.restarted_at(start)
   change = @seek(start)
-  if @can_take_effect() { @control = :latched(carried) }
+  if @can_take_effect() { @control = :latched(@begun(carried)) }
   change
 }
 
@@ -464,10 +464,21 @@ fn Recorder.hand(self) -> Hand? {
 fn Recorder.resume(edit self, take held: Hand?) {
   hand = held else return
   if @can_take_effect() {
-    @control = :held(hand.hold_at(@playhead, @track.current()))
+    @control = :held(@begun(hand.hold_at(@playhead, @track.current())))
   } else {
     @waiting = hand
   }
+}
+
+// Every stroke begins here. One that begins on the start of the range glides in.
+fn Recorder.begun(self, take hold: Hold) -> Hold {
+  proved require hold.start() == @playhead
+
+  if @would_glide_in() { hold.gliding_in(@curve(), @landing()) } else { hold }
+}
+
+fn Recorder.would_glide_in(self) -> Bool {
+  @punch is some(punch) and @playhead == punch.start and @is_playing() and @settings.glide > 0
 }
 
 // Plays on to the start of the range, where a waiting control takes effect.
@@ -523,7 +534,7 @@ fn Recorder.start_hold(edit self, value: F64) fails Refusal {
   stroke = @played_stroke()
   @control = :reading
   @track.write(stroke)
-  @control = :held(@new_hold(value, offset, @track.current()))
+  @control = :held(@begun(@new_hold(value, offset, @track.current())))
 }
 
 // Only a trim uses the offset and the curve.

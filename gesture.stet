@@ -1,6 +1,6 @@
 // The record of a control's moves, from a touch onward.
 
-import ./points { Point, Ticks, Time, has_point, in_order, last_time, lies_in, through }
+import ./points { Point, Ticks, Time, has_point, in_order, last_time, lies_in, on_line, through }
 import ./thinning { Sample, Tolerance, plays_back, thin }
 
 // Samples are thinned this many at a time, so that a long gesture needs little memory and no long
@@ -9,17 +9,34 @@ const batch_size = 256
 
 // The points before `fresh` have been thinned. The rest are samples as they came, and are thinned
 // only once, since errors would add up.
-pub type Gesture { points: List<Point>, fresh: Size, smoothing: Ticks, tolerance: Tolerance }
-  where fresh < points.size
+pub type Gesture {
+  points: List<Point>,
+  fresh: Size,
+  smoothing: Ticks,
+  tolerance: Tolerance,
+
+  // While gliding in, the control's value and the tick where the line from the last sample gets
+  // there.
+  pub readonly aim: Point? = none,
+} where fresh < points.size
   claim in_order(@points) and (@fresh == 0 or @fresh < @points.size - 1)
+  claim if @aim is some(aim) { @latest().time < aim.time }
 
 pub fn Gesture.new(first: Point, smoothing: Ticks, tolerance: Tolerance) -> Gesture {
   Gesture { points: [first], fresh: 0, smoothing, tolerance }
 }
 
-// Returns a new gesture that starts at a time, with this one's last value.
+// Returns a new gesture that starts at a time, with the control's last value.
 pub fn Gesture.restarted_at(self, time: Time) -> Gesture {
-  Gesture.new(Point { time, value: @latest().value }, @smoothing, @tolerance)
+  Gesture.new(Point { time, value: @level() }, @smoothing, @tolerance)
+}
+
+// Returns a new gesture that glides from a point to the control's last value.
+pub fn Gesture.gliding_in(self, first: Point, arrival: Time) -> Gesture {
+  proved require first.time < arrival
+
+  aim = Point { time: arrival, value: @level() }
+  Gesture { ..Gesture.new(first, @smoothing, @tolerance), aim }
 }
 
 pub fn Gesture.start(self) -> Time { @points[0].time }
@@ -38,9 +55,43 @@ pub spec fn Gesture.has_sample(self, sample: Sample) -> Bool {
 // Returns the last sample.
 pub fn Gesture.latest(self) -> Point { @points[@points.size - 1] }
 
+// Returns the control's last value.
+pub fn Gesture.level(self) -> F64 { (@aim else @latest()).value }
+
+// Returns the value at the last sample or after it.
+pub fn Gesture.value_at(self, time: Time) -> F64 {
+  if @aim is some(aim) and time < aim.time {
+    return if time == @latest().time { @latest().value } else { on_line(@latest(), aim, time) }
+  }
+
+  @level()
+}
+
 // Records a move. Of several at one tick, the last counts.
-pub fn Gesture.add(edit self, sample: Point) {
-  require sample.time >= @latest().time
+pub fn Gesture.add(edit self, move: Point) {
+  require move.time >= @latest().time
+
+  if @aim is some(aim) {
+    // The glide so far is recorded as it was heard, so that neither a move on the tick of its
+    // arrival nor the smoothing of a later one can bend it.
+    is_on_the_way = move.time < aim.time
+    time = if is_on_the_way { move.time } else { min(aim.time, move.time - 1) }
+    reached = Point { time, value: @value_at(time) }
+    @aim = none
+    @record(reached, slope_start: @latest().time)
+    if is_on_the_way {
+      @aim = Point { ..aim, value: move.value }
+      return
+    }
+  }
+
+  @record(move, slope_start: move.time - max(@smoothing, 1))
+}
+
+// Adds a sample, with a slope that leads up to it from no earlier than a time.
+fn Gesture.record(edit self, sample: Point, slope_start: Int) {
+  proved require @aim is none and @latest().time <= sample.time
+  proved require slope_start < sample.time or slope_start <= @latest().time
   claim @start() == (old self).start() and identical(@latest(), sample)
   claim @is_shaped_by(old @smoothing, old @tolerance)
 
@@ -51,7 +102,6 @@ pub fn Gesture.add(edit self, sample: Point) {
   }
 
   // The value before the move is held until its slope begins.
-  spec slope_start = sample.time - max(old @smoothing, 1)
   claim if slope_start > (old self).latest().time {
     @has_sample(Sample {
       point: Point { ..(old self).latest(), time: slope_start },
@@ -72,9 +122,8 @@ pub fn Gesture.add(edit self, sample: Point) {
 
   // A control that's at rest sends nothing, so a pause has to be drawn as level, and not as a slow
   // slope toward the next move.
-  rest_end = sample.time - max(@smoothing, 1)
-  if rest_end > previous.time {
-    @points.push(Point { time: rest_end, value: previous.value })
+  if slope_start > previous.time {
+    @points.push(Point { time: slope_start, value: previous.value })
   }
 
   @points.push(sample)
@@ -93,5 +142,11 @@ pub fn Gesture.through(self, time: Int) -> List<Point> {
   // The last value is held to the end.
   claim if time >= @latest().time { identical(result.last(), Point { ..@latest(), time }) }
 
-  @points[..@fresh] + thin(through(@points[@fresh..], time), @tolerance)
+  samples = if @aim is some(aim) {
+    through(@points[@fresh..] + [aim], time)
+  } else {
+    through(@points[@fresh..], time)
+  }
+
+  @points[..@fresh] + thin(samples, @tolerance)
 }

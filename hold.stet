@@ -72,9 +72,17 @@ pub fn Hold.restarted_at(self, time: Time) -> Hold {
   Hold { gesture: @gesture.restarted_at(time), trim: @trim }
 }
 
+// Returns the same hold, but gliding in from the curve at its start. A trim's offset starts from 0.
+pub fn Hold.gliding_in(self, curve: Curve, arrival: Time) -> Hold {
+  proved require @start() < arrival
+
+  value = if @trim is none { curve.value_at(@start()) } else { 0.0 }
+  Hold { gesture: @gesture.gliding_in(Point { time: @start(), value }, arrival), trim: @trim }
+}
+
 // Returns the value at a time after the last move.
 pub fn Hold.value_at(self, time: Time) -> F64 {
-  level = @gesture.latest().value
+  level = @gesture.value_at(time)
   if @trim is some(trim) { trim.reference.value_at(time) + level } else { level }
 }
 

@@ -14,6 +14,15 @@ fn punched(chosen: Settings = settings, punch: Punch = chorus, curve: Curve = le
   recorder
 }
 
+// Plays on a tick at a time, and expects to hear a curve with these points.
+fn expect_heard(edit recorder: Recorder, to: Int, pairs: [(Int, F64)]) {
+  expected = curve_of(pairs)
+  for time in recorder.playhead..=to {
+    recorder.advance(time)
+    expect recorder.value().is_near(expected.value_at(time), 1e-12)
+  }
+}
+
 // Expects the same value as a curve with these points, at every tick of the song.
 fn expect_shape(curve: Curve, pairs: [(Int, F64)]) {
   expected = curve_of(pairs)
@@ -208,4 +217,116 @@ test "a trim that's touched while waiting trims the glide before it, as far as t
     recorder.advance(time)
     expect recorder.value().is_near(value, 1e-12)
   }
+}
+
+test "a control that's held across the range glides in and out" {
+  (end, shape) = each(
+    (2000, [(1000, 0.5), (1100, 0.9), (1900, 0.9), (2000, 0.5)].list()),
+    (1150, [(1000, 0.5), (1050, 0.7), (1150, 0.5)].list()),
+  )
+
+  var recorder = punched(settings, Punch { start: 1000, end })
+  touch_at(edit recorder, 500, 0.9)
+  expect recorder.is_waiting() and recorder.value() == 0.5
+  if each(true, false) { expect_heard(edit recorder, 3000, shape) }
+  release_at(edit recorder, 3000)
+  expect recorder.stop() is not none
+  expect_shape(recorder.curve(), shape)
+}
+
+test "a move aims the glide in afresh, and a move at the punch-out waits" {
+  var recorder = punched(Settings { ..settings, smoothing: each(0, 20) })
+  shape = [(1000, 0.5), (1050, 0.7), (1100, 0.3), (1900, 0.3), (2000, 0.5)]
+  touch_at(edit recorder, 500, 0.9)
+  for (time, value) in [(1050, 0.3), (1900, 1.0)] {
+    expect_heard(edit recorder, time, shape)
+    recorder.move(value)
+  }
+
+  expect_heard(edit recorder, 3000, shape)
+  recorder.release()
+  _ = recorder.stop()
+  expect_shape(recorder.curve(), shape)
+}
+
+test "a move as the glide in arrives, or just after, doesn't bend it" {
+  (time, corner) = each((1100, (1099, 0.896)), (1105, (1100, 0.9)))
+  var recorder = punched(Settings { ..settings, smoothing: 20 })
+  recorder.touch(0.9)
+  touch_at(edit recorder, time, 0.1)
+  expect recorder.value() == 0.1
+  recorder.advance(3000)
+  _ = recorder.stop()
+  expect_shape(recorder.curve(), [(1000, 0.5), corner, (time, 0.1), (1900, 0.1), (2000, 0.5)])
+}
+
+type Beginning = playback | loop_to | seek | play | touch
+
+test "writing glides in however it begins on the start" {
+  mode = each(Mode.all)
+  var recorder = punched(Settings { ..settings, mode })
+  beginning = each(Beginning.all)
+  if beginning is :play { _ = recorder.stop() }
+  if beginning is :touch { recorder.advance(1000) }
+  recorder.touch(0.5)
+  recorder.move(0.9)
+  match beginning {
+    :playback | :touch => recorder.advance(1000)
+    :loop_to => _ = recorder.loop_to(1000)
+    :seek | :play => _ = recorder.seek(1000)
+  }
+
+  recorder.play()
+  shape = [(1000, 0.5), (1100, 0.9), (1900, 0.9), (2000, 0.5)]
+  expect_heard(edit recorder, 3000, shape)
+  _ = recorder.stop()
+  expect_shape(recorder.curve(), shape)
+}
+
+test "a latch lets the glide in finish, and glides in again after a loop to the start" {
+  var recorder = punched(Settings { ..settings, mode: :latch })
+  recorder.touch(0.9)
+  release_at(edit recorder, 1050)
+  if each(true, false) { _ = recorder.loop_to(1000) }
+  expect_heard(edit recorder, 3000, [(1000, 0.5), (1100, 0.9), (1900, 0.9), (2000, 0.5)])
+}
+
+test "a release, an unlatch or a stop during the glide in glides back from the live value" {
+  var recorder = punched(Settings { ..settings, mode: each(Mode.all) })
+  recorder.touch(0.5)
+  recorder.move(0.9)
+  recorder.advance(1050)
+  if each(true, false) {
+    recorder.release()
+    recorder.unlatch()
+    recorder.advance(3000)
+  }
+
+  _ = recorder.stop()
+  expect_shape(recorder.curve(), [(1000, 0.5), (1050, 0.7), (1150, 0.5)])
+}
+
+test "a trim's offset glides in from zero, and doesn't add up over laps" {
+  curve = curve_of([(1000, 0.2), (1500, 0.7), (2000, 0.2)])
+  var recorder = punched(Settings { ..settings, mode: :trim }, chorus, curve)
+  recorder.touch(0.5)
+  recorder.advance(500)
+  recorder.move(0.6)
+  shape = [(1000, 0.2), (1100, 0.4), (1500, 0.8), (1900, 0.4), (2000, 0.2)]
+  for _ in 0..3 {
+    expect_heard(edit recorder, 3000, shape)
+    _ = recorder.loop_to(0)
+    expect_shape(recorder.curve(), shape)
+  }
+}
+
+test "a range can be all of time" {
+  last = (1 << 62) - 1
+  var recorder = Recorder.new(level(), Settings { ..settings, glide: last }, playhead: -last)
+  recorder.set_punch(Punch { start: -last, end: last })
+  recorder.play()
+  recorder.touch(0.9)
+  recorder.advance(last)
+  _ = recorder.stop()
+  expect recorder.curve() == curve_of([(-last, 0.5), (0, 0.9), (last, 0.5)])
 }

@@ -1,6 +1,6 @@
 // Compares the recorder with a tape: one value for each tick, written as the playhead passes it.
 
-import automation { Mode, Settings }
+import automation { Mode, Punch, Settings }
 import ../helpers { Notch, Tick }
 import ./sessions { Length, Session, Short, Step, centered_curve }
 
@@ -12,6 +12,7 @@ const tape_size = 2 * reach + 15
 
 type Tape {
   settings: Settings,
+  punch: Punch?,
   values: List<F64>,
 
   // The values after each edit, and which of those the last pass, undo or redo left.
@@ -22,7 +23,9 @@ type Tape {
   now: Int = -reach - tape_start,
   is_playing: Bool = false,
   has_played: Bool = false,
-  has_written: Bool = false,
+
+  // The times that this pass has overridden.
+  written: List<Int> = [],
   is_held: Bool = false,
   is_latched: Bool = false,
   control: F64 = 0.0,
@@ -31,20 +34,88 @@ type Tape {
   moved_at: Int = 0,
   earlier: (Int, F64)? = none,
 
-  // In a trim, what the control's value is added to at each tick.
+  // In a trim, the curve that the offset is added to, and the control's value for an offset of 0.
   under: List<F64> = [],
+  zero: F64 = 0.0,
+
+  // Whether the control has waited ever since its touch, in this pass.
+  was_touched_waiting: Bool = false,
+
+  // While gliding in, where the line is aimed from, and the tick where it arrives.
+  rising: (Int, F64, Int)? = none,
 
   // The glide's values, from the playhead on.
   returning: List<F64> = [],
 }
 
 fn Tape.live(self) -> F64 {
-  if not @is_held and not @is_latched { return @returning.first() else @values[@now] }
-  @with_control(@now, @control)
+  if not @is_writing() { return @returning.first() else @values[@now] }
+  @with_control(@now, @reached())
+}
+
+// The control's value, or as much of it as has glided in.
+fn Tape.reached(self) -> F64 {
+  (from_at, from, arrival) = @rising else return @control
+  from + (@control - from) * F64(@now - from_at) / F64(arrival - from_at)
+}
+
+fn Tape.takes_effect(self) -> Bool {
+  punch = @punch else return true
+  not @is_playing or punch.start <= tape_start + @now < punch.end - @settings.glide
+}
+
+fn Tape.is_writing(self) -> Bool { (@is_held or @is_latched) and @takes_effect() }
+
+fn Tape.is_waiting(self) -> Bool { @is_held and not @takes_effect() }
+
+fn Tape.is_on_start(self) -> Bool { @punch?.start == tape_start + @now }
+
+fn Tape.begin_stroke(edit self) {
+  @moved_at = @now
+  @earlier = none
+  @rising = none
+  if @is_on_start() and @is_playing and @settings.glide > 0 {
+    from = if @settings.mode is :trim { @zero } else { @values[@now] }
+    @rising = (@now, from, @now + @settings.glide)
+  }
+}
+
+fn Tape.play_tick(edit self) {
+  was_writing = @is_writing()
+  @values[@now] = @live()
+  if @is_overriding() { @written.push(tape_start + @now) }
+  if not @returning.is_empty() { @returning.remove(0) }
+  @now += 1
+  @has_played = true
+
+  if @rising is some((_, _, arrival)) and @now == arrival {
+    @rising = none
+    @moved_at = @now
+  }
+
+  if @is_on_start() {
+    @begin_stroke()
+    @was_touched_waiting = false
+  }
+
+  if was_writing and not @takes_effect() {
+    @returning = @glide_from_here()
+    @is_latched = false
+  }
+}
+
+fn Tape.refuses(self, step: Step) -> Bool {
+  is_in_use = @is_overriding() or @is_waiting()
+  match step {
+    :undo | :redo => is_in_use or not @written.is_empty()
+    :set_punch(range) => is_in_use
+      or (range is some(punch) and @written.any(time => time < punch.start or time >= punch.end))
+    _ => false
+  }
 }
 
 fn Tape.with_control(self, index: Int, control: F64) -> F64 {
-  if @settings.mode is :trim { @under[index] + control } else { control }
+  if @settings.mode is :trim { @under[index] + control - @zero } else { control }
 }
 
 // Goes back over the ticks just before a move, and makes them a slope that leads up to it.
@@ -57,7 +128,7 @@ fn Tape.smooth(edit self) {
   }
 }
 
-fn Tape.is_overriding(self) -> Bool { @is_held or @is_latched or not @returning.is_empty() }
+fn Tape.is_overriding(self) -> Bool { @is_writing() or not @returning.is_empty() }
 
 fn Tape.keep_version(edit self) {
   @version += 1
@@ -66,37 +137,36 @@ fn Tape.keep_version(edit self) {
 }
 
 fn Tape.glide_from_here(self) -> List<F64> {
+  live = @with_control(@now, @reached())
   List.filled_by(@settings.glide, step => {
     left = 1.0 - F64(step) / F64(@settings.glide)
     if @settings.mode is :trim {
-      @values[@now + step] + (@live() - @values[@now]) * left
+      @values[@now + step] + (live - @values[@now]) * left
     } else {
-      @live() * left + @values[@now + @settings.glide] * (1.0 - left)
+      live * left + @values[@now + @settings.glide] * (1.0 - left)
     }
   })
 }
 
 fn Tape.perform(edit self, step: Step) {
   match step {
-    :play => @is_playing = true
-    :advance(time) => while @now < time - tape_start {
-      @values[@now] = @live()
-      if @is_overriding() { @has_written = true }
-      if not @returning.is_empty() { @returning.remove(0) }
-      @now += 1
-      @has_played = true
+    :play => if not @is_playing {
+      @is_playing = true
+      @begin_stroke()
     }
+    :advance(time) => while @now < time - tape_start { @play_tick() }
     :seek(time) | :loop_to(time) => {
       @now = time - tape_start
-      @moved_at = @now
-      @earlier = none
+      @begin_stroke()
       @has_played = false
-      @has_written = false
+      @written = []
       @returning = []
-      if step is :seek(_) { @is_latched = false }
+      if step is :seek(_) or not @takes_effect() { @is_latched = false }
+      if @was_touched_waiting { @under = @values }
+      @was_touched_waiting = false
     }
     :stop => {
-      if @is_held or @is_latched { @returning = @glide_from_here() }
+      if @is_writing() { @returning = @glide_from_here() }
       if @has_played {
         for ahead, value in copy @returning { @values[@now + ahead] = value }
       }
@@ -104,14 +174,23 @@ fn Tape.perform(edit self, step: Step) {
       @is_playing = false
       @perform(:seek(tape_start + @now))
     }
-    :touch(value) | :move(value) => {
+    :touch(value) | :move(value) if not @takes_effect() => {
       if not @is_held {
-        shift = @live() - @values[@now] - value
-        @under = @values.map(old_value => old_value + shift)
+        @zero = value
+        @under = @values
+        @was_touched_waiting = true
       }
 
+      @control = value
+      @is_held = true
+    }
+    :touch(value) | :move(value) => {
       if not @is_held and not @is_latched {
-        @earlier = none
+        @zero = value - (@live() - @values[@now])
+        @under = @values
+        @begin_stroke()
+      } else if @rising is some((_, _, arrival)) {
+        @rising = (@now, @reached(), arrival)
       } else if @moved_at < @now {
         @earlier = (@moved_at, @control)
       }
@@ -124,15 +203,20 @@ fn Tape.perform(edit self, step: Step) {
       @returning = []
     }
     :release => if @is_held {
-      @is_latched = @is_playing and @settings.mode is :latch
-      if @is_playing and not @is_latched { @returning = @glide_from_here() }
+      if @is_playing and not @is_waiting() {
+        @is_latched = @settings.mode is :latch
+        if not @is_latched { @returning = @glide_from_here() }
+      }
+
       @is_held = false
+      @was_touched_waiting = false
     }
     :unlatch => if @is_latched {
       @returning = @glide_from_here()
       @is_latched = false
     }
     :configure(settings) => @settings = settings
+    :set_punch(punch) => @punch = punch
     :undo | :redo => {
       @version += if step is :undo { -1 } else { 1 }
       @values = @versions[@version]
@@ -149,12 +233,12 @@ test "the recorder agrees with a tape" (
 ) {
   curve = centered_curve(pairs)
   settings = Settings { mode, glide, smoothing, tolerance: 0.0 }
-  var session = Session.new(curve, settings, seed)
+  var session = Session.new(curve, settings, seed, uses_punch: each(false, true))
   values = List.filled_by(tape_size, index => curve.value_at(tape_start + index))
-  var tape = Tape { settings, values, versions: [values] }
+  var tape = Tape { settings, punch: session.recorder.punch, values, versions: [values] }
   for _ in 0..Length.brief.steps {
     step = session.next_step()
-    if step is :undo | :redo and (tape.is_overriding() or tape.has_written) {
+    if tape.refuses(step) {
       expect session.perform(step) fails :recording
       continue
     }
@@ -164,6 +248,7 @@ test "the recorder agrees with a tape" (
     if change is not none { tape.keep_version() }
 
     expect session.recorder.is_overriding() == tape.is_overriding()
+    expect session.recorder.is_waiting() == tape.is_waiting()
     expect session.recorder.value().is_near(tape.live(), 1e-9)
     if step is :seek(_) | :loop_to(_) | :stop | :undo | :redo {
       for index, value in tape.values {

@@ -109,7 +109,7 @@ test "every session keeps the rules" (
         pass = Pass { before: recorder.curve() }
       }
       :configure(chosen) => expect recorder.settings == chosen
-      :play => {}
+      :play | :set_punch(_) => {}
     }
   }
 

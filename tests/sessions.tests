@@ -1,6 +1,6 @@
 // Generated sessions, for the tests that play them.
 
-import automation { Curve, Edit, Mode, Point, Recorder, Settings, Tolerance }
+import automation { Curve, Edit, Mode, Point, Punch, Recorder, Settings, Tolerance }
 import random
 import ../helpers { Notch, Tick, any_curve }
 
@@ -15,6 +15,7 @@ pub type Step =
   | release
   | unlatch
   | configure(Settings)
+  | set_punch(Punch?)
   | undo
   | redo
 
@@ -33,6 +34,7 @@ pub type Session {
   pub readonly done: List<Edit> = [],
   undone: List<Edit> = [],
   length: Length,
+  uses_punch: Bool,
   is_held: Bool = false,
   control: F64 = 0.0,
 
@@ -42,19 +44,25 @@ pub type Session {
   rng: random.Rng,
 }
 
-// Later settings are generated too, with no larger tolerance than the first.
+// Later settings are generated too, with no larger tolerance than the first. A session that uses a
+// punch range starts with one, and may change or clear it.
 pub fn Session.new(
   take curve: Curve,
   settings: Settings,
   seed: Int,
   length: Length = :brief,
+  uses_punch: Bool = false,
 ) -> Session {
-  Session {
+  var session = Session {
     recorder: Recorder.new(curve, settings, playhead: -length.reach),
     length,
+    uses_punch,
     largest_tolerance: settings.tolerance,
     rng: random.new(seed),
   }
+
+  if uses_punch { session.recorder.set_punch(session.next_punch()) }
+  session
 }
 
 // Makes a curve whose points are where a session plays.
@@ -64,8 +72,10 @@ pub fn centered_curve(pairs: [(Tick, Notch)], length: Length = :brief) -> Curve 
   Curve.new(points, curve.fallback)
 }
 
-// Picks a step that the recorder should accept, unless it's an undo or a redo. Most sessions spend
-// most of their time recording.
+// Whether the recorder may refuse a generated step, because of what the pass is doing.
+pub fn Step.may_be_refused(self) -> Bool { self is :undo | :redo | :set_punch(_) }
+
+// Picks a step that makes sense just now. Most sessions spend most of their time recording.
 pub fn Session.next_step(edit self) -> Step {
   reach = @length.reach
   if @length is :long
@@ -80,17 +90,23 @@ pub fn Session.next_step(edit self) -> Step {
   @flurry = 0
 
   value = F64(@rng.below(17) - 8) / 4.0
-  match @rng.below(23) {
+  match @rng.below(if @uses_punch { 26 } else { 23 }) {
     0 => :stop
     1 => :seek(@rng.below(2 * reach) - reach)
     2 | 3 => :loop_to(@rng.below(2 * reach) - reach)
     4..=6 => :release
     7 => :unlatch
-    8 if not @recorder.is_overriding() => :configure(@next_settings())
+    8 if not @recorder.is_overriding() and not @recorder.is_waiting() =>
+      :configure(@next_settings())
     8 => :touch(value)
     9..=12 => if @is_held { :move(value) } else { :touch(value) }
     13 | 14 if not @done.is_empty() => :undo
     15 if not @undone.is_empty() => :redo
+    23 => :set_punch(if @rng.below(6) == 0 { none } else { @next_punch() })
+    24 if @recorder.punch is some(punch) => {
+      time = min(punch.start + @rng.below(4) - 2, reach)
+      if @rng.below(2) == 0 { :seek(max(time, -reach)) } else { :loop_to(max(time, -reach)) }
+    }
     _ if @recorder.is_playing() => :advance(min(@recorder.playhead + @rng.below(6), reach))
     _ => :play
   }
@@ -103,10 +119,17 @@ fn Session.next_in_flurry(edit self) -> Step {
   :move(@control + (@rng.float() - 0.5) / 4.0)
 }
 
+fn Session.next_punch(edit self) -> Punch {
+  reach = @length.reach
+  start = @rng.below(reach) - reach
+  Punch { start, end: start + @recorder.settings.glide + 1 + @rng.below(reach) }
+}
+
 fn Session.next_settings(edit self) -> Settings {
+  glide_limit = if @recorder.punch is some(punch) { min(punch.end - punch.start, 10) } else { 10 }
   Settings {
     mode: Mode.all[@rng.below(Mode.all.size)],
-    glide: @rng.below(10),
+    glide: @rng.below(glide_limit),
     smoothing: @rng.below(10),
     tolerance: @largest_tolerance * F64(@rng.below(5)) / 4.0,
   }
@@ -125,6 +148,7 @@ pub fn Session.perform(edit self, step: Step) -> Edit? {
     :release => @recorder.release()
     :unlatch => @recorder.unlatch()
     :configure(settings) => @recorder.configure(settings)
+    :set_punch(punch) => @recorder.set_punch(punch)
     :undo => {
       @recorder.undo(@done[@done.size - 1])
       @undone.push(@done.remove(@done.size - 1))
@@ -140,12 +164,12 @@ pub fn Session.perform(edit self, step: Step) -> Edit? {
   none
 }
 
-// Picks a step and takes it, until the recorder accepts one. Only an undo or a redo may be refused.
+// Picks a step and takes it, until the recorder accepts one.
 pub fn Session.take_step(edit self) -> (Step, Edit?) {
   loop {
     step = @next_step()
     change = @perform(step) catch :recording {
-      expect step is :undo | :redo
+      expect step.may_be_refused()
       continue
     }
 

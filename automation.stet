@@ -255,7 +255,7 @@ pub fn Recorder.advance(edit self, to: Time) fails Refusal {
 
   @playhead = to
   match replace(edit @control, :reading) {
-    :gliding(glide) if glide.landing() < to => @track.write(glide.into_stroke())
+    :gliding(glide) if glide.landing() < to => @track.write(glide.into_stroke(), has_landed: true)
     other => @control = other
   }
 }

@@ -1,7 +1,7 @@
 // A curve that collects a pass's strokes, and turns them into one edit.
 
 import ./curve { Curve, Edit, StaleEdit }
-import ./points { Point, Time, in_order, is_same, lies_in, same_outside, spans }
+import ./points { Point, Time, in_order, lies_in, same_outside, spans }
 import ./thinning { Sample, plays_back }
 
 // The curves are Frozen so that a trim can keep one without copying it.
@@ -39,8 +39,13 @@ pub fn Track.is_within(self, from: Int, to: Int) -> Bool {
   from <= first and end <= to
 }
 
-pub fn Track.write(edit self, stroke: [Point]) {
+// A stroke that has landed ends with a point on the old curve, and so doesn't cover that tick.
+pub fn Track.write(edit self, stroke: [Point], has_landed: Bool = false) {
   proved require in_order(stroke)
+  proved require if has_landed and stroke.last() is some(end) {
+    identical(end.value, @committed.value_at(end.time))
+  }
+
   claim identical(@committed, old @committed)
   claim if stroke.size == 0 {
     identical(self, old self)
@@ -74,9 +79,7 @@ pub fn Track.write(edit self, stroke: [Point]) {
   draft.edit_value(curve => curve.overwrite(stroke, @committed.value))
   @draft = draft
 
-  // A glide's last point is back on the curve, so it may be on the tick after a punch range.
   last = stroke[stroke.size - 1]
-  has_landed = is_same(last, Point { ..last, value: @committed.value_at(last.time) })
   end = if has_landed { last.time } else { last.time + 1 }
   (from, to) = @written else (stroke[0].time, end)
   @written = (min(from, stroke[0].time), max(to, end))

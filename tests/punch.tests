@@ -91,6 +91,19 @@ test "a new range has to take in all that the pass has written" {
   recorder.set_punch(Punch { start: 3000, end: 4000 })
 }
 
+test "a tick that was overridden counts as written, even if it kept its value" {
+  var recorder = Recorder.new(level(), Settings { ..settings, glide: 0 })
+  recorder.play()
+  touch_at(edit recorder, 1500, 0.5)
+  release_at(edit recorder, 2001)
+  if each(true, false) {
+    recorder.touch(0.5)
+    recorder.release()
+  }
+
+  expect recorder.set_punch(chorus) fails :recording
+}
+
 test "a latch ends at the punch-out, so the next lap plays the ride back" {
   var recorder = punched(Settings { ..settings, mode: :latch })
   _ = recorder.seek(1000)

@@ -1,6 +1,6 @@
 // Checks the rules in NOTES.md on generated sessions, with thinning and smoothing turned on.
 
-import automation { Curve, Mode, Recorder, Settings }
+import automation { Curve, Mode, Punch, Recorder, Settings }
 import random
 import ../helpers { Notch, Tick, curve_of }
 import ./sessions { Length, Session, Short, Step, centered_curve }
@@ -43,6 +43,19 @@ fn Pass.check(self, after: Curve, reach: Int) {
   )
 }
 
+// Whatever happened during the pass, it has left the curve alone outside the range.
+fn Pass.check_outside(self, after: Curve, punch: Punch, reach: Int) {
+  for time in -reach - 3..reach + 12 {
+    if time < punch.start or time >= punch.end {
+      expect after.value_at(time).is_near(@before.value_at(time), rounding)
+    }
+  }
+
+  expect @before.points.all(
+    point => punch.start <= point.time < punch.end or after.points.has(point)
+  )
+}
+
 test "every session keeps the rules" (
   pairs: List<(Tick, Notch)>,
   mode: Mode,
@@ -53,7 +66,8 @@ test "every session keeps the rules" (
 ) {
   length = each(Length.all)
   settings = Settings { mode, glide, smoothing, tolerance: F64(tenths) / 10.0 }
-  var session = Session.new(centered_curve(pairs, length), settings, seed, length)
+  var session =
+    Session.new(centered_curve(pairs, length), settings, seed, length, each(false, true))
   var pass = Pass { before: session.recorder.curve() }
 
   // The curve after each edit that can be undone or redone.
@@ -66,7 +80,17 @@ test "every session keeps the rules" (
       expect recorder.value() == recorder.curve().value_at(recorder.playhead)
     }
 
+    // Even a trim from an earlier lap starts from the curve as it is now.
+    if recorder.punch?.start == recorder.playhead
+        and recorder.is_playing()
+        and recorder.settings.glide > 0 {
+      expect recorder.value().is_near(recorder.curve().value_at(recorder.playhead), rounding)
+    }
+
     match step {
+      :touch(_) | :move(_) if recorder.is_waiting() => {
+        expect recorder.value() == earlier.value() and recorder.preview() == earlier.preview()
+      }
       :touch(_) | :move(_) => {
         // Only adding a trim's offset may round a value out of the tolerance.
         extra = if recorder.settings.mode is :trim { rounding } else { 0.0 }
@@ -95,6 +119,10 @@ test "every session keeps the rules" (
         }
 
         pass.check(recorder.curve(), length.reach)
+        if recorder.punch is some(punch) {
+          pass.check_outside(recorder.curve(), punch, length.reach)
+        }
+
         expect (change is none) == (recorder.curve() == pass.before)
         if change is not none {
           versions.truncate(session.done.size)
@@ -109,7 +137,12 @@ test "every session keeps the rules" (
         pass = Pass { before: recorder.curve() }
       }
       :configure(chosen) => expect recorder.settings == chosen
-      :play | :set_punch(_) => {}
+      :set_punch(chosen) => expect recorder.punch == chosen
+
+      // A value from before the pass isn't heard in it if the control then waits or glides in.
+      :play => if not earlier.is_playing() and recorder.punch is some(punch) {
+        if recorder.is_waiting() or recorder.playhead == punch.start { pass.samples.clear() }
+      }
     }
   }
 
@@ -132,9 +165,45 @@ fn overridden_ticks(take recorder: Recorder, to: Int) -> List<(Int, F64)> {
   ticks
 }
 
+test "nothing jumps at the range's edges, on any lap" (
+  mode: Mode,
+  spare: Tick,
+  smoothing: Short,
+  tenths: Short,
+  laps: List<(Notch, Tick, Notch)>,
+) {
+  settings = Settings { mode, glide: 40, smoothing, tolerance: F64(tenths) / 100.0 }
+  punch = Punch { start: 10, end: 51 + 2 * spare }
+  var recorder = Recorder.new(curve_of([(0, -1.0), (70, 1.0), (140, 0.0)]), settings)
+  recorder.set_punch(punch)
+  recorder.play()
+  recorder.touch(0.0)
+
+  // No value is further than 4 from another, and each glide takes 40 ticks. A move on the way in is
+  // made in its first half, so no tick needs to step by more than this.
+  largest_step = 0.25
+  for (first, moved_at, second) in laps.first_items(4) {
+    recorder.move(F64(first) / 8.0)
+    var heard = List<F64>()
+    for time in 0..140 {
+      recorder.advance(time)
+      if time == punch.start + moved_at / 2 { recorder.move(F64(second) / 8.0) }
+      heard.push(recorder.value())
+    }
+
+    _ = recorder.loop_to(0)
+    after = recorder.curve()
+    for time in 1..140 {
+      expect heard[time].is_near(heard[time - 1], largest_step)
+      expect after.value_at(time).is_near(after.value_at(time - 1), largest_step)
+    }
+  }
+}
+
 test "how often the playhead is reported makes no difference" (mode: Mode, seed: Int) {
   settings = Settings { mode, glide: 3, smoothing: 2, tolerance: 0.3 }
-  var coarse = Session.new(curve_of([(-20, 0.0), (-7, 1.0), (10, 0.1)]), settings, seed)
+  curve = curve_of([(-20, 0.0), (-7, 1.0), (10, 0.1)])
+  var coarse = Session.new(curve, settings, seed, uses_punch: each(false, true))
   var fine = copy coarse
   for _ in 0..Length.brief.steps {
     (step, _) = coarse.take_step()
@@ -144,6 +213,7 @@ test "how often the playhead is reported makes no difference" (mode: Mode, seed:
 
     _ = fine.perform(step)
     expect coarse.recorder.value() == fine.recorder.value()
+    expect coarse.recorder.is_waiting() == fine.recorder.is_waiting()
     expect coarse.recorder.preview() == fine.recorder.preview()
   }
 }
@@ -151,7 +221,8 @@ test "how often the playhead is reported makes no difference" (mode: Mode, seed:
 test "the largest values never make a curve infinite" (mode: Mode, seed: Int) {
   huge = F64.max_value()
   curve = curve_of([(-20, huge), (-13, -huge), (0, huge), (10, huge)])
-  var session = Session.new(curve, Settings { mode, glide: 5, smoothing: 2, tolerance: 0.1 }, seed)
+  settings = Settings { mode, glide: 5, smoothing: 2, tolerance: 0.1 }
+  var session = Session.new(curve, settings, seed, uses_punch: each(false, true))
   var rng = random.new(seed)
   for _ in 0..Length.brief.steps {
     scale = if rng.below(2) == 0 { huge / 2.0 } else { 1e289 }
@@ -162,7 +233,7 @@ test "the largest values never make a curve infinite" (mode: Mode, seed: Int) {
     }
 
     _ = session.perform(step) catch e {
-      expect e is :bad_value or (e is :recording and step is :undo | :redo)
+      expect e is :bad_value or (e is :recording and step.may_be_refused())
       continue
     }
 

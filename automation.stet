@@ -254,9 +254,11 @@ pub fn Recorder.advance(edit self, to: Time) fails Refusal {
   }
 
   @playhead = to
-  match replace(edit @control, :reading) {
-    :gliding(glide) if glide.landing() < to => @track.write(glide.into_stroke(), has_landed: true)
-    other => @control = other
+
+  // Most calls leave the control in place, since moving it would be most of their cost.
+  is_over = @control is :gliding(pending) and pending.landing() < to
+  if is_over and replace(edit @control, :reading) is :gliding(glide) {
+    @track.write(glide.into_stroke(), has_landed: true)
   }
 }
 
@@ -373,7 +375,7 @@ pub fn Recorder.release(edit self) {
 
   claim if @is_overriding() { identical(@value(), (old self).value()) }
 
-  @waiting = none
+  if @is_waiting() { @waiting = none }
   @control = match replace(edit @control, :reading) {
     // A nudge while stopped mustn't latch, and overwrite all that's played next.
     :held(_) if not @is_playing() => :reading

@@ -13,7 +13,7 @@ must only panic explicitly
 import ./curve as curves
 import ./gesture { Gesture }
 import ./hold { Glide, Hand, Hold, is_safe_offset }
-import ./points { last_time, same_outside, value_at }
+import ./points { in_order, last_time, same_outside, value_at }
 import ./punch as punches
 import ./thinning { is_close }
 import ./track { Track, leads }
@@ -113,8 +113,30 @@ pub type Recorder {
       and glide.lands_on(@curve())
   }
 
+  // A held control waits just where it can't take effect, and a latch is never there.
+  claim if @control is :held(_) | :latched(_) { not @is_waiting() and not @must_wait() }
+  claim if @is_waiting() { @must_wait() }
+
+  // All that a pass has written, or has yet to write, is in the punch range.
+  claim if @punch is some(punch) and @is_playing() {
+    @wrote_within(punch) and (@control is :reading or punch.start <= @stroke_start())
+  }
+
+  // Writing glides in from the curve, and then follows the control.
+  claim if @control is :held(hold) | :latched(hold) { @aims(hold) }
+  claim if @is_on_way_in()
+      and @playhead == @punch?.start
+      and @settings.mode is not :trim
+      and @control is not :gliding(_) {
+        identical(@value(), @curve().value_at(@playhead))
+      }
+  claim every pub method except [touch, move] {
+    if @is_held() or @is_latched() { identical(@level(), (old self).level()) }
+  }
+
   // Every stroke, on every lap, is made with the settings, and only `configure` changes those.
   claim if @control is :held(hold) | :latched(hold) { @settings.shapes(hold) }
+  claim if @waiting is some(hand) { @settings.shapes(hand.hold) }
   claim every pub method except [configure] { identical(@settings, old @settings) }
   claim every pub method except [set_punch] { @punch == old @punch }
 
@@ -129,9 +151,9 @@ pub type Recorder {
   }
   claim every pub method { identical(@curve().fallback, (old self).curve().fallback) }
 
-  // Only a touch starts to override the curve.
+  // Only a touch starts to override the curve, or to wait.
   claim every pub method except [touch] {
-    if @is_overriding() { (old self).is_overriding() }
+    if @is_in_use() { (old self).is_in_use() }
   }
 
   // A tick is only written by playing it while the control overrides the curve, or by a stop's
@@ -149,16 +171,16 @@ pub type Recorder {
   claim every pub method except [advance] {
     if (old self).is_unwritten() { @is_unwritten() }
   }
-  claim if @is_unwritten() and not @is_overriding() { @is_idle() }
+  claim if @is_unwritten() and not @is_in_use() { @is_idle() }
 
   // A pass keeps each sample until it ends. Only one at the playhead can still be lost, to a later
-  // move there or to a release with no glide.
+  // move there, to a release with no glide, or to a play that has the control wait or glide in.
   claim every pub method except [seek, loop_to, stop] {
     every sample: Sample {
       if (old self).has_sample(sample) and sample.point.time < @playhead { @has_sample(sample) }
     }
   }
-  claim every pub method except [seek, loop_to, stop, touch, move] {
+  claim every pub method except [seek, loop_to, stop, touch, move, play] {
     every sample: Sample {
       if (old self).has_sample(sample) and @is_overriding() { @has_sample(sample) }
     }
@@ -168,7 +190,7 @@ pub type Recorder {
 pub fn Recorder.new(take curve: Curve, settings: Settings, playhead: Time = 0) -> Recorder {
   claim identical(result.settings, settings) and identical(result.curve(), old curve)
   claim result.punch is none
-  claim result.playhead == playhead and not result.is_playing() and not result.is_overriding()
+  claim result.playhead == playhead and not result.is_playing() and not result.is_in_use()
 
   Recorder { settings, playhead, track: Track.new(curve) }
 }
@@ -210,7 +232,13 @@ pub fn Recorder.is_playing(self) -> Bool { @pass_start is not none }
 
 // Starts a pass at the playhead, unless one is under way.
 pub fn Recorder.play(edit self) {
-  claim @is_playing()
+  claim @is_playing() and @is_held() == (old self).is_held()
+  claim if (old self).is_playing() { identical(self, old self) }
+  claim every sample: Sample {
+    if (old self).has_sample(sample) and @is_overriding() and not @is_gliding_in() {
+      @has_sample(sample)
+    }
+  }
 
   if @is_playing() { return }
   hand = @hand()
@@ -227,8 +255,20 @@ pub fn Recorder.advance(edit self, to: Time) fails Refusal {
     @playhead == to and @is_overriding() == (old self).will_override(to)
   }
 
-  claim if (@is_held() or @is_latched()) and @settings.mode is not :trim {
-    identical(@value(), (old self).value())
+  claim @is_held() == (old self).is_held()
+  claim @is_latched() == ((old self).is_latched() and not @must_wait())
+  claim if @control is :held(_) | :latched(_)
+      and not @is_gliding_in()
+      and @settings.mode is not :trim {
+    identical(@value(), (old self).level())
+  }
+
+  // At the punch-out, the value glides back from where the control would have had it.
+  claim if succeeds
+      and old @control is :held(hold) | :latched(hold)
+      and @punch is some(punch)
+      and to == punch.end - @settings.glide {
+    @has_begun_glide() and (@settings.glide == 0 or identical(@value(), hold.value_at(to)))
   }
 
   claim every time: Time {
@@ -241,9 +281,7 @@ pub fn Recorder.advance(edit self, to: Time) fails Refusal {
     }
   }
 
-  claim if (old self).is_unwritten() and not (old @playhead < to and (old self).is_overriding()) {
-    @is_unwritten()
-  }
+  claim if (old self).is_unwritten() and not (old self).will_override_before(to) { @is_unwritten() }
 
   if not @is_playing() { fail :not_playing }
   if to < @playhead { fail :backward }
@@ -267,7 +305,7 @@ pub fn Recorder.advance(edit self, to: Time) fails Refusal {
 // off. A held control goes on writing from the new time, or waits there.
 pub fn Recorder.seek(edit self, to: Time) -> Edit? {
   claim @start() == to and @playhead == to
-  claim @is_overriding() == (old self).is_held()
+  claim @is_held() == (old self).is_held() and @is_in_use() == @is_held()
   claim if (old self).is_unwritten() { result is none }
   claim (old self).wrote_only_played(@curve().points)
   claim every time: Time {
@@ -275,7 +313,8 @@ pub fn Recorder.seek(edit self, to: Time) -> Edit? {
   }
 
   claim (old self).is_played_back_by(@curve(), old @playhead)
-  claim if @is_overriding() and @settings.mode is not :trim { @has_sampled((old self).value()) }
+  claim if @is_in_use() and @settings.mode is not :trim { @has_sampled((old self).level()) }
+  claim (old self).is_protected_in(@curve())
   claim leads(result, (old self).curve().points, @curve().points)
 
   @end_pass(@played_stroke(), to, is_playing: @is_playing())
@@ -285,7 +324,8 @@ pub fn Recorder.seek(edit self, to: Time) -> Edit? {
 // the loop's end, which is the first tick outside the loop.
 pub fn Recorder.loop_to(edit self, start: Time) -> Edit? {
   claim @start() == start and @playhead == start
-  claim @is_overriding() == ((old self).is_held() or (old self).is_latched())
+  claim @is_held() == (old self).is_held() and @is_in_use() == (@is_held() or @is_latched())
+  claim @is_latched() == ((old self).is_latched() and not @must_wait())
   claim if (old self).is_unwritten() { result is none }
   claim (old self).wrote_only_played(@curve().points)
   claim every time: Time {
@@ -293,7 +333,8 @@ pub fn Recorder.loop_to(edit self, start: Time) -> Edit? {
   }
 
   claim (old self).is_played_back_by(@curve(), old @playhead)
-  claim if @is_overriding() and @settings.mode is not :trim { @has_sampled((old self).value()) }
+  claim if @is_in_use() and @settings.mode is not :trim { @has_sampled((old self).level()) }
+  claim (old self).is_protected_in(@curve())
   claim leads(result, (old self).curve().points, @curve().points)
 
   :latched(hold) = @control else return @seek(start)
@@ -312,19 +353,22 @@ pub fn Recorder.stop(edit self) -> Edit? {
   claim if (old self).start() == @playhead { result is none }
   claim if (old self).is_unwritten() and @settings.glide == 0 { result is none }
   claim every time: Time {
-    if (old self).has_spared(time) and not (time < @landing() and (old self).will_override(time)) {
+    is_in_glide =
+      (old self).is_overriding() and time < @landing() and (old self).will_override(time)
+    if (old self).has_spared(time) and not is_in_glide {
       @curve().follows((old self).curve(), time)
     }
   }
 
   claim if (old self).start() < @playhead { (old self).is_played_back_by(@curve(), @landing()) }
-  claim if @is_overriding() and @settings.mode is not :trim { @has_sampled((old self).value()) }
+  claim if @is_in_use() and @settings.mode is not :trim { @has_sampled((old self).level()) }
   claim same_outside(
     (old self).curve().points,
     @curve().points,
     (old self).start(),
     @playhead + @settings.glide + 1,
   )
+  claim (old self).is_protected_in(@curve())
   claim leads(result, (old self).curve().points, @curve().points)
 
   @end_pass(@closing_stroke(), @playhead, is_playing: false)
@@ -333,6 +377,10 @@ pub fn Recorder.stop(edit self) -> Edit? {
 // Takes hold of the control, which is at this value. If it's held or latched, this is a move.
 pub fn Recorder.touch(edit self, value: F64) fails Refusal {
   claim if succeeds { @is_held() }
+  claim if @is_waiting() {
+    identical(@control, old @control) and identical(@track, old @track)
+  }
+
   claim if @settings.mode is not :trim {
     succeeds == value.is_finite() and (fails or @has_sampled(value))
   }
@@ -347,6 +395,14 @@ pub fn Recorder.touch(edit self, value: F64) fails Refusal {
 
 // Moves the held control. Without a touch this is refused, since no release would end the writing.
 pub fn Recorder.move(edit self, value: F64) fails Refusal {
+  claim if @is_waiting() {
+    identical(@control, old @control) and identical(@track, old @track)
+  }
+
+  claim if @is_gliding_in() and @settings.mode is not :trim {
+    identical(@value(), (old self).value())
+  }
+
   claim if @settings.mode is not :trim {
     succeeds == (@is_held() and value.is_finite()) and (fails or @has_sampled(value))
   }
@@ -365,6 +421,8 @@ pub fn Recorder.move(edit self, value: F64) fails Refusal {
 pub fn Recorder.release(edit self) {
   claim if not (old self).is_held() {
     identical(self, old self)
+  } else if (old self).is_waiting() {
+    identical(self, Recorder { ..old self, waiting: none })
   } else if not @is_playing() {
     not @is_overriding()
   } else if @settings.mode is :latch {
@@ -423,6 +481,7 @@ pub fn Recorder.redo(edit self, change: Edit) fails Refusal | StaleEdit {
 pub fn Recorder.configure(edit self, settings: Settings) fails Refusal {
   claim fails
     == ((old self).is_overriding()
+      or (old self).is_waiting()
       or (@punch is some(punch) and punch.end - punch.start <= settings.glide))
   claim if succeeds { identical(@settings, settings) }
 
@@ -436,9 +495,13 @@ pub fn Recorder.configure(edit self, settings: Settings) fails Refusal {
 pub fn Recorder.set_punch(edit self, punch: Punch?) fails Refusal {
   claim fails
     == ((old self).is_overriding()
+      or (old self).is_waiting()
       or (punch is some(range)
         and (range.end - range.start <= @settings.glide or not (old self).wrote_within(range))))
   claim if succeeds { @punch == punch }
+  claim if (old self).is_idle() and punch is some(range) {
+    succeeds == (range.end - range.start > @settings.glide)
+  }
 
   if @is_in_use() { fail :recording }
   if punch is some(range) {
@@ -464,6 +527,10 @@ fn Recorder.hand(self) -> Hand? {
 
 // Has a control that's still held begin a stroke at the playhead, or wait there.
 fn Recorder.resume(edit self, take held: Hand?) {
+  proved require if held is some(hand) {
+    @control is :reading and not @is_waiting() and @settings.shapes(hand.hold)
+  }
+
   hand = held else return
   if @can_take_effect() {
     @control = :held(@begun(hand.hold_at(@playhead, @track.current())))
@@ -485,6 +552,8 @@ fn Recorder.would_glide_in(self) -> Bool {
 
 // Plays on to the start of the range, where a waiting control takes effect.
 fn Recorder.punch_in(edit self, punch: Punch) {
+  proved require @is_playing() and @punch == punch and @playhead < punch.start
+
   hand = @waiting.take()
   @playhead = punch.start
   @resume(hand)
@@ -492,6 +561,8 @@ fn Recorder.punch_in(edit self, punch: Punch) {
 
 // Plays a held or latched control on to the punch-out, and starts its glide to the end.
 fn Recorder.punch_out(edit self, punch: Punch) {
+  proved require @is_playing() and @punch == punch
+
   @waiting = @hand()
   @control = match replace(edit @control, :reading) {
     :held(hold) | :latched(hold) => {
@@ -504,6 +575,8 @@ fn Recorder.punch_out(edit self, punch: Punch) {
 
 // Writes the pass's last stroke, puts the playhead at a time, and returns the pass's edit.
 fn Recorder.end_pass(edit self, stroke: [Point], to: Time, is_playing: Bool) -> Edit? {
+  proved require in_order(stroke)
+
   hand = @hand()
   @control = :reading
   @waiting = none
@@ -524,6 +597,8 @@ fn Recorder.wrote_within(self, punch: Punch) -> Bool {
 
 // A trim takes over whatever is left of a glide, so that touching it never makes the value jump.
 fn Recorder.start_hold(edit self, value: F64) fails Refusal {
+  proved require @control is :reading | :gliding(_) and not @is_waiting()
+
   if not @can_take_effect() {
     @waiting = Hand.new(@new_hold(value, 0.0, @track.committed), needs_curve: true)
     return

@@ -72,6 +72,10 @@ pub spec fn Curve.follows(self, base: Curve, time: Time) -> Bool {
     }
 }
 
+pub proof fn follows_itself(curve: Curve) {
+  claim every time: Time { curve.follows(curve, time) }
+}
+
 // This takes 0.0 and -0.0 to be the same.
 spec fn Curve.passes_through(self, point: Point) -> Bool {
   identical(point.value, @value_at(point.time)) or point.value == @value_at(point.time)

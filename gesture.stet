@@ -70,6 +70,30 @@ pub fn Gesture.value_at(self, time: Time) -> F64 {
 // Records a move. Of several at one tick, the last counts.
 pub fn Gesture.add(edit self, move: Point) {
   require move.time >= @latest().time
+  claim @start() == (old self).start() and @latest().time == move.time
+  claim @is_shaped_by(old @smoothing, old @tolerance) and identical(@level(), move.value)
+
+  // A move on the way in changes where the line is heading, but not where it is or when it arrives.
+  claim if old @aim is some(aim) and move.time < aim.time {
+    @aim?.time == aim.time and identical(@latest().value, (old self).value_at(move.time))
+  } else {
+    @aim is none and identical(@latest(), move)
+  }
+
+  // No sample is lost, however many batches it takes.
+  claim @has_sample(Sample { point: @latest(), tolerance: @tolerance })
+  claim every earlier: Sample {
+    if (old self).has_sample(earlier) and earlier.point.time < move.time { @has_sample(earlier) }
+  }
+
+  // The value before the move is held until its slope begins.
+  spec slope_start = move.time - max(old @smoothing, 1)
+  claim if slope_start > (old @aim else (old self).latest()).time {
+    @has_sample(Sample {
+      point: Point { time: slope_start, value: (old self).level() },
+      tolerance: @tolerance,
+    })
+  }
 
   if @aim is some(aim) {
     // The glide so far is recorded as it was heard, so that neither a move on the tick of its
@@ -93,15 +117,12 @@ fn Gesture.record(edit self, sample: Point, slope_start: Int) {
   proved require @aim is none and @latest().time <= sample.time
   proved require slope_start < sample.time or slope_start <= @latest().time
   claim @start() == (old self).start() and identical(@latest(), sample)
-  claim @is_shaped_by(old @smoothing, old @tolerance)
-
-  // No sample is lost, however many batches it takes.
+  claim @is_shaped_by(old @smoothing, old @tolerance) and @aim is none
   claim @has_sample(Sample { point: sample, tolerance: @tolerance })
   claim every earlier: Sample {
     if (old self).has_sample(earlier) and earlier.point.time < sample.time { @has_sample(earlier) }
   }
 
-  // The value before the move is held until its slope begins.
   claim if slope_start > (old self).latest().time {
     @has_sample(Sample {
       point: Point { ..(old self).latest(), time: slope_start },
@@ -139,8 +160,10 @@ pub fn Gesture.through(self, time: Int) -> List<Point> {
     if @has_sample(sample) and sample.point.time <= time { plays_back(result, sample, time + 1) }
   }
 
-  // The last value is held to the end.
-  claim if time >= @latest().time { identical(result.last(), Point { ..@latest(), time }) }
+  // It ends on the live value.
+  claim if time >= @latest().time {
+    identical(result.last(), Point { time, value: @value_at(time) })
+  }
 
   samples = if @aim is some(aim) {
     through(@points[@fresh..] + [aim], time)

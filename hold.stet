@@ -54,7 +54,7 @@ pub fn Hold.move(edit self, time: Time, value: F64) -> Bool {
   claim if @trim is some(trim) {
     offset = trim.first_offset + (value - trim.touched_value)
     result == (offset.abs() <= 1e290)
-      and (not result or identical(@gesture.latest(), Point { time, value: offset }))
+      and (not result or (@gesture.latest().time == time and identical(@gesture.level(), offset)))
   }
 
   var level = value
@@ -170,7 +170,7 @@ pub fn Hand.hold_at(self, time: Time, curve: Frozen<Curve>) -> Hold {
 pub type Glide { pub readonly hold: Hold, from: Time, pub readonly stroke: List<Point> }
   claim @hold.is_within(@hold.start(), @from)
   claim @stroke.size > 0 and lies_in(@stroke, @hold.start(), @stroke[@stroke.size - 1].time + 1)
-  claim @from <= @stroke[@stroke.size - 1].time
+  claim @from <= @stroke[@stroke.size - 1].time and @hold.start() < @stroke[@stroke.size - 1].time
   claim every sample: Sample {
     if @hold.has_sample(sample) and sample.point.time < @stroke[@stroke.size - 1].time {
       plays_back(@stroke, sample, @from + 1)

@@ -1,6 +1,6 @@
 // Laws about several calls. This file is only here for its proofs, and users can't import it.
 
-import ./automation { Recorder, Settings }
+import ./automation { Punch, Recorder, Settings }
 import ./curve { Curve, Edit }
 import ./points { Point, Time }
 import ./thinning { Sample, is_close }
@@ -14,6 +14,7 @@ pub type Call =
   | release
   | unlatch
   | configure(Settings)
+  | set_punch(Punch?)
   | undo(Edit)
   | redo(Edit)
 
@@ -28,6 +29,7 @@ fn make(edit recorder: Recorder, call: Call) {
     :release => recorder.release()
     :unlatch => recorder.unlatch()
     :configure(settings) => recorder.configure(settings)
+    :set_punch(punch) => recorder.set_punch(punch)
     :undo(change) => recorder.undo(change)
     :redo(change) => recorder.redo(change)
   }
@@ -74,7 +76,8 @@ pub fn end_and_undo(edit recorder: Recorder, ending: Ending) {
 }
 
 // In touch or latch mode, a value that's played for at least a tick is on the curve that the pass
-// leaves, within the tolerance, whatever the host does next and however the pass ends.
+// leaves, within the tolerance, whatever the host does next and however the pass ends. That's the
+// value that was heard, which this returns. Only a glide in makes it differ from the control's.
 pub fn perform_and_play_back(
   edit recorder: Recorder,
   value: F64,
@@ -82,25 +85,30 @@ pub fn perform_and_play_back(
   to: Time,
   calls: [Call],
   ending: Ending,
-) {
+) -> F64 {
   proved require recorder.settings.mode is not :trim and value.is_finite()
   proved require recorder.is_playing()
+    and not recorder.must_wait()
     and recorder.playhead < to
     and (is_touch or recorder.is_held())
-  spec point = Point { time: old recorder.playhead, value }
+  spec time = old recorder.playhead
   spec tolerance = old recorder.settings.tolerance
-  claim succeeds and is_close(recorder.curve().value_at(point.time), point, tolerance)
+  claim succeeds
+    and is_close(recorder.curve().value_at(time), Point { time, value: result }, tolerance)
+  claim if succeeds { (old recorder).is_on_way_in() or identical(result, value) }
 
   if is_touch { recorder.touch(value) } else { recorder.move(value) }
+  heard = recorder.value()
   recorder.advance(to)
   for call in calls {
-    invariant recorder.start() <= point.time < recorder.playhead
-    invariant recorder.has_sample(Sample { point, tolerance })
+    invariant recorder.start() <= time < recorder.playhead
+    invariant recorder.has_sample(Sample { point: Point { time, value: heard }, tolerance })
 
     make(edit recorder, call) catch _ {}  // A refused call changes nothing.
   }
 
   _ = end_pass(edit recorder, ending)
+  heard
 }
 
 // A pass leaves a tick on the old curve, unless it played that tick while the control was
@@ -143,20 +151,25 @@ pub fn silent_pass(edit recorder: Recorder, calls: [Call], ending: Ending) -> Pr
   for call in calls {
     invariant is_written or recorder.is_unwritten()
 
-    if call is :advance(to) and recorder.playhead < to and recorder.is_overriding() {
-      is_written = true
-    }
+    if call is :advance(to) and overrides_before(recorder, to) { is_written = true }
 
     make(edit recorder, call) catch _ {}
   }
 
-  spec allows_undo = is_written or recorder.is_overriding() or recorder.is_idle()
+  spec allows_undo =
+    is_written or recorder.is_overriding() or recorder.is_waiting() or recorder.is_idle()
   if ending is :stop and recorder.is_overriding() and recorder.settings.glide > 0 {
     is_written = true
   }
 
   change = end_pass(edit recorder, ending)
   proof_only(allows_undo and (is_written or change is none))
+}
+
+// Whether playing on to a time would override a tick, either at once or at the start of the range.
+fn overrides_before(recorder: Recorder, to: Time) -> Bool {
+  if recorder.playhead < to and recorder.is_overriding() { return true }
+  recorder.is_waiting() and recorder.punch is some(punch) and recorder.playhead < punch.start < to
 }
 
 // Plays a copy of the recorder on to a time, if it can, and asks it there.

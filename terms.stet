@@ -10,10 +10,61 @@ spec fn Settings.shapes(self, hold: Hold) -> Bool {
 // Whether the control or its glide would decide the value at a tick, if playback just went on to
 // it.
 pub spec fn Recorder.will_override(self, time: Int) -> Bool {
-  @playhead <= time and match @control {
-    :reading => false
-    :held(_) | :latched(_) => true
-    :gliding(glide) => time < glide.landing()
+  is_ahead = @is_waiting() and @punch is some(punch) and @playhead < punch.start <= time < punch.end
+  is_ahead
+    or @playhead <= time and match @control {
+      :reading => false
+      :held(_) | :latched(_) =>
+        not @is_playing() or not (@punch is some(punch) and time >= punch.end)
+      :gliding(glide) => time < glide.landing()
+    }
+}
+
+// Whether that's so of any tick before a time.
+pub spec fn Recorder.will_override_before(self, time: Int) -> Bool {
+  first = if @punch is some(punch) { max(@playhead, punch.start) } else { @playhead }
+  first < time and @will_override(first)
+}
+
+// Whether a control that's held at the playhead has to wait.
+pub spec fn Recorder.must_wait(self) -> Bool {
+  @is_playing()
+    and @punch is some(punch)
+    and (@playhead < punch.start or @playhead >= punch.end - @settings.glide)
+}
+
+// Whether the playhead is in the first glide's length of the range, where a stroke may glide in.
+pub spec fn Recorder.is_on_way_in(self) -> Bool {
+  @is_playing()
+    and @punch is some(punch)
+    and punch.start <= @playhead < punch.start + @settings.glide
+}
+
+// Whether the stroke began on the start of the range, and hasn't yet reached the control's value.
+pub spec fn Recorder.is_gliding_in(self) -> Bool {
+  @is_on_way_in() and @stroke_start() == @punch?.start
+}
+
+// The value that a held or latched control was last given. In a trim, that's its offset.
+pub spec fn Recorder.level(self) -> F64? {
+  if @waiting is some(hand) { return hand.hold.gesture.level() }
+  if @control is :held(hold) | :latched(hold) { hold.gesture.level() } else { none }
+}
+
+// Whether a stroke glides in just if it began on the start of the range, and arrives a glide later.
+spec fn Recorder.aims(self, hold: Hold) -> Bool {
+  if hold.gesture.aim is some(aim) {
+    @is_playing() and hold.start() == @punch?.start and aim.time == hold.start() + @settings.glide
+  } else {
+    not @is_gliding_in()
+  }
+}
+
+// Whether a curve is as this recorder's is, at every tick outside the punch range.
+pub spec fn Recorder.is_protected_in(self, after: Curve) -> Bool {
+  punch = @punch else return true
+  every time: Time {
+    if time < punch.start or time >= punch.end { after.follows(@curve(), time) }
   }
 }
 
@@ -29,9 +80,11 @@ pub spec fn Recorder.has_begun_glide(self) -> Bool {
 }
 
 // Whether the control is out of use, and this pass hasn't started to write.
-pub spec fn Recorder.is_idle(self) -> Bool { @control is :reading and @track.draft is none }
+pub spec fn Recorder.is_idle(self) -> Bool {
+  @control is :reading and not @is_waiting() and @track.draft is none
+}
 
-pub spec fn Recorder.is_held(self) -> Bool { @control is :held(_) }
+pub spec fn Recorder.is_held(self) -> Bool { @control is :held(_) or @is_waiting() }
 
 pub spec fn Recorder.is_latched(self) -> Bool { @control is :latched(_) }
 
@@ -55,10 +108,13 @@ pub spec fn Recorder.has_sample(self, sample: Sample) -> Bool {
   }
 }
 
-// Whether this is the live value, and is recorded as a sample with the chosen tolerance.
-pub spec fn Recorder.has_sampled(self, value: F64) -> Bool {
-  identical(@value(), value) and @has_sample(Sample {
-    point: Point { time: @playhead, value },
+// Whether the control has this value. Unless it's waiting, the live value is recorded as a sample
+// with the chosen tolerance, and unless it's gliding in too, the two values are the same.
+pub spec fn Recorder.has_sampled(self, value: F64?) -> Bool {
+  if not identical(@level(), value) { return false }
+  if @is_waiting() { return true }
+  (@is_gliding_in() or identical(@value(), value)) and @has_sample(Sample {
+    point: Point { time: @playhead, value: @value() },
     tolerance: @settings.tolerance,
   })
 }

@@ -1,6 +1,6 @@
 // A curve that collects a pass's strokes, and turns them into one edit.
 
-import ./curve { Curve, Edit, StaleEdit }
+import ./curve { Curve, Edit, StaleEdit, follows_itself }
 import ./points { Point, Time, in_order, lies_in, same_outside, spans }
 import ./thinning { Sample, plays_back }
 
@@ -16,6 +16,12 @@ pub type Track {
   written: (Int, Int)? = none,
 }
   claim if @draft is some(draft) { identical(draft.fallback, @committed.fallback) }
+  claim (@draft is none) == (@written is none)
+  claim if @draft is some(draft) and @written is some((from, to)) {
+    every time: Time {
+      from <= time < to or draft.value.follows(@committed.value, time)
+    }
+  }
 
 pub fn Track.new(take curve: Curve) -> Track { Track { committed: Frozen.of(curve), draft: none } }
 
@@ -75,6 +81,7 @@ pub fn Track.write(edit self, stroke: [Point], has_landed: Bool = false) {
   }
 
   if stroke.is_empty() { return }
+  proof follows_itself(@committed.value)
   var draft = @draft.take() else @committed
   draft.edit_value(curve => curve.overwrite(stroke, @committed.value))
   @draft = draft

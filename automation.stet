@@ -263,6 +263,18 @@ pub fn Recorder.advance(edit self, to: Time) fails Refusal {
     identical(@value(), (old self).level())
   }
 
+  // A glide in that arrives by the punch-out records the control's value there.
+  claim if succeeds
+      and @settings.mode is not :trim
+      and @punch is some(punch)
+      and (old self).level() is some(value) {
+    arrival = punch.start + @settings.glide
+    is_coming_in = (old self).is_gliding_in() or (@is_held() and old @playhead < punch.start)
+    if is_coming_in and arrival <= min(to, punch.end - @settings.glide) {
+      @has_sample(Sample { point: Point { time: arrival, value }, tolerance: @settings.tolerance })
+    }
+  }
+
   // At the punch-out, the value glides back from where the control would have had it.
   claim if succeeds
       and old @control is :held(hold) | :latched(hold)

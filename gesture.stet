@@ -45,10 +45,12 @@ pub spec fn Gesture.is_shaped_by(self, smoothing: Int, tolerance: F64) -> Bool {
   @smoothing == smoothing and identical(@tolerance, tolerance)
 }
 
-// Whether a sample is waiting to be thinned, or has been thinned to within the tolerance.
+// Whether a sample is waiting to be thinned, or has been thinned to within the tolerance. The end
+// of a glide in counts as one, though it may still be ahead of the playhead.
 pub spec fn Gesture.has_sample(self, sample: Sample) -> Bool {
   identical(sample.tolerance, @tolerance)
     and (has_point(@points[@fresh..], sample.point)
+      or identical(@aim, sample.point)
       or plays_back(@points[..@fresh + 1], sample, last_time + 1))
 }
 

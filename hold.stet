@@ -121,7 +121,9 @@ pub fn Hold.with_glide(self, curve: Curve, from: Time, to: Time) -> List<Point> 
   claim result.size > 0 and lies_in(result, @start(), to + 1)
   claim identical(result[result.size - 1], Point { time: to, value: curve.value_at(to) })
   claim every sample: Sample {
-    if @has_sample(sample) and sample.point.time < to { plays_back(result, sample, from + 1) }
+    if @has_sample(sample) and sample.point.time < min(from + 1, to) {
+      plays_back(result, sample, from + 1)
+    }
   }
 
   claim if from < to {
@@ -172,7 +174,8 @@ pub type Glide { pub readonly hold: Hold, from: Time, pub readonly stroke: List<
   claim @stroke.size > 0 and lies_in(@stroke, @hold.start(), @stroke[@stroke.size - 1].time + 1)
   claim @from <= @stroke[@stroke.size - 1].time and @hold.start() < @stroke[@stroke.size - 1].time
   claim every sample: Sample {
-    if @hold.has_sample(sample) and sample.point.time < @stroke[@stroke.size - 1].time {
+    if @hold.has_sample(sample)
+        and sample.point.time < min(@from + 1, @stroke[@stroke.size - 1].time) {
       plays_back(@stroke, sample, @from + 1)
     }
   }
@@ -187,9 +190,10 @@ pub fn Glide.new(take hold: Hold, curve: Curve, from: Time, to: Time) -> Glide {
 // Returns the tick where the value is back on the curve.
 pub fn Glide.landing(self) -> Time { @stroke[@stroke.size - 1].time }
 
-// With no glide, a move at the release is never heard.
+// With no glide, a move at the release is never heard. Nor is the end of a glide in that it cut
+// off.
 pub spec fn Glide.has_sample(self, sample: Sample) -> Bool {
-  @hold.has_sample(sample) and sample.point.time < @landing()
+  @hold.has_sample(sample) and sample.point.time <= @from and sample.point.time < @landing()
 }
 
 pub spec fn Glide.lands_on(self, curve: Curve) -> Bool {

@@ -111,6 +111,38 @@ pub fn perform_and_play_back(
   heard
 }
 
+// A value that's touched before the range, and held until its glide in has arrived, is on the curve
+// there, within the tolerance.
+pub fn hold_into_range(
+  edit recorder: Recorder,
+  punch: Punch,
+  value: F64,
+  to: Time,
+  calls: [Call],
+  ending: Ending,
+) {
+  proved require recorder.settings.mode is not :trim and value.is_finite()
+  proved require recorder.is_playing()
+    and recorder.punch == punch
+    and recorder.playhead < punch.start
+  proved require punch.start + recorder.settings.glide < to
+    and punch.start + recorder.settings.glide <= punch.end - recorder.settings.glide
+  spec point = Point { time: punch.start + old recorder.settings.glide, value }
+  spec tolerance = old recorder.settings.tolerance
+  claim succeeds and is_close(recorder.curve().value_at(point.time), point, tolerance)
+
+  recorder.touch(value)
+  recorder.advance(to)
+  for call in calls {
+    invariant recorder.start() <= point.time < recorder.playhead
+    invariant recorder.has_sample(Sample { point, tolerance })
+
+    make(edit recorder, call) catch _ {}
+  }
+
+  _ = end_pass(edit recorder, ending)
+}
+
 // A pass leaves a tick on the old curve, unless it played that tick while the control was
 // overriding it, or it stopped with the control in use, less than a glide before.
 pub fn pass_spares(

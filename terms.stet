@@ -103,7 +103,7 @@ pub spec fn Recorder.is_unwritten(self) -> Bool {
 pub spec fn Recorder.has_sample(self, sample: Sample) -> Bool {
   @track.has_sample(sample, @stroke_start()) or match @control {
     :reading => false
-    :held(hold) | :latched(hold) => hold.has_sample(sample)
+    :held(hold) | :latched(hold) => hold.has_sample(sample) and sample.point.time <= @playhead
     :gliding(glide) => glide.has_sample(sample)
   }
 }

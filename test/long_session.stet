@@ -1,7 +1,7 @@
 // Records an hour of moves, one each millisecond, over a curve of a million points, in each mode.
-// The hand lets go once a minute.
+// The hand lets go once a minute. Then it's held for the whole hour, across a punch range.
 
-import automation { Curve, Mode, Point, Recorder, Settings }
+import automation { Curve, Mode, Point, Punch, Recorder, Settings }
 
 const hour = 3_600_000
 const minute = 60_000
@@ -65,9 +65,39 @@ fn record_and_undo(curve: Curve, mode: Mode, hand: Hand) {
   )
 }
 
+// The glides are ten minutes long, so the one going in is aimed afresh 600,000 times.
+fn ride_a_range(curve: Curve, mode: Mode, hand: Hand) {
+  punch = Punch { start: 5 * minute, end: 55 * minute }
+  var recorder = Recorder.new(curve, Settings { ..settings, mode, glide: 10 * minute })
+  var heard = List<F64>()
+  began = Clock.monotonic()
+  recorder.set_punch(punch)
+  recorder.play()
+  for time in 0..hour {
+    recorder.advance(time)
+    recorder.touch(hand.value_at(time))
+    heard.push(recorder.value())
+  }
+
+  if recorder.stop() is none { panic("the pass made no edit") }
+  Console.print("{mode}, {hand}: recording across a range {Clock.monotonic() - began}")
+  for time, value in heard {
+    is_inside = punch.start <= time < punch.end
+    allowed = if is_inside { settings.tolerance } else { 0.0 }
+    if not recorder.curve().value_at(time).is_near(value, allowed + 1e-12) {
+      panic("tick {time} doesn't play back as it was heard")
+    }
+
+    if not is_inside and value != curve.value_at(time) { panic("tick {time} was overridden") }
+  }
+}
+
 fn main() {
   curve = Curve.new(List.filled_by(1_000_000, i => Point { time: i * 4, value: F64(i).sin() }))
   for mode in Mode.all {
-    for hand in Hand.all { record_and_undo(curve, mode, hand) }
+    for hand in Hand.all {
+      record_and_undo(curve, mode, hand)
+      ride_a_range(curve, mode, hand)
+    }
   }
 }

@@ -41,6 +41,15 @@ demo/main.stet is a host that runs frame by frame, and draws the same move in ea
 
 `glide` is how many ticks the return takes. `smoothing` is the longest slope that may lead up to a move: set it a little above the time between your control's events, or to 0 to record each move as a step. `tolerance` is how far thinning may take the curve from a recorded value.
 
+## Punch range
+`recorder.set_punch(Punch { start: 1000, end: 3000 })` keeps recording from changing anything outside that range. `end` is the first tick outside it, and the range has to be longer than the glide.
+
+- **Waiting.** During playback, the control takes effect from the start up to the *punch-out*, which is one glide before the end. Elsewhere a held control waits: its moves are remembered, but not heard or written, and letting it go doesn't latch. While stopped, it's heard anywhere.
+- **Going in.** Writing that begins on the start glides from the curve to the control's value, and arrives one glide later. In trim mode the offset glides in from zero. Writing that begins later takes the value at once.
+- **Going out.** At the punch-out the value glides back, and lands on the end. A held control then waits for the next lap. A latch is over, so the next lap plays the ride back. A loop to a tick where the control would wait also ends a latch.
+
+A range or a glide that would leave the range too short is refused with `:bad_value`. A change of range is refused with `:recording` while the control overrides or waits, or if the new range leaves out something that the current pass has written.
+
 ## Calls
 A *pass* is one unbroken run of playback. The playhead is the next tick to be played, and the control's events take effect there, so advance to an event's time before you report it.
 
@@ -52,39 +61,45 @@ A *pass* is one unbroken run of playback. The playhead is the next tick to be pl
 | `touch(value)`, `move(value)`, `release()` | Report the control. |
 | `unlatch()` | Ends a latch with a glide, while playback goes on. |
 | `value()`, `is_overriding()` | The live value, and whether it comes from the control or its glide. |
+| `is_waiting()` | Whether the control is held where the punch range keeps it from taking effect. A glide may still be overriding. |
 | `preview()` | The curve that a stop would leave right now. |
 | `curve()` | The curve with every finished pass. |
 | `undo(change)`, `redo(change)` | Take a pass back, or make it again. |
-| `configure(settings)` | Changes the settings while the control isn't in use. |
+| `configure(settings)` | Changes the settings while the control isn't overriding or waiting. |
+| `set_punch(range)`, `set_punch(none)`, `punch` | Set, clear and read the punch range. |
 
 The three calls that end a pass return its `Edit`, or none if the curve didn't change. Keep those as your undo history. To keep a curve of your own in step, call `curve.apply(change)` or `curve.apply(change.reversed())`. In other storage, replace the points from `change.start` to `change.end`, both included, with `change.after`.
 
 A curve is points joined by straight lines, level beyond its ends, with at most one point at a tick. A jump is two points one tick apart, so choose ticks as fine as you'll ever read the curve. Times are within ±(2^62 − 1), and values are finite. Check a time from outside with `Time.of`.
 
-A move takes well under a microsecond on average. Letting go takes time in proportion to the stroke. Writing a finished stroke, which `advance` does when a glide ends and `touch` does when it cuts one short, shifts the points that come after it, and the first in a pass copies the curve. That copy, ending a pass and `preview` take time in proportion to the curve: about 50 ms with three million points. They allocate, so keep the recorder off a hard real-time audio thread.
+A move takes well under a microsecond on average. Letting go takes time in proportion to the stroke. Writing a finished stroke, which `advance` does when a glide ends and `touch` does when it cuts one short, shifts the points that come after it, and the first in a pass copies the curve. So may the one at the punch-out, if a trim is still held. Such a copy, ending a pass and `preview` take time in proportion to the curve: about 50 ms with three million points. They allocate, so keep the recorder off a hard real-time audio thread.
 
 ## What's proved
 proved.stet states the first three for a whole pass, whatever calls the host makes during it.
 
-- **What you perform is written.** In touch and latch mode, each value that you touch or move to, and that still overrides the curve when its tick is played, is on the curve that the pass leaves, within the tolerance that was set at the time. That's exact, and holds for any number of batches and strokes, and however the pass ends.
+- **What you perform is written.** In touch and latch mode, each value that you touch or move to, and that still overrides the curve when its tick is played, is on the curve that the pass leaves, within the tolerance that was set at the time. That's exact, and holds for any number of batches and strokes, and however the pass ends. With a punch range, it's the value that was heard at that tick, which differs from the control's only during a glide in. A value that's touched before the range, and held, is on the curve where its glide in arrives.
 - **The rest is left alone.** A pass only changes a tick that it played while `is_overriding()` was true, or that's in a stop's glide. At every other tick, in any mode, an old point is kept bit for bit, and a new one, such as a pin beside a stroke, has exactly the old curve's value. Between points, the curve runs along a piece of the old line, whose ends are both on that line. A pass that overrides no tick makes no edit.
 - **Undo is exact.** The edit from a stop, a seek or a loop leads from the points before the pass to those after it. Its reverse always fits the result, and restores the points bit for bit. The recorder accepts an undo or a redo just when the edit fits, the control is out of use and the pass hasn't started to write.
+- **A punch range protects the rest.** While one is set, every pass leaves every tick outside it alone, in the sense above, in any mode and whatever calls came before.
+- A held control waits at just the ticks where it can't take effect, and a latch never outlasts the punch-out. A waiting control keeps its last value, and touching, moving or releasing it changes nothing else.
+- Given a glide, the value doesn't jump at the punch-out, and its glide lands on the end. In touch and latch mode, a stroke that begins on the start begins at the curve's value. A move on the way in doesn't change the live value, and the control's value is heard from one glide after the start.
 - A pass that ends in a seek or a loop adds no point outside the time that it played, except on the one tick at each side that pins the old curve. After a stop, that range runs on past the playhead by the length of a glide.
-- Only a touch starts an override. A release during playback latches in latch mode, and otherwise starts a glide of the chosen length, as `unlatch` does. Given a glide, the value doesn't jump at that moment. Whenever nothing overrides it, the live value is exactly that of `curve()`.
-- Every stroke, on every lap, is given the current mode, smoothing and tolerance. `configure` takes all of its settings, and is only refused during an override.
+- Only a touch starts an override, either at once or after waiting. Unless the control is waiting, a release during playback latches in latch mode, and otherwise starts a glide of the chosen length, as `unlatch` does. Given a glide, the value doesn't jump at that moment. Whenever nothing overrides it, the live value is exactly that of `curve()`.
+- Every stroke, on every lap, is given the current mode, smoothing and tolerance. `configure` takes all of its settings, and is only refused while the control overrides or waits, or if the punch range wouldn't be longer than the glide. A range is always longer than the glide.
 - The preview has exactly the points that a stop leaves.
 - `Curve.new` accepts just the points that are finite and in order, and a curve's points stay in order. A refused call changes nothing, and no index or integer arithmetic in the package can panic.
 
 ### Where the proofs stop
-- **A trim's values are proved only as far as its stroke.** A move's offset is the first one plus the distance from the touch, and is only refused beyond 1e290. Thinning keeps each offset within the tolerance. The stroke has a point at every corner of the offsets and of the curve under them, and each point is the sum of the two. Setting a trim up at the touch, and playing it back from the finished curve, are only tested.
+- **A trim's values are proved only as far as its stroke.** A move's offset is the first one plus the distance from the touch, and is only refused beyond 1e290. Thinning keeps each offset within the tolerance. The stroke has a point at every corner of the offsets and of the curve under them, and each point is the sum of the two. Setting a trim up at the touch, that it doesn't jump on the start of a punch range, and playing it back from the finished curve, are only tested.
 - **Tolerance is proved at the ticks that have a sample,** and not at those in between.
 - **A piece of a line can round differently from the whole line.** So on a slope that a stroke has cut, values between points may differ from the old ones in their last bits. That a line is straight is proved to within 1e-8, for values up to a million.
 
 ## What's only tested
-- The value at every tick, in each mode: between samples, on a smoothed slope and during a glide. Generated sessions, with no thinning, are compared with a plain tape that has one value for each tick. They change the settings, undo, redo and play negative times. Another test has glides of any length, out to both ends of time.
+- The value at every tick, in each mode: between samples, on a smoothed slope and during a glide. Generated sessions, with no thinning, are compared with a plain tape that has one value for each tick. They change the settings and the punch range, undo, redo and play negative times. They also check just which new ranges a pass that has written refuses. Another test has glides of any length, out to both ends of time.
 - That a trim, and a tick between samples, play back within the tolerance of what was heard, unless smoothing has changed them, and that values on a cut slope stay the same, all up to rounding. Generated sessions check this with thinning on, some of them over thousands of moves, and test/long_session.stet checks every tick of an hour.
+- That the ticks after the start of a punch range, and after its punch-out, move in small steps, both live and on the curve.
 - That thinning drops the points that it can. Keeping them all would satisfy the proofs.
-- That no call in a pass, after its first stroke, slows down with the size of the curve behind the playhead. test/many_strokes.stet times this.
+- That no call in a pass, apart from the copies above, slows down with the size of the curve behind the playhead. test/many_strokes.stet times this.
 - That values stay finite, and that how often you call `advance` makes no difference.
 
 At run time, the package checks only what it's given: a curve's points, the control's values, whether an edit fits and whether a call makes sense just then. It never relies on checking its own results.

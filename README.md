@@ -77,12 +77,12 @@ A move takes well under a microsecond on average. Letting go takes time in propo
 ## What's proved
 proved.stet states the first three for a whole pass, whatever calls the host makes during it.
 
-- **What you perform is written.** In touch and latch mode, each value that you touch or move to, and that still overrides the curve when its tick is played, is on the curve that the pass leaves, within the tolerance that was set at the time. That's exact, and holds for any number of batches and strokes, and however the pass ends. With a punch range, it's the value that was heard at that tick, which differs from the control's only during a glide in. A value that's touched before the range, and held, is on the curve where its glide in arrives.
+- **What you perform is written.** In touch and latch mode, each value that you touch or move to, and that still overrides the curve when its tick is played, is on the curve that the pass leaves, within the tolerance that was set at the time. That's exact, and holds for any number of batches and strokes, and however the pass ends. With a punch range, it's the value that was heard at that tick, which differs from the control's only during a glide in. A value that's touched before the range, and held, is on the curve where its glide in arrives, unless the punch-out comes first.
 - **The rest is left alone.** A pass only changes a tick that it played while `is_overriding()` was true, or that's in a stop's glide. At every other tick, in any mode, an old point is kept bit for bit, and a new one, such as a pin beside a stroke, has exactly the old curve's value. Between points, the curve runs along a piece of the old line, whose ends are both on that line. A pass that overrides no tick makes no edit.
 - **Undo is exact.** The edit from a stop, a seek or a loop leads from the points before the pass to those after it. Its reverse always fits the result, and restores the points bit for bit. The recorder accepts an undo or a redo just when the edit fits, the control is out of use and the pass hasn't started to write.
 - **A punch range protects the rest.** While one is set, every pass leaves every tick outside it alone, in the sense above, in any mode and whatever calls came before.
-- A held control waits at just the ticks where it can't take effect, and a latch never outlasts the punch-out. A waiting control keeps its last value, and touching, moving or releasing it changes nothing else.
-- Given a glide, the value doesn't jump at the punch-out, and its glide lands on the end. In touch and latch mode, a stroke that begins on the start begins at the curve's value. A move on the way in doesn't change the live value, and the control's value is heard from one glide after the start.
+- A held control waits at just the ticks where it can't take effect, and a latch never outlasts the punch-out. A waiting control keeps its last value, and touching, moving or releasing it has no effect on a glide or on what's written.
+- Given a glide, the live value doesn't jump when a stroke is played up to the punch-out, and its glide lands on the end. In touch and latch mode, a stroke that begins on the start has the curve's value there, a move on the way in leaves the live value where it is, and the stroke has the control's value once a glide has passed. The line in between is only tested.
 - A pass that ends in a seek or a loop adds no point outside the time that it played, except on the one tick at each side that pins the old curve. After a stop, that range runs on past the playhead by the length of a glide.
 - Only a touch starts an override, either at once or after waiting. Unless the control is waiting, a release during playback latches in latch mode, and otherwise starts a glide of the chosen length, as `unlatch` does. Given a glide, the value doesn't jump at that moment. Whenever nothing overrides it, the live value is exactly that of `curve()`.
 - Every stroke, on every lap, is given the current mode, smoothing and tolerance. `configure` takes all of its settings, and is only refused while the control overrides or waits, or if the punch range wouldn't be longer than the glide. A range is always longer than the glide.

@@ -85,8 +85,12 @@ spec fn Curve.passes_through(self, point: Point) -> Bool {
 // the curve keeps its value, apart from rounding on a line that the stroke cuts. The base is
 // the curve before this pass. Pins take their values from it, so that rounding can't add up over a
 // pass's strokes.
-internal fn Curve.overwrite(edit self, stroke: [Point], base: Curve) {
+//
+// Given a foot, which is an earlier point on the curve, a straight slope from there to the stroke
+// replaces the curve too. An empty stroke has no slope.
+internal fn Curve.overwrite(edit self, stroke: [Point], base: Curve, foot: Point? = none) {
   proved require in_order(stroke)
+  proved require if foot is some(low) and stroke.size > 0 { low.time < stroke[0].time }
 
   // No point outside the stroke is lost, and any that's added there has the base's value.
   claim every point in old @points { spans(stroke, point.time) or has_point(@points, point) }
@@ -130,7 +134,13 @@ internal fn Curve.overwrite(edit self, stroke: [Point], base: Curve) {
 
   first = stroke.first() else return
   last = stroke[stroke.size - 1]
-  patch = @anchor(first, first.time - 1, base) + stroke + @anchor(last, last.time + 1, base)
+  opening: List<Point> = if foot is some(low) {
+    [low]
+  } else {
+    @anchor(first, first.time - 1, base)
+  }
+
+  patch = opening + stroke + @anchor(last, last.time + 1, base)
   from = count_before(@points, patch[0].time)
   to = count_before(@points, patch[patch.size - 1].time + 1)
   @points.replace_range(from, to, patch)

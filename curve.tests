@@ -39,6 +39,21 @@ test "a stroke that starts and ends on the curve needs no other points" {
   expect curve == curve_of([(0, 0.0), (4, 4.0), (6, 0.0), (8, 8.0), (16, 16.0)])
 }
 
+test "a slope replaces the points between its foot and the stroke, and needs no pin" {
+  base = curve_of([(0, 0.0), (32, 0.0)])
+  var curve = curve_of([(0, 0.0), (4, 4.0), (5, 9.0), (7, 9.0), (8, 0.0), (32, 0.0)])
+  foot = Point { time: 2, value: 2.0 }
+  curve.overwrite(points_of([(8, 1.0), (16, 0.0)]), base, foot)
+  expect curve == curve_of([(0, 0.0), (2, 2.0), (8, 1.0), (16, 0.0), (32, 0.0)])
+}
+
+test "an empty stroke has no slope" {
+  base = curve_of([(0, 0.0), (4, 4.0), (32, 0.0)])
+  var curve = copy base
+  curve.overwrite([], base, foot: Point { time: 2, value: 2.0 })
+  expect curve == base
+}
+
 test "a stroke can reach both ends of time" {
   var curve = curve_of([(0, 0.0)])
   curve.overwrite(points_of([(first_time, 1.0), (last_time, 2.0)]), base: curve)

@@ -46,6 +46,10 @@ pub data Settings {
 
   // How far thinning may take the curve from a recorded sample.
   tolerance: Tolerance,
+
+  // The longest slope that may lead up to a touch, in touch or latch mode. It's recorded, but not
+  // heard until the next pass. With 0, the recording jumps to the touched value.
+  lead: Ticks = 0,
 }
 
 // Why a call was refused. A refused call changes nothing. A host may match on every case, so a new
@@ -212,7 +216,7 @@ pub fn Recorder.curve(self) -> read Curve { @track.committed.value }
 // Returns the curve as it would be after a stop right now, for drawing. This copies the curve.
 pub fn Recorder.preview(self) -> Curve {
   var curve = copy @track.current().value
-  curve.overwrite(@closing_stroke(), @curve())
+  curve.overwrite(@closing_stroke(), @curve(), @slope_start().map(time => @track.foot_at(time)))
   curve
 }
 
@@ -308,7 +312,8 @@ pub fn Recorder.advance(edit self, to: Time) fails Refusal {
   // Most calls leave the control in place, since moving it would be most of their cost.
   is_over = @control is :gliding(pending) and pending.landing() < to
   if is_over and replace(edit @control, :reading) is :gliding(glide) {
-    @track.write(glide.into_stroke(), has_landed: true)
+    slope_start = glide.hold.slope_start
+    @track.write(glide.into_stroke(), slope_start, has_landed: true)
   }
 }
 
@@ -590,11 +595,12 @@ fn Recorder.end_pass(edit self, stroke: [Point], to: Time, is_playing: Bool) -> 
   proved require in_order(stroke)
 
   hand = @hand()
+  slope_start = @slope_start()
   @control = :reading
   @waiting = none
   @pass_start = if is_playing { to } else { none }
   @playhead = to
-  @track.write(stroke)
+  @track.write(stroke, slope_start)
   change = @track.commit()
   @resume(hand)
   change
@@ -604,7 +610,7 @@ fn Recorder.end_pass(edit self, stroke: [Point], to: Time, is_playing: Bool) -> 
 fn Recorder.wrote_within(self, punch: Punch) -> Bool {
   if not @track.is_within(punch.start, punch.end) { return false }
   :gliding(glide) = @control else return true
-  punch.start <= glide.hold.start() and glide.landing() <= punch.end
+  punch.start <= glide.hold.span_start() and glide.landing() <= punch.end
 }
 
 // A trim takes over whatever is left of a glide, so that touching it never makes the value jump.
@@ -612,24 +618,59 @@ fn Recorder.start_hold(edit self, value: F64) fails Refusal {
   proved require @control is :reading | :gliding(_) and not @is_waiting()
 
   if not @can_take_effect() {
-    @waiting = Hand.new(@new_hold(value, 0.0, @track.committed), needs_curve: true)
+    @waiting = Hand.new(@new_hold(value, 0.0, @track.committed, none), needs_curve: true)
     return
   }
 
   offset = @value() - @curve().value_at(@playhead)
   if @settings.mode is :trim and not is_safe_offset(offset) { fail :bad_value }
 
+  slope_start = @next_slope_start()
+
   // The last stroke is written first, so that the curve under a trim includes it on the next lap.
   stroke = @played_stroke()
+  last_slope_start = @slope_start()
   @control = :reading
-  @track.write(stroke)
-  @control = :held(@begun(@new_hold(value, offset, @track.current())))
+  @track.write(stroke, last_slope_start)
+  @control = :held(@begun(@new_hold(value, offset, @track.current(), slope_start)))
 }
 
-// Only a trim uses the offset and the curve.
-fn Recorder.new_hold(self, value: F64, offset: F64, curve: Frozen<Curve>) -> Hold {
+// Returns where the slope up to a new touch would begin, or none if there's no room for one. It
+// stays in this pass and in the punch range, and clear of what was performed before it.
+fn Recorder.next_slope_start(self) -> Time? {
+  if @settings.lead == 0 { return none }
+  var start: Int = max(@playhead - @settings.lead, try @pass_start)
+  if @punch is some(punch) { start = max(start, punch.start) }
+  if @control is :gliding(glide) {
+    // A stroke that began on this tick has written nothing, so the new one takes over its slope.
+    if glide.hold.start() == @playhead { return glide.hold.slope_start }
+    start = max(start, glide.from)
+  } else if @track.written_end() is some(landing) {
+    start = max(start, landing)
+  }
+
+  if start < @playhead { start } else { none }
+}
+
+// Returns where the slope up to the unfinished stroke begins, if it has one.
+fn Recorder.slope_start(self) -> Time? {
+  match @control {
+    :reading => none
+    :held(hold) | :latched(hold) => hold.slope_start
+    :gliding(glide) => glide.hold.slope_start
+  }
+}
+
+// Only a trim uses the offset and the curve, and it has no slope.
+fn Recorder.new_hold(
+  self,
+  value: F64,
+  offset: F64,
+  curve: Frozen<Curve>,
+  slope_start: Time?,
+) -> Hold {
   match @settings.mode {
-    :touch | :latch => Hold.absolute(@gesture_from(value))
+    :touch | :latch => Hold.absolute(@gesture_from(value), slope_start)
     :trim => Hold.trimming(@gesture_from(offset), curve, value)
   }
 }

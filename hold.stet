@@ -12,7 +12,15 @@ import ./thinning { Sample, plays_back }
 pub fn is_safe_offset(offset: F64) -> Bool { offset.abs() <= 1e290 }
 
 // A control that's overriding the curve. In a trim, the gesture's values are offsets.
-pub type Hold { pub readonly gesture: Gesture, trim: Trim? }
+pub type Hold {
+  pub readonly gesture: Gesture,
+  trim: Trim?,
+
+  // Where the slope up to the touch begins, if it has one. It's kept out of the gesture, so that
+  // it's neither heard nor thinned, and is only written along with a stroke.
+  pub readonly slope_start: Time? = none,
+}
+  claim if @slope_start is some(time) { time < @start() }
 
 // The offset is added to the curve as it was at the touch. If it were added to what the last lap
 // wrote, a hand that's resting through a loop would raise the value again on every lap.
@@ -25,6 +33,9 @@ pub spec fn Hold.is_within(self, from: Int, to: Int) -> Bool {
 
 pub fn Hold.start(self) -> Time { @gesture.start() }
 
+// Returns the first tick of the span that it writes, which takes in its slope.
+pub fn Hold.span_start(self) -> Time { @slope_start else @start() }
+
 pub spec fn Hold.is_trim(self) -> Bool { @trim is not none }
 
 // A trim's samples are offsets, and not values of the curve, so they don't count here.
@@ -32,7 +43,11 @@ pub spec fn Hold.has_sample(self, sample: Sample) -> Bool {
   not @is_trim() and @gesture.has_sample(sample)
 }
 
-pub fn Hold.absolute(take gesture: Gesture) -> Hold { Hold { gesture, trim: none } }
+pub fn Hold.absolute(take gesture: Gesture, slope_start: Time?) -> Hold {
+  proved require if slope_start is some(time) { time < gesture.start() }
+
+  Hold { gesture, trim: none, slope_start }
+}
 
 // Starts a trim whose gesture has just its first offset.
 pub fn Hold.trimming(
@@ -169,7 +184,11 @@ pub fn Hand.hold_at(self, time: Time, curve: Frozen<Curve>) -> Hold {
 
 // A hold that has been let go, and its stroke with the glide back. The stroke isn't written until
 // the glide is over, since a touch or a jump may cut it short.
-pub type Glide { pub readonly hold: Hold, from: Time, pub readonly stroke: List<Point> }
+pub type Glide {
+  pub readonly hold: Hold,
+  pub readonly from: Time,
+  pub readonly stroke: List<Point>,
+}
   claim @hold.is_within(@hold.start(), @from)
   claim @stroke.size > 0 and lies_in(@stroke, @hold.start(), @stroke[@stroke.size - 1].time + 1)
   claim @from <= @stroke[@stroke.size - 1].time and @hold.start() < @stroke[@stroke.size - 1].time

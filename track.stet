@@ -45,9 +45,24 @@ pub fn Track.is_within(self, from: Int, to: Int) -> Bool {
   from <= first and end <= to
 }
 
-// A stroke that has landed ends with a point on the old curve, and so doesn't cover that tick.
-pub fn Track.write(edit self, stroke: [Point], has_landed: Bool = false) {
+// Returns the first tick after this pass's finished strokes.
+pub fn Track.written_end(self) -> Int? { @written.map(((_, end)) => end) }
+
+// Returns the point on the curve where a slope begins. Outside this pass's strokes, that takes its
+// value from the old curve, as a pin does.
+pub fn Track.foot_at(self, time: Time) -> Point {
+  is_written = @written is some((from, to)) and from <= time < to
+  Point {
+    time,
+    value: if is_written { @current().value_at(time) } else { @committed.value_at(time) },
+  }
+}
+
+// Writes a stroke, and any slope that leads up to it. A stroke that has landed ends with a point on
+// the old curve, and so doesn't cover that tick.
+pub fn Track.write(edit self, stroke: [Point], slope_start: Time?, has_landed: Bool = false) {
   proved require in_order(stroke)
+  proved require if slope_start is some(start) and stroke.size > 0 { start < stroke[0].time }
   proved require if has_landed and stroke.last() is some(end) {
     identical(end.value, @committed.value_at(end.time))
   }
@@ -82,14 +97,16 @@ pub fn Track.write(edit self, stroke: [Point], has_landed: Bool = false) {
 
   if stroke.is_empty() { return }
   proof follows_itself(@committed.value)
+  foot = slope_start.map(time => @foot_at(time))
   var draft = @draft.take() else @committed
-  draft.edit_value(curve => curve.overwrite(stroke, @committed.value))
+  draft.edit_value(curve => curve.overwrite(stroke, @committed.value, foot))
   @draft = draft
 
   last = stroke[stroke.size - 1]
   end = if has_landed { last.time } else { last.time + 1 }
-  (from, to) = @written else (stroke[0].time, end)
-  @written = (min(from, stroke[0].time), max(to, end))
+  start = slope_start else stroke[0].time
+  (from, to) = @written else (start, end)
+  @written = (min(from, start), max(to, end))
 }
 
 // Ends the pass, and returns its edit if it changed the curve.

@@ -1,0 +1,148 @@
+import automation { Curve, Recorder, Settings }
+import ../helpers { curve_of }
+
+const settings = Settings { mode: :touch, glide: 500, smoothing: 0, tolerance: 0.0, lead: 100 }
+
+fn level() -> Curve { curve_of([(0, 0.2)]) }
+
+fn playing(chosen: Settings = settings, curve: Curve = level()) -> Recorder {
+  var recorder = Recorder.new(curve, chosen)
+  recorder.play()
+  recorder
+}
+
+// Expects the same value as a curve with these points, at every tick of the song.
+fn expect_shape(curve: Curve, pairs: [(Int, F64)]) {
+  expected = curve_of(pairs)
+  for time in -10..=3600 {
+    expect curve.value_at(time).is_near(expected.value_at(time), 1e-12)
+  }
+}
+
+fn touch_at(edit recorder: Recorder, time: Int, value: F64) {
+  recorder.advance(time)
+  recorder.touch(value)
+}
+
+fn release_at(edit recorder: Recorder, time: Int) {
+  recorder.advance(time)
+  recorder.release()
+}
+
+// Returns the curve that a stop at a time leaves, which has to match the preview.
+fn stop_at(edit recorder: Recorder, time: Int) -> Curve {
+  recorder.advance(time)
+  preview = recorder.preview()
+  _ = recorder.stop()
+  expect recorder.curve() == preview
+  preview
+}
+
+test "a slope leads up to a touch, but the live value follows the touch at once" {
+  (chosen, slope_start) = each(
+    (settings, 900),
+    (Settings { ..settings, lead: 0 }, 999),
+    (Settings { mode: :touch, glide: 500, smoothing: 0, tolerance: 0.0 }, 999),
+  )
+
+  var recorder = playing(chosen)
+  recorder.advance(999)
+  expect recorder.value() == 0.2
+  touch_at(edit recorder, 1000, 0.9)
+  expect recorder.value() == 0.9
+  release_at(edit recorder, 2000)
+  recorder.advance(3000)
+  change = recorder.stop() else panic("no edit")
+  expect_shape(recorder.curve(), [(slope_start, 0.2), (1000, 0.9), (2000, 0.9), (2500, 0.2)])
+
+  var mine = level()
+  mine.apply(change)
+  expect mine == recorder.curve()
+}
+
+test "a slope replaces the points under it, and undo gives them back" {
+  curve = curve_of([(800, 0.1), (950, 0.4), (1100, 0.1)])
+  var recorder = playing(settings, curve)
+  touch_at(edit recorder, 1000, 0.9)
+  release_at(edit recorder, 2000)
+  recorder.advance(3000)
+  change = recorder.stop() else panic("no edit")
+  expect_shape(recorder.curve(), [(800, 0.1), (900, 0.3), (1000, 0.9), (2000, 0.9), (2500, 0.1)])
+  recorder.undo(change)
+  expect recorder.curve() == curve
+}
+
+test "a slope runs to the last value on the tick of the touch" {
+  var recorder = playing()
+  touch_at(edit recorder, 1000, 0.9)
+  if each(true, false) {
+    recorder.move(0.6)
+  } else {
+    recorder.release()
+    recorder.touch(0.6)
+  }
+
+  expect_shape(stop_at(edit recorder, 1200), [(900, 0.2), (1000, 0.6), (1200, 0.6), (1700, 0.2)])
+}
+
+test "a slope begins on the glide that the touch cuts short" {
+  var recorder = playing()
+  touch_at(edit recorder, 1000, 0.7)
+  release_at(edit recorder, 2000)
+  if each(true, false) {
+    touch_at(edit recorder, 2300, 0.1)
+    recorder.release()
+  }
+
+  touch_at(edit recorder, 2300, 0.9)
+  expect_shape(stop_at(edit recorder, 2600), [
+    (900, 0.2),
+    (1000, 0.7),
+    (2000, 0.7),
+    (2200, 0.5),
+    (2300, 0.9),
+    (2600, 0.9),
+    (3100, 0.2),
+  ])
+}
+
+test "a touch of a control that's held or latched gets no slope" {
+  var recorder = playing(Settings { ..settings, mode: :latch })
+  touch_at(edit recorder, 1000, 0.9)
+  if each(true, false) { release_at(edit recorder, 1500) }
+  touch_at(edit recorder, 2000, 0.4)
+  expect_shape(stop_at(edit recorder, 2500), [
+    (900, 0.2),
+    (1000, 0.9),
+    (1999, 0.9),
+    (2000, 0.4),
+    (2500, 0.4),
+    (3000, 0.2),
+  ])
+}
+
+fn trimmed(lead: Int) -> Curve {
+  var recorder = playing(Settings { ..settings, mode: :trim, lead })
+  touch_at(edit recorder, 1000, 0.9)
+  recorder.advance(1500)
+  recorder.move(1.0)
+  release_at(edit recorder, 2000)
+  stop_at(edit recorder, 3000)
+}
+
+test "a trim gets no slope" {
+  expect trimmed(lead: 100) == trimmed(lead: 0)
+  expect_shape(trimmed(lead: 100), [(1499, 0.2), (1500, 0.3), (2000, 0.3), (2500, 0.2)])
+}
+
+test "with no glide, a touch that ends on its own tick gets no slope" {
+  var recorder = playing(Settings { ..settings, glide: 0 })
+  touch_at(edit recorder, 1000, 0.9)
+  expect recorder.preview() == level()
+  if each(true, false) {
+    release_at(edit recorder, 1000)
+    recorder.advance(3000)
+  }
+
+  expect recorder.stop() is none
+}

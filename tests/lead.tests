@@ -1,4 +1,4 @@
-import automation { Curve, Recorder, Settings }
+import automation { Curve, Punch, Recorder, Settings }
 import ../helpers { curve_of }
 
 const settings = Settings { mode: :touch, glide: 500, smoothing: 0, tolerance: 0.0, lead: 100 }
@@ -145,4 +145,135 @@ test "with no glide, a touch that ends on its own tick gets no slope" {
   }
 
   expect recorder.stop() is none
+}
+
+test "a touch with a jump on its own tick gets no slope" {
+  var recorder = playing(Settings { ..settings, mode: each(:touch, :latch) })
+  touch_at(edit recorder, 1000, 0.9)
+  if each(true, false) { recorder.release() }
+  expect (if each(true, false) { recorder.seek(0) } else { recorder.loop_to(0) }) is none
+}
+
+test "a touch that writes nothing leaves a glide that it cut as it would be with no lead" {
+  curves = [0, 100].map(lead => {
+    var recorder = playing(Settings { ..settings, lead })
+    recorder.touch(0.7)
+    release_at(edit recorder, 2000)
+    touch_at(edit recorder, 2300, 0.9)
+    _ = recorder.seek(0)
+    copy recorder.curve()
+  })
+
+  expect curves[0] == curves[1]
+}
+
+test "a touch that writes nothing doesn't shorten the next slope" {
+  var recorder = playing(Settings { ..settings, glide: 0 })
+  touch_at(edit recorder, 950, 0.5)
+  recorder.release()
+  touch_at(edit recorder, 1000, 0.9)
+  expect_shape(stop_at(edit recorder, 1200), [(900, 0.2), (1000, 0.9), (1199, 0.9), (1200, 0.2)])
+}
+
+test "a stop on the tick of the touch writes the slope with the glide" {
+  var recorder = playing()
+  touch_at(edit recorder, 1000, 0.9)
+  expect_shape(stop_at(edit recorder, 1000), [(900, 0.2), (1000, 0.9), (1500, 0.2)])
+}
+
+type Beginning = play | seek | loop_to
+
+test "a slope begins no earlier than the pass" {
+  (start, slope_start) = each((850, 900), (960, 960), (1000, 999))
+  var recorder = playing()
+  recorder.advance(2000)
+  match each(Beginning.all) {
+    :seek => _ = recorder.seek(start)
+    :loop_to => _ = recorder.loop_to(start)
+    :play => {
+      _ = recorder.stop()
+      _ = recorder.seek(start)
+      recorder.play()
+    }
+  }
+
+  touch_at(edit recorder, 1000, 0.9)
+  expect_shape(stop_at(edit recorder, 1200), [
+    (slope_start, 0.2),
+    (1000, 0.9),
+    (1200, 0.9),
+    (1700, 0.2),
+  ])
+}
+
+test "a slope leaves what was performed before it, and a glide that has landed" {
+  (glide, between) = each(
+    (0, [(1999, 0.7), (2000, 0.2)].list()),
+    (20, [(2000, 0.7), (2020, 0.2)].list()),
+    (49, [(2000, 0.7), (2049, 0.2)].list()),
+    (50, [(2000, 0.7)].list()),
+    (500, [(2000, 0.7)].list()),
+  )
+
+  var recorder = playing(Settings { ..settings, glide })
+  touch_at(edit recorder, 1000, 0.7)
+  release_at(edit recorder, 2000)
+  touch_at(edit recorder, 2050, 0.9)
+  recorder.advance(2200)
+  _ = recorder.seek(0)
+  expect_shape(
+    recorder.curve(),
+    [(900, 0.2), (1000, 0.7)].list() + between + [(2050, 0.9), (2199, 0.9), (2200, 0.2)],
+  )
+}
+
+test "a slope stays in the punch range, and a touch that waits or glides in gets none" {
+  (time, arrival) = each((900, 1500), (1000, 1500), (1040, 1040))
+  var recorder = playing()
+  recorder.set_punch(Punch { start: 1000, end: 3000 })
+  touch_at(edit recorder, time, 0.9)
+  expect_shape(stop_at(edit recorder, 3500), [
+    (1000, 0.2),
+    (arrival, 0.9),
+    (2500, 0.9),
+    (3000, 0.2),
+  ])
+}
+
+test "a new range has to take in the slope" {
+  var recorder = playing()
+  touch_at(edit recorder, 1000, 0.9)
+  release_at(edit recorder, 2000)
+  recorder.advance(each(2500, 2600))
+  expect recorder.set_punch(Punch { start: each(901, 1000), end: 3000 }) fails :recording
+  recorder.set_punch(Punch { start: 900, end: 3000 })
+}
+
+test "the lead is changed like the other settings" {
+  var recorder = playing()
+  recorder.advance(990)
+  recorder.configure(Settings { ..settings, lead: 300 })
+  touch_at(edit recorder, 1000, 0.9)
+  expect recorder.configure(settings) fails :recording
+  expect_shape(stop_at(edit recorder, 1200), [(700, 0.2), (1000, 0.9), (1200, 0.9), (1700, 0.2)])
+}
+
+test "a slope isn't thinned, or bent by smoothing" {
+  var recorder = playing(Settings { ..settings, smoothing: 200, tolerance: 1.0 })
+  touch_at(edit recorder, 1000, 0.3)
+  recorder.advance(1010)
+  recorder.move(0.9)
+  expect stop_at(edit recorder, 1010)
+    == curve_of([(0, 0.2), (900, 0.2), (1000, 0.3), (1010, 0.9), (1510, 0.2)])
+}
+
+test "the longest lead works at both ends of time, on a curve with no points" {
+  last = (1 << 62) - 1
+  (time, slope_start) = each((1 - last, -last), (last - 500, -500))
+  var recorder =
+    Recorder.new(Curve.new([], fallback: 0.2), Settings { ..settings, lead: last }, playhead: -last)
+  recorder.play()
+  touch_at(edit recorder, time, 0.9)
+  expect stop_at(edit recorder, time).points
+    == curve_of([(slope_start, 0.2), (time, 0.9), (time + 500, 0.2)]).points
 }

@@ -44,7 +44,7 @@ Each has the answer that the package gives today.
 - The lead is the longest slope that may lead up to a touch. It's 0 unless the host gives it, and is changed like any other setting.
 - When a touch begins writing during playback, in touch or latch mode, the recorded curve runs straight to the last value on that tick. The slope begins at the curve's value, or at the glide's if the touch cuts one short. It replaces the points under it, and isn't thinned.
 - The slope is as long as the lead, except that it begins no earlier than the start of the pass (rule 3), the start of the punch range (rule 7), the release whose glide it cuts short (rule 2), or the landing of the pass's last stroke (rules 2 and 5). With no glide, a stroke lands on its release.
-- A touch on the very tick of a landing takes the landing's place, so its slope may reach back into that glide.
+- A touch on the very tick of a landing doesn't cut that glide short, so it has no room for a slope.
 - There's no slope for a trim, a touch that waits or glides in, a touch of a control that's held or latched, or a touch that writes nothing. That includes one with a seek or a loop on its own tick.
 - If the control is touched, let go and touched again on one tick, the slope runs to the last value.
 - A new punch range has to take in a slope from its first tick.

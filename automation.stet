@@ -644,7 +644,7 @@ fn Recorder.next_slope_start(self) -> Time? {
   if @control is :gliding(glide) {
     // A stroke that began on this tick has written nothing, so the new one takes over its slope.
     if glide.hold.start() == @playhead { return glide.hold.slope_start }
-    start = max(start, glide.from)
+    start = max(start, if @is_overriding() { glide.from } else { glide.landing() })
   } else if @track.written_end() is some(landing) {
     start = max(start, landing)
   }

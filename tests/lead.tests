@@ -211,7 +211,8 @@ test "a slope leaves what was performed before it, and a glide that has landed" 
     (0, [(1999, 0.7), (2000, 0.2)].list()),
     (20, [(2000, 0.7), (2020, 0.2)].list()),
     (49, [(2000, 0.7), (2049, 0.2)].list()),
-    (50, [(2000, 0.7)].list()),
+    (50, [(2000, 0.7), (2049, 0.21)].list()),
+    (51, [(2000, 0.7)].list()),
     (500, [(2000, 0.7)].list()),
   )
 

@@ -228,6 +228,14 @@ test "a slope leaves what was performed before it, and a glide that has landed" 
   )
 }
 
+test "a slope leaves a value that was let go on the tick of its touch" {
+  var recorder = playing()
+  touch_at(edit recorder, 1000, 0.7)
+  recorder.release()
+  touch_at(edit recorder, 1050, 0.9)
+  expect_shape(stop_at(edit recorder, 1050), [(900, 0.2), (1000, 0.7), (1050, 0.9), (1550, 0.2)])
+}
+
 test "a slope stays in the punch range, and a touch that waits or glides in gets none" {
   (time, arrival) = each((900, 1500), (1000, 1500), (1040, 1040))
   var recorder = playing()

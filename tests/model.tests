@@ -46,6 +46,10 @@ type Tape {
 
   // The glide's values, from the playhead on.
   returning: List<F64> = [],
+
+  // The first tick where a slope may begin, and where one does if there was a touch on this tick.
+  free_from: Int = -reach - tape_start,
+  slope_start: Int? = none,
 }
 
 fn Tape.live(self) -> F64 {
@@ -80,10 +84,30 @@ fn Tape.begin_stroke(edit self) {
   }
 }
 
+// Goes back over the ticks before a touch, once its own tick has been written.
+fn Tape.lead_up(edit self) {
+  start = @slope_start else return
+  for index in start..@now {
+    done = F64(index - start) / F64(@now - start)
+    @values[index] = @values[start] + (@values[@now] - @values[start]) * done
+    @written.push(tape_start + index)
+  }
+
+  // The touch was performed, even if it's let go at once.
+  @free_from = @now
+}
+
 fn Tape.play_tick(edit self) {
   was_writing = @is_writing()
   @values[@now] = @live()
-  if @is_overriding() { @written.push(tape_start + @now) }
+  if @is_overriding() {
+    @lead_up()
+    @written.push(tape_start + @now)
+  }
+
+  // A slope leaves what was performed alone, and a glide that has landed.
+  if was_writing or @returning.size == 1 { @free_from = @now + 1 }
+  @slope_start = none
   if not @returning.is_empty() { @returning.remove(0) }
   @now += 1
   @has_played = true
@@ -161,6 +185,8 @@ fn Tape.perform(edit self, step: Step) {
       @has_played = false
       @written = []
       @returning = []
+      @free_from = @now
+      @slope_start = none
       if step is :seek(_) or not @takes_effect() { @is_latched = false }
       if @was_touched_waiting { @under = @values }
       @was_touched_waiting = false
@@ -169,6 +195,7 @@ fn Tape.perform(edit self, step: Step) {
       if @is_writing() { @returning = @glide_from_here() }
       if @has_played {
         for ahead, value in copy @returning { @values[@now + ahead] = value }
+        if not @returning.is_empty() { @lead_up() }
       }
 
       @is_playing = false
@@ -189,6 +216,9 @@ fn Tape.perform(edit self, step: Step) {
         @zero = value - (@live() - @values[@now])
         @under = @values
         @begin_stroke()
+        range_start = if @punch is some(punch) { punch.start - tape_start } else { 0 }
+        start = max(@now - @settings.lead, max(@free_from, range_start))
+        @slope_start = if @settings.mode is :trim { @now } else { start }
       } else if @rising is some((_, _, arrival)) {
         @rising = (@now, @reached(), arrival)
       } else if @moved_at < @now {
@@ -229,10 +259,11 @@ test "the recorder agrees with a tape" (
   mode: Mode,
   glide: Short,
   smoothing: Short,
+  lead: Short,
   seed: Int,
 ) {
   curve = centered_curve(pairs)
-  settings = Settings { mode, glide, smoothing, tolerance: 0.0 }
+  settings = Settings { mode, glide, smoothing, tolerance: 0.0, lead: each(0, lead + 1) }
   var session = Session.new(curve, settings, seed, uses_punch: each(false, true))
   values = List.filled_by(tape_size, index => curve.value_at(tape_start + index))
   var tape = Tape { settings, punch: session.recorder.punch, values, versions: [values] }

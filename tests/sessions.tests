@@ -41,11 +41,12 @@ pub type Session {
   // How many steps of a flurry are left.
   flurry: Int = 0,
   largest_tolerance: Tolerance,
+  uses_lead: Bool,
   rng: random.Rng,
 }
 
-// Later settings are generated too, with no larger tolerance than the first. A session that uses a
-// punch range starts with one, and may change or clear it.
+// Later settings are generated too, with no larger tolerance than the first, and with no lead if it
+// had none. A session that uses a punch range starts with one, and may change or clear it.
 pub fn Session.new(
   take curve: Curve,
   settings: Settings,
@@ -58,6 +59,7 @@ pub fn Session.new(
     length,
     uses_punch,
     largest_tolerance: settings.tolerance,
+    uses_lead: settings.lead > 0,
     rng: random.new(seed),
   }
 
@@ -132,6 +134,7 @@ fn Session.next_settings(edit self) -> Settings {
     glide: @rng.below(glide_limit),
     smoothing: @rng.below(10),
     tolerance: @largest_tolerance * F64(@rng.below(5)) / 4.0,
+    lead: if @uses_lead { @rng.below(16) } else { 0 },
   }
 }
 

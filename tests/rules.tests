@@ -19,27 +19,50 @@ type Pass {
 
   // The same for every tick that was overridden as it played, unless smoothing may have changed it.
   heard: Map<Int, (F64, F64)> = Map(),
+
+  // Where the pass began, or the end of the last run of ticks that the control itself decided.
+  free_from: Int,
+
+  // The tick of each touch that may have a slope, and the earliest tick where that may begin.
+  slopes: Map<Int, Int> = Map(),
+}
+
+fn Pass.new(recorder: Recorder) -> Pass {
+  Pass { before: recorder.curve(), free_from: recorder.playhead }
+}
+
+// Returns the ticks that a slope may have changed. A touch that wrote nothing has none.
+fn Pass.sloped(self) -> Set<Int> {
+  var ticks = Set<Int>()
+  for touched_at, start in @slopes {
+    if not @written.has(touched_at) { continue }
+    for time in start + 1..touched_at { ticks.add(time) }
+  }
+
+  ticks
 }
 
 fn Pass.check(self, after: Curve, reach: Int) {
+  sloped = @sloped()
+  span = @written.union(sloped)
   for time in -reach - 3..reach + 12 {
-    if not @written.has(time) {
+    if not span.has(time) {
       expect after.value_at(time).is_near(@before.value_at(time), rounding)
-    } else if @samples.get(time) is some((value, allowed)) {
+    } else if @written.has(time) and @samples.get(time) is some((value, allowed)) {
       expect after.value_at(time).is_near(value, allowed)
-    } else if @heard.get(time) is some((value, allowed)) {
+    } else if not sloped.has(time) and @heard.get(time) is some((value, allowed)) {
       expect after.value_at(time).is_near(value, allowed)
     }
   }
 
-  expect @before.points.all(point => @written.has(point.time) or after.points.has(point))
+  expect @before.points.all(point => span.has(point.time) or after.points.has(point))
   expect after.points.all(
-    point => @written.has(point.time) or point.value == @before.value_at(point.time)
+    point => span.has(point.time) or point.value == @before.value_at(point.time)
   )
 
-  // A new point is part of a stroke, or pins the old curve on the tick beside one.
+  // A new point is part of a stroke or its slope, or pins the old curve on the tick beside one.
   expect after.points.all(
-    point => [-1, 0, 1].any(step => @written.has(point.time + step)) or @before.points.has(point)
+    point => [-1, 0, 1].any(step => span.has(point.time + step)) or @before.points.has(point)
   )
 }
 
@@ -62,13 +85,21 @@ test "every session keeps the rules" (
   glide: Short,
   smoothing: Short,
   tenths: Short,
+  lead: Short,
   seed: Int,
 ) {
   length = each(Length.all)
-  settings = Settings { mode, glide, smoothing, tolerance: F64(tenths) / 10.0 }
+  settings = Settings {
+    mode,
+    glide,
+    smoothing,
+    tolerance: F64(tenths) / 10.0,
+    lead: each(0, lead + 1),
+  }
+
   var session =
     Session.new(centered_curve(pairs, length), settings, seed, length, each(false, true))
-  var pass = Pass { before: session.recorder.curve() }
+  var pass = Pass.new(session.recorder)
 
   // The curve after each edit that can be undone or redone.
   var versions: List<Curve> = [session.recorder.curve()]
@@ -98,15 +129,24 @@ test "every session keeps the rules" (
         for time in recorder.playhead - recorder.settings.smoothing + 1..recorder.playhead {
           _ = pass.heard.swap_remove(time)
         }
+
+        if recorder.settings.mode is not :trim {
+          pass.slopes[recorder.playhead] =
+            max(recorder.playhead - recorder.settings.lead, pass.free_from)
+        }
       }
       :release | :unlatch => {
         if recorder.is_playing() and recorder.settings.glide > 0 {
           expect recorder.value() == earlier.value()
         }
       }
-      :advance(to) => for (time, value) in overridden_ticks(earlier, to) {
-        pass.written.add(time)
-        pass.heard[time] = (value, recorder.settings.tolerance + rounding)
+      :advance(to) => {
+        for (time, value) in overridden_ticks(earlier, to) {
+          pass.written.add(time)
+          pass.heard[time] = (value, recorder.settings.tolerance + rounding)
+        }
+
+        if earlier.playhead < to and is_performing(recorder) { pass.free_from = to }
       }
       :stop | :seek(_) | :loop_to(_) => {
         if step is :stop {
@@ -129,12 +169,12 @@ test "every session keeps the rules" (
           versions.push(recorder.curve())
         }
 
-        pass = Pass { before: recorder.curve() }
+        pass = Pass.new(recorder)
       }
       :undo | :redo => {
         expect recorder.curve() == versions[session.done.size]
         expect pass.written.is_empty()
-        pass = Pass { before: recorder.curve() }
+        pass = Pass { ..Pass.new(recorder), free_from: pass.free_from }
       }
       :configure(chosen) => expect recorder.settings == chosen
       :set_punch(chosen) => expect recorder.punch == chosen
@@ -163,6 +203,47 @@ fn overridden_ticks(take recorder: Recorder, to: Int) -> List<(Int, F64)> {
   }
 
   ticks
+}
+
+// Whether the control itself decides the live value, in which case that outlasts a glide.
+fn is_performing(take recorder: Recorder) -> Bool {
+  if not recorder.is_overriding() { return false }
+  recorder.advance(recorder.playhead + recorder.settings.glide)
+  recorder.is_overriding()
+}
+
+test "a slope changes nothing that's heard during its pass" (
+  pairs: List<(Tick, Notch)>,
+  mode: Mode,
+  glide: Short,
+  lead: Short,
+  seed: Int,
+) {
+  settings = Settings { mode, glide, smoothing: 2, tolerance: 0.3, lead: lead + 1 }
+  var session = Session.new(centered_curve(pairs), settings, seed, uses_punch: each(false, true))
+  var plain = without_lead(session)
+  for _ in 0..Length.brief.steps {
+    (step, _) = session.take_step()
+
+    // The next pass does hear the slopes, so the two start afresh from the same curve.
+    if step is :stop | :seek(_) | :loop_to(_) {
+      for next in [Step.release, Step.stop] { _ = session.perform(next) }
+      plain = without_lead(session)
+      continue
+    }
+
+    _ = plain.perform(
+      if step is :configure(chosen) { :configure(Settings { ..chosen, lead: 0 }) } else { step }
+    )
+
+    expect session.recorder.value() == plain.recorder.value()
+    expect session.recorder.is_overriding() == plain.recorder.is_overriding()
+  }
+}
+
+fn without_lead(take session: Session) -> Session {
+  session.recorder.configure(Settings { ..session.recorder.settings, lead: 0 })
+  session
 }
 
 test "nothing jumps at the range's edges, on any lap" (
@@ -201,7 +282,7 @@ test "nothing jumps at the range's edges, on any lap" (
 }
 
 test "how often the playhead is reported makes no difference" (mode: Mode, seed: Int) {
-  settings = Settings { mode, glide: 3, smoothing: 2, tolerance: 0.3 }
+  settings = Settings { mode, glide: 3, smoothing: 2, tolerance: 0.3, lead: each(0, 5) }
   curve = curve_of([(-20, 0.0), (-7, 1.0), (10, 0.1)])
   var coarse = Session.new(curve, settings, seed, uses_punch: each(false, true))
   var fine = copy coarse
@@ -221,7 +302,7 @@ test "how often the playhead is reported makes no difference" (mode: Mode, seed:
 test "the largest values never make a curve infinite" (mode: Mode, seed: Int) {
   huge = F64.max_value()
   curve = curve_of([(-20, huge), (-13, -huge), (0, huge), (10, huge)])
-  settings = Settings { mode, glide: 5, smoothing: 2, tolerance: 0.1 }
+  settings = Settings { mode, glide: 5, smoothing: 2, tolerance: 0.1, lead: each(0, 5) }
   var session = Session.new(curve, settings, seed, uses_punch: each(false, true))
   var rng = random.new(seed)
   for _ in 0..Length.brief.steps {

@@ -10,7 +10,7 @@ part terms
 // A panic in the middle of a pass would cost someone their performance.
 must only panic explicitly
 
-import ./curve as curves
+import ./curve as curves { kept_until }
 import ./gesture { Gesture }
 import ./hold { Glide, Hand, Hold, is_safe_offset }
 import ./points { in_order, last_time, same_outside, value_at }
@@ -107,6 +107,7 @@ pub type Recorder {
     @start() < @playhead
       and same_outside(@track.committed.points, draft.points, @start(), @playhead)
   }
+  claim @track.is_within(@start(), @playhead)
   claim match @control {
     :reading => true
     :held(hold) => hold.is_within(@start(), @playhead)
@@ -115,6 +116,15 @@ pub type Recorder {
       and glide.is_within(@start(), @playhead)
       and @playhead <= glide.landing() <= @playhead + @settings.glide
       and glide.lands_on(@curve())
+  }
+
+  // A slope is in the time that the pass played, and in the punch range. It's no longer than the
+  // lead, and a trim has none.
+  claim if @slope_start() is some(start) {
+    @start() <= start
+      and not (@punch is some(punch) and start < punch.start)
+      and (not @is_overriding()
+        or (@stroke_start() - start <= @settings.lead and @settings.mode is not :trim))
   }
 
   // A held control waits just where it can't take effect, and a latch is never there.
@@ -160,12 +170,12 @@ pub type Recorder {
     if @is_in_use() { (old self).is_in_use() }
   }
 
-  // A tick is only written by playing it while the control overrides the curve, or by a stop's
-  // glide.
+  // A tick is only written by playing it while the control overrides the curve, by a stop's glide,
+  // or by the slope up to a touch.
   claim every time: Time {
     if time < @start() or time >= @playhead { @track.is_unchanged_at(time) }
   }
-  claim every pub method except [advance] {
+  claim every pub method except [advance, touch] {
     every time: Time {
       if (old self).has_spared(time) { @has_spared(time) }
     }
@@ -394,6 +404,10 @@ pub fn Recorder.stop(edit self) -> Edit? {
 // Takes hold of the control, which is at this value. If it's held or latched, this is a move.
 pub fn Recorder.touch(edit self, value: F64) fails Refusal {
   claim if succeeds { @is_held() }
+  claim every time: Time {
+    if (old self).has_spared(time) and not (old self).may_slope_over(time) { @has_spared(time) }
+  }
+
   claim if @is_waiting() {
     identical(@control, old @control) and identical(@track, old @track)
   }
@@ -593,6 +607,7 @@ fn Recorder.punch_out(edit self, punch: Punch) {
 // Writes the pass's last stroke, puts the playhead at a time, and returns the pass's edit.
 fn Recorder.end_pass(edit self, stroke: [Point], to: Time, is_playing: Bool) -> Edit? {
   proved require in_order(stroke)
+  proved require if stroke.first() is some(first) { first.time >= @stroke_start() }
 
   hand = @hand()
   slope_start = @slope_start()
@@ -669,6 +684,8 @@ fn Recorder.new_hold(
   curve: Frozen<Curve>,
   slope_start: Time?,
 ) -> Hold {
+  proved require if slope_start is some(time) { time < @playhead }
+
   match @settings.mode {
     :touch | :latch => Hold.absolute(@gesture_from(value), slope_start)
     :trim => Hold.trimming(@gesture_from(offset), curve, value)

@@ -92,20 +92,32 @@ internal fn Curve.overwrite(edit self, stroke: [Point], base: Curve, foot: Point
   proved require in_order(stroke)
   proved require if foot is some(low) and stroke.size > 0 { low.time < stroke[0].time }
 
-  // No point outside the stroke is lost, and any that's added there has the base's value.
-  claim every point in old @points { spans(stroke, point.time) or has_point(@points, point) }
+  // No point outside the span is lost, and any that's added there has the base's value.
+  claim every point in old @points {
+    covers(stroke, foot, point.time) or has_point(@points, point)
+  }
+
   claim every point in @points {
-    spans(stroke, point.time)
+    covers(stroke, foot, point.time)
       or has_point(old @points, point)
       or identical(point.value, base.value_at(point.time))
   }
 
   claim if stroke.size > 0 {
-    same_outside(old @points, @points, stroke[0].time, stroke[stroke.size - 1].time + 1)
+    same_outside(old @points, @points, (foot else stroke[0]).time, stroke[stroke.size - 1].time + 1)
   }
 
   claim every time: Time {
-    if (old self).follows(base, time) and not spans(stroke, time) { @follows(base, time) }
+    is_clear = if foot is some(low) and stroke.size > 0 and time < stroke[0].time {
+      time <= low.time
+        and (identical(low.value, base.value_at(low.time))
+          or ((old self).has_corner(time, low.time)
+            and identical(low.value, (old self).value_at(low.time))))
+    } else {
+      not spans(stroke, time)
+    }
+
+    if (old self).follows(base, time) and is_clear { @follows(base, time) }
   }
 
   // A stroke that ends on the base is back on it at that tick.
@@ -113,22 +125,25 @@ internal fn Curve.overwrite(edit self, stroke: [Point], base: Curve, foot: Point
     @follows(base, end.time)
   }
 
-  // The stroke's own span has its points and no others.
+  // The span has the foot, the stroke's points and no others, so the slope is straight.
   claim every point in stroke { has_point(@points, point) }
+  claim if foot is some(low) and stroke.size > 0 { has_point(@points, low) }
   claim every point in @points {
-    if spans(stroke, point.time) { has_point(stroke, point) }
+    if covers(stroke, foot, point.time) { has_point(stroke, point) or identical(foot, point) }
   }
 
-  // The curve plays back the stroke's samples, and still those that came before it.
+  // The curve plays back the stroke's samples, and still those that came before its span.
   claim every sample: Sample {
-    if stroke.size > 0 and plays_back(stroke, sample, stroke[stroke.size - 1].time + 1) {
-      plays_back(@points, sample, stroke[stroke.size - 1].time + 1)
+    every until: Int {
+      if plays_back(stroke, sample, until) { plays_back(@points, sample, until) }
     }
   }
 
   claim every sample: Sample {
-    if stroke.size > 0 and plays_back(old @points, sample, stroke[0].time) {
-      plays_back(@points, sample, stroke[0].time)
+    if stroke.size > 0
+        and (old self).keeps_behind(foot)
+        and plays_back(old @points, sample, kept_until(stroke[0].time, foot?.time)) {
+      plays_back(@points, sample, kept_until(stroke[0].time, foot?.time))
     }
   }
 
@@ -144,6 +159,27 @@ internal fn Curve.overwrite(edit self, stroke: [Point], base: Curve, foot: Point
   from = count_before(@points, patch[0].time)
   to = count_before(@points, patch[patch.size - 1].time + 1)
   @points.replace_range(from, to, patch)
+}
+
+// Whether a time is in a stroke, or in the slope from its foot.
+spec fn covers(stroke: [Point], foot: Point?, time: Int) -> Bool {
+  stroke.size > 0 and (foot else stroke[0]).time <= time <= stroke[stroke.size - 1].time
+}
+
+// The first tick whose point a stroke may replace with another. A slope's foot is on the curve.
+pub spec fn kept_until(start: Int, slope_start: Time?) -> Int {
+  if slope_start is some(time) { time + 1 } else { start }
+}
+
+// Whether the curve has a point from one time to another, both included.
+pub spec fn Curve.has_corner(self, from: Int, to: Int) -> Bool {
+  any point in @points { from <= point.time <= to }
+}
+
+// Whether a foot is the same as any point that the curve has at its tick.
+spec fn Curve.keeps_behind(self, foot: Point?) -> Bool {
+  low = foot else return true
+  every point in @points { point.time != low.time or identical(point, low) }
 }
 
 // Returns a point that pins the curve at the tick beside a stroke's end, since the line from the

@@ -144,7 +144,8 @@ pub fn hold_into_range(
 }
 
 // A pass leaves a tick on the old curve, unless it played that tick while the control was
-// overriding it, or it stopped with the control in use, less than a glide before.
+// overriding it, a touch began writing less than a lead after it, or the pass stopped with the
+// control in use, less than a glide before.
 pub fn pass_spares(
   edit recorder: Recorder,
   time: Time,
@@ -155,12 +156,15 @@ pub fn pass_spares(
   claim result
 
   var is_written = false
+  spec var is_sloped = false
   for call in calls {
-    invariant is_written or recorder.has_spared(time)
+    invariant is_written or is_sloped or recorder.has_spared(time)
 
     if call is :advance(to) and time < to and is_overriding_at(copy recorder, time) {
       is_written = true
     }
+
+    spec is_sloped = is_sloped or (call is :touch(_) and recorder.may_slope_over(time))
 
     make(edit recorder, call) catch _ {}
   }
@@ -170,7 +174,7 @@ pub fn pass_spares(
 
   before = copy recorder.curve()
   _ = end_pass(edit recorder, ending)
-  proof_only(is_written or recorder.curve().follows(before, time))
+  proof_only(is_written or is_sloped or recorder.curve().follows(before, time))
 }
 
 // A pass that overrides no tick, either as it plays or with a stop's glide, makes no edit. Nor does

@@ -88,9 +88,26 @@ pub spec fn Recorder.is_held(self) -> Bool { @control is :held(_) or @is_waiting
 
 pub spec fn Recorder.is_latched(self) -> Bool { @control is :latched(_) }
 
-// Whether this pass has left a tick as it was, both in its finished strokes and in the part of an
-// unfinished one that has been played.
+// Whether a touch now would begin writing in touch or latch mode, less than a lead after a tick.
+pub spec fn Recorder.may_slope_over(self, time: Int) -> Bool {
+  @may_slope() and @playhead - @settings.lead < time < @playhead
+}
+
+pub spec fn Recorder.may_slope(self) -> Bool {
+  @is_playing()
+    and @settings.mode is not :trim
+    and not @is_held()
+    and not @is_latched()
+    and not @must_wait()
+}
+
+// Whether this pass has left a tick as it was, in its finished strokes, in the part of an
+// unfinished one that has been played, and in the slope up to that.
 pub spec fn Recorder.has_spared(self, time: Time) -> Bool {
+  if @slope_start() is some(start) and time < @stroke_start() and not @track.shields(time, start) {
+    return false
+  }
+
   @track.is_unchanged_at(time) and not (@stroke_start() <= time < @playhead)
 }
 
@@ -101,7 +118,7 @@ pub spec fn Recorder.is_unwritten(self) -> Bool {
 
 // Whether this pass has recorded a sample in touch or latch mode.
 pub spec fn Recorder.has_sample(self, sample: Sample) -> Bool {
-  @track.has_sample(sample, @stroke_start()) or match @control {
+  @track.has_sample(sample, kept_until(@stroke_start(), @slope_start())) or match @control {
     :reading => false
     :held(hold) | :latched(hold) => hold.has_sample(sample) and sample.point.time <= @playhead
     :gliding(glide) => glide.has_sample(sample)

@@ -1,6 +1,6 @@
 // A curve that collects a pass's strokes, and turns them into one edit.
 
-import ./curve { Curve, Edit, StaleEdit, follows_itself }
+import ./curve { Curve, Edit, StaleEdit, follows_itself, kept_until }
 import ./points { Point, Time, in_order, lies_in, same_outside, spans }
 import ./thinning { Sample, plays_back }
 
@@ -22,6 +22,9 @@ pub type Track {
       from <= time < to or draft.value.follows(@committed.value, time)
     }
   }
+  claim if @draft is some(draft) and @written is some((from, _)) {
+    draft.value.has_corner(from, from)
+  }
 
 pub fn Track.new(take curve: Curve) -> Track { Track { committed: Frozen.of(curve), draft: none } }
 
@@ -31,7 +34,17 @@ pub fn Track.current(self) -> read Frozen<Curve> {
 
 // Whether this pass has written a sample, in a stroke that ended before a time.
 pub spec fn Track.has_sample(self, sample: Sample, until: Int) -> Bool {
-  @draft is some(draft) and plays_back(draft.points, sample, until)
+  @draft is some(draft)
+    and @written is some((_, end))
+    and plays_back(draft.points, sample, min(until, end + 1))
+}
+
+// Whether a slope from one time would leave an earlier tick's line alone. It does if it begins on
+// the old curve, or if there's a point between them.
+pub spec fn Track.shields(self, time: Int, slope_start: Int) -> Bool {
+  time <= slope_start
+    and (not (@written is some((from, to)) and from <= slope_start < to)
+      or @current().value.has_corner(time, slope_start))
 }
 
 // Whether this pass's finished strokes have left a tick as it was.
@@ -74,21 +87,36 @@ pub fn Track.write(edit self, stroke: [Point], slope_start: Time?, has_landed: B
     same_outside(
       (old self).current().points,
       @current().points,
-      stroke[0].time,
+      slope_start else stroke[0].time,
       stroke[stroke.size - 1].time + 1,
     )
   }
 
   claim every sample: Sample {
-    if stroke.size > 0
-        and ((old self).has_sample(sample, stroke[0].time)
-          or plays_back(stroke, sample, stroke[stroke.size - 1].time + 1)) {
-      @has_sample(sample, stroke[stroke.size - 1].time + 1)
+    if stroke.size > 0 and (old self).has_sample(sample, kept_until(stroke[0].time, slope_start)) {
+      @has_sample(sample, stroke[0].time)
     }
   }
 
+  claim every sample: Sample {
+    every until: Int {
+      if plays_back(stroke, sample, until) { @has_sample(sample, until) }
+    }
+  }
+
+  claim if stroke.size > 0 {
+    start = slope_start else stroke[0].time
+    @current().value.has_corner(start, start)
+  }
+
   claim every time: Time {
-    if (old self).is_unchanged_at(time) and not spans(stroke, time) { @is_unchanged_at(time) }
+    is_clear = if slope_start is some(start) and stroke.size > 0 and time < stroke[0].time {
+      (old self).shields(time, start)
+    } else {
+      not spans(stroke, time)
+    }
+
+    if (old self).is_unchanged_at(time) and is_clear { @is_unchanged_at(time) }
   }
 
   claim if stroke.last() is some(end) and identical(end.value, @committed.value_at(end.time)) {

@@ -13,7 +13,7 @@ must only panic explicitly
 import ./curve as curves { kept_until }
 import ./gesture { Gesture }
 import ./hold { Glide, Hand, Hold, is_safe_offset }
-import ./points { in_order, last_time, same_outside, value_at }
+import ./points { in_order, last_time, runs_straight, same_outside, value_at }
 import ./punch as punches
 import ./thinning { is_close }
 import ./track { Track, leads }
@@ -200,6 +200,15 @@ pub type Recorder {
     }
   }
 
+  // It keeps each slope too, once its touch has been played.
+  claim every pub method except [seek, loop_to, stop] {
+    every foot: Point {
+      every top: Time {
+        if (old self).has_slope(foot, top) and top < @playhead { @has_slope(foot, top) }
+      }
+    }
+  }
+
 // A new recorder is stopped.
 pub fn Recorder.new(take curve: Curve, settings: Settings, playhead: Time = 0) -> Recorder {
   claim identical(result.settings, settings) and identical(result.curve(), old curve)
@@ -342,6 +351,7 @@ pub fn Recorder.seek(edit self, to: Time) -> Edit? {
   claim (old self).is_played_back_by(@curve(), old @playhead)
   claim if @is_in_use() and @settings.mode is not :trim { @has_sampled((old self).level()) }
   claim (old self).is_protected_in(@curve())
+  claim (old self).has_slopes_in(@curve())
   claim leads(result, (old self).curve().points, @curve().points)
 
   @end_pass(@played_stroke(), to, is_playing: @is_playing())
@@ -362,6 +372,7 @@ pub fn Recorder.loop_to(edit self, start: Time) -> Edit? {
   claim (old self).is_played_back_by(@curve(), old @playhead)
   claim if @is_in_use() and @settings.mode is not :trim { @has_sampled((old self).level()) }
   claim (old self).is_protected_in(@curve())
+  claim (old self).has_slopes_in(@curve())
   claim leads(result, (old self).curve().points, @curve().points)
 
   :latched(hold) = @control else return @seek(start)
@@ -396,6 +407,7 @@ pub fn Recorder.stop(edit self) -> Edit? {
     @playhead + @settings.glide + 1,
   )
   claim (old self).is_protected_in(@curve())
+  claim (old self).has_slopes_in(@curve())
   claim leads(result, (old self).curve().points, @curve().points)
 
   @end_pass(@closing_stroke(), @playhead, is_playing: false)
@@ -404,6 +416,13 @@ pub fn Recorder.stop(edit self) -> Edit? {
 // Takes hold of the control, which is at this value. If it's held or latched, this is a move.
 pub fn Recorder.touch(edit self, value: F64) fails Refusal {
   claim if succeeds { @is_held() }
+
+  // A pass's first slope is as long as the lead, the pass and the punch range allow.
+  spec limit = (old self).slope_limit()
+  claim if succeeds and (old self).may_slope() and (old self).is_idle() and limit < @playhead {
+    @has_slope(Point { time: limit, value: @curve().value_at(limit) }, @playhead)
+  }
+
   claim every time: Time {
     if (old self).has_spared(time) and not (old self).may_slope_over(time) { @has_spared(time) }
   }
@@ -607,7 +626,7 @@ fn Recorder.punch_out(edit self, punch: Punch) {
 // Writes the pass's last stroke, puts the playhead at a time, and returns the pass's edit.
 fn Recorder.end_pass(edit self, stroke: [Point], to: Time, is_playing: Bool) -> Edit? {
   proved require in_order(stroke)
-  proved require if stroke.first() is some(first) { first.time >= @stroke_start() }
+  proved require if stroke.first() is some(first) { first.time == @stroke_start() }
 
   hand = @hand()
   slope_start = @slope_start()

@@ -3,7 +3,8 @@
 part edits
 
 import ./points as lines {
-  Point, Time, count_before, first_time, in_order, last_time, rank, has_point, spans, same_outside,
+  Point, Time, count_before, first_time, in_order, last_time, rank, has_point, runs_straight, spans,
+  same_outside,
 }
 import ./thinning { Sample, plays_back }
 
@@ -125,11 +126,24 @@ internal fn Curve.overwrite(edit self, stroke: [Point], base: Curve, foot: Point
     @follows(base, end.time)
   }
 
-  // The span has the foot, the stroke's points and no others, so the slope is straight.
+  // The span has the foot, the stroke's points and no others.
   claim every point in stroke { has_point(@points, point) }
   claim if foot is some(low) and stroke.size > 0 { has_point(@points, low) }
   claim every point in @points {
     if covers(stroke, foot, point.time) { has_point(stroke, point) or identical(foot, point) }
+  }
+
+  // The slope is straight, and so is still any line that ended before the span.
+  claim if foot is some(low) and stroke.size > 0 { runs_straight(@points, low, stroke[0].time) }
+  claim every from: Point {
+    every to: Time {
+      if stroke.size > 0
+          and (old self).keeps_behind(foot)
+          and runs_straight(old @points, from, to)
+          and to < kept_until(stroke[0].time, foot?.time) {
+        runs_straight(@points, from, to)
+      }
+    }
   }
 
   // The curve plays back the stroke's samples, and still those that came before its span.

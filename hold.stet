@@ -106,6 +106,7 @@ pub fn Hold.value_at(self, time: Time) -> F64 {
 pub fn Hold.through(self, time: Int) -> List<Point> {
   proved require @is_within(@start(), time + 1) and time <= last_time
   claim lies_in(result, @start(), time + 1)
+  claim if time >= @start() { result.first()?.time == @start() }
   claim every sample: Sample {
     if @has_sample(sample) and sample.point.time <= time { plays_back(result, sample, time + 1) }
   }
@@ -133,7 +134,7 @@ pub fn Hold.with_glide(self, curve: Curve, from: Time, to: Time) -> List<Point> 
 
   // With no tick before the landing, the stroke would be a stray point on the old curve.
   proved require @start() < to
-  claim result.size > 0 and lies_in(result, @start(), to + 1) and result[0].time <= from
+  claim result.size > 0 and lies_in(result, @start(), to + 1) and result[0].time == @start()
   claim identical(result[result.size - 1], Point { time: to, value: curve.value_at(to) })
   claim every sample: Sample {
     if @has_sample(sample) and sample.point.time < min(from + 1, to) {
@@ -191,7 +192,7 @@ pub type Glide {
 }
   claim @hold.is_within(@hold.start(), @from)
   claim @stroke.size > 0 and lies_in(@stroke, @hold.start(), @stroke[@stroke.size - 1].time + 1)
-  claim @stroke[0].time <= @from
+  claim @stroke[0].time == @hold.start()
   claim @from <= @stroke[@stroke.size - 1].time and @hold.start() < @stroke[@stroke.size - 1].time
   claim every sample: Sample {
     if @hold.has_sample(sample)
@@ -230,7 +231,7 @@ pub spec fn Glide.is_within(self, from: Int, to: Int) -> Bool {
 pub fn Glide.through(self, time: Int) -> List<Point> {
   proved require @from <= time + 1 and time <= last_time
   claim lies_in(result, @hold.start(), time + 1)
-  claim if result.first() is some(first) { first.time <= @from }
+  claim if time >= @hold.start() { result.first()?.time == @hold.start() }
   claim every sample: Sample {
     if @has_sample(sample) and sample.point.time <= time {
       plays_back(result, sample, min(time, @from) + 1)

@@ -41,6 +41,14 @@ pub spec fn lies_in(points: [Point], from: Int, to: Int) -> Bool {
   in_order(points) and every point in points { from <= point.time < to }
 }
 
+// Whether the lines run straight from one of the points to the next, which is at a time.
+pub spec fn runs_straight(points: [Point], from: Point, to: Int) -> Bool {
+  from.time < to
+    and has_point(points, from)
+    and (any point in points { point.time == to })
+    and every point in points { point.time <= from.time or point.time >= to }
+}
+
 // Whether the points outside a range of time are untouched. The tick on each side of the range may
 // have gained a point, to pin the curve there.
 pub spec fn same_outside(before: [Point], after: [Point], from: Int, to: Int) -> Bool {

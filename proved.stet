@@ -2,7 +2,7 @@
 
 import ./automation { Punch, Recorder, Settings }
 import ./curve { Curve, Edit }
-import ./points { Point, Time }
+import ./points { Point, Time, runs_straight }
 import ./thinning { Sample, is_close }
 
 // Everything that a host can do during a pass, and each way that it can end one.
@@ -136,6 +136,34 @@ pub fn hold_into_range(
   for call in calls {
     invariant recorder.start() <= point.time < recorder.playhead
     invariant recorder.has_sample(Sample { point, tolerance })
+
+    make(edit recorder, call) catch _ {}
+  }
+
+  _ = end_pass(edit recorder, ending)
+}
+
+// The first touch that a pass writes, if it's played for at least a tick, has a straight slope on
+// the curve that the pass leaves. That begins on the old curve one lead earlier, or else where the
+// pass or the punch range does.
+pub fn lead_up(
+  edit recorder: Recorder,
+  foot_time: Time,
+  value: F64,
+  to: Time,
+  calls: [Call],
+  ending: Ending,
+) {
+  proved require recorder.may_slope() and recorder.is_idle() and value.is_finite()
+  proved require foot_time == recorder.slope_limit() and foot_time < recorder.playhead < to
+  spec time = old recorder.playhead
+  spec foot = Point { time: foot_time, value: (old recorder).curve().value_at(foot_time) }
+  claim succeeds and runs_straight(recorder.curve().points, foot, time)
+
+  recorder.touch(value)
+  recorder.advance(to)
+  for call in calls {
+    invariant time < recorder.playhead and recorder.has_slope(foot, time)
 
     make(edit recorder, call) catch _ {}
   }

@@ -125,6 +125,29 @@ pub spec fn Recorder.has_sample(self, sample: Sample) -> Bool {
   }
 }
 
+// Whether this pass has a slope from a point up to a touch at a later tick, even an unplayed one.
+pub spec fn Recorder.has_slope(self, foot: Point, top: Time) -> Bool {
+  @track.has_slope(foot, top, kept_until(@stroke_start(), @slope_start()))
+    or (@slope_start() == foot.time
+      and @stroke_start() == top
+      and identical(@track.foot_at(foot.time), foot))
+}
+
+// Whether a curve runs straight along each slope whose touch was played in this pass.
+pub spec fn Recorder.has_slopes_in(self, after: Curve) -> Bool {
+  every foot: Point {
+    every top: Time {
+      if @has_slope(foot, top) and top < @playhead { runs_straight(after.points, foot, top) }
+    }
+  }
+}
+
+// The earliest tick where a slope could begin, if this pass had written nothing.
+pub spec fn Recorder.slope_limit(self) -> Int {
+  limit = max(@playhead - @settings.lead, @start())
+  if @punch is some(punch) { max(limit, punch.start) } else { limit }
+}
+
 // Whether the control has this value. Unless it's waiting, the live value is recorded as a sample
 // with the chosen tolerance, and unless it's gliding in too, the two values are the same.
 pub spec fn Recorder.has_sampled(self, value: F64?) -> Bool {

@@ -1,7 +1,7 @@
 // A curve that collects a pass's strokes, and turns them into one edit.
 
 import ./curve { Curve, Edit, StaleEdit, follows_itself, kept_until }
-import ./points { Point, Time, in_order, lies_in, same_outside, spans }
+import ./points { Point, Time, in_order, lies_in, runs_straight, same_outside, spans }
 import ./thinning { Sample, plays_back }
 
 // The curves are Frozen so that a trim can keep one without copying it.
@@ -37,6 +37,14 @@ pub spec fn Track.has_sample(self, sample: Sample, until: Int) -> Bool {
   @draft is some(draft)
     and @written is some((_, end))
     and plays_back(draft.points, sample, min(until, end + 1))
+}
+
+// Whether this pass has written a slope from a point, up to a tick that's before a time.
+pub spec fn Track.has_slope(self, foot: Point, top: Time, until: Int) -> Bool {
+  @draft is some(draft)
+    and @written is some((_, end))
+    and top < min(until, end + 1)
+    and runs_straight(draft.points, foot, top)
 }
 
 // Whether a slope from one time would leave an earlier tick's line alone. It does if it begins on
@@ -101,6 +109,19 @@ pub fn Track.write(edit self, stroke: [Point], slope_start: Time?, has_landed: B
   claim every sample: Sample {
     every until: Int {
       if plays_back(stroke, sample, until) { @has_sample(sample, until) }
+    }
+  }
+
+  claim if slope_start is some(start) and stroke.size > 0 {
+    @has_slope((old self).foot_at(start), stroke[0].time, stroke[0].time + 1)
+  }
+
+  claim every from: Point {
+    every to: Time {
+      if stroke.size > 0
+          and (old self).has_slope(from, to, kept_until(stroke[0].time, slope_start)) {
+        @has_slope(from, to, stroke[0].time)
+      }
     }
   }
 

@@ -1,5 +1,6 @@
 // Records an hour of moves, one each millisecond, over a curve of a million points, in each mode.
-// The hand lets go once a minute. Then it's held for the whole hour, across a punch range.
+// The hand lets go once a minute, with and without a lead. Then it's held for the whole hour,
+// across a punch range.
 
 import automation { Curve, Mode, Point, Punch, Recorder, Settings }
 
@@ -19,8 +20,18 @@ fn Hand.value_at(self, time: Int) -> F64 {
 }
 
 // Each tick has to play back as it was heard, and one that was only read has to be as it was.
-fn check_playback(before: Curve, after: Curve, heard: [F64], mode: Mode, hand: Hand) {
+// In touch mode, the ticks just before each later touch are on its slope instead.
+fn check_playback(before: Curve, after: Curve, heard: [F64], mode: Mode, hand: Hand, lead: Int) {
   for time, value in heard {
+    next_touch = (time / minute + 1) * minute
+    if mode is :touch and next_touch < hour and next_touch - time < lead {
+      left = F64(next_touch - time) / F64(lead)
+      sloped = heard[next_touch - lead] * left + heard[next_touch] * (1.0 - left)
+      if not after.value_at(time).is_near(sloped, 1e-12) { panic("tick {time} is off its slope") }
+      if value != before.value_at(time) { panic("the slope was heard at tick {time}") }
+      continue
+    }
+
     is_written = mode is :latch or time % minute < held_for + settings.glide
     allowed = if is_written { settings.tolerance } else { 0.0 }
 
@@ -38,8 +49,8 @@ fn check_playback(before: Curve, after: Curve, heard: [F64], mode: Mode, hand: H
   }
 }
 
-fn record_and_undo(curve: Curve, mode: Mode, hand: Hand) {
-  var recorder = Recorder.new(curve, Settings { ..settings, mode })
+fn record_and_undo(curve: Curve, mode: Mode, hand: Hand, lead: Int) {
+  var recorder = Recorder.new(curve, Settings { ..settings, mode, lead })
   var heard = List<F64>()
   began = Clock.monotonic()
   recorder.play()
@@ -56,12 +67,12 @@ fn record_and_undo(curve: Curve, mode: Mode, hand: Hand) {
   change = recorder.stop() else panic("the pass made no edit")
   stopped = Clock.monotonic()
   if recorder.curve() != preview { panic("the preview was wrong") }
-  check_playback(curve, recorder.curve(), heard, mode, hand)
+  check_playback(curve, recorder.curve(), heard, mode, hand, lead)
 
   recorder.undo(change)
   if recorder.curve() != curve { panic("undo didn't restore the curve") }
   Console.print(
-    "{mode}, {hand}: recording {recorded - began}, preview {previewed - recorded}, stop {stopped - previewed}"
+    "{mode}, {hand}, lead {lead}: recording {recorded - began}, preview {previewed - recorded}, stop {stopped - previewed}"
   )
 }
 
@@ -96,8 +107,10 @@ fn main() {
   curve = Curve.new(List.filled_by(1_000_000, i => Point { time: i * 4, value: F64(i).sin() }))
   for mode in Mode.all {
     for hand in Hand.all {
-      record_and_undo(curve, mode, hand)
+      record_and_undo(curve, mode, hand, lead: 0)
       ride_a_range(curve, mode, hand)
     }
+
+    record_and_undo(curve, mode, :sweep, lead: 400)
   }
 }

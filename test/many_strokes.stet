@@ -60,12 +60,14 @@ fn main() -> u8 {
   var is_slow = false
   for mode in Mode.all {
     for (glide, punch) in setups() {
-      settings = Settings { mode, glide, smoothing: 2, tolerance: 0.01 }
-      small = time_calls(small_curve, settings, punch)
-      large = time_calls(large_curve, settings, punch)
-      if large > small * allowed_ratio {
-        Log.line("{mode}, glide {glide}: {large} after a large curve, {small} after a small one")
-        is_slow = true
+      for lead in [0, 1_000_000] {
+        settings = Settings { mode, glide, smoothing: 2, tolerance: 0.01, lead }
+        small = time_calls(small_curve, settings, punch)
+        large = time_calls(large_curve, settings, punch)
+        if large > small * allowed_ratio {
+          Log.line("{settings}: {large} after a large curve, {small} after a small one")
+          is_slow = true
+        }
       }
     }
   }

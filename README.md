@@ -41,6 +41,17 @@ demo/main.stet is a host that runs frame by frame, and draws the same move in ea
 
 `glide` is how many ticks the return takes. `smoothing` is the longest slope that may lead up to a move: set it a little above the time between your control's events, or to 0 to record each move as a step. `tolerance` is how far thinning may take the curve from a recorded value.
 
+## Lead
+A fader with no motor rests wherever it was left, so touching it records a jump. With `Settings { ..settings, lead: 100 }`, the recorded curve instead runs straight to the touched value, from up to 100 ticks earlier. The lead is 0 unless you give it. The live value still follows the touch at once.
+
+The slope begins at the curve's value, or at the glide's if the touch cuts one short. It replaces the points under it, and is in the preview and the pass's edit. It's as long as the lead, but begins no earlier than any of these, so a touch right on one of them is still a jump:
+
+- The start of the pass, or of the punch range.
+- The release whose glide the touch cuts short.
+- The end of the pass's last stroke and its glide, if that has landed.
+
+There's no slope for a trim, a touch that waits or glides in, a touch of a control that's held or latched, or a touch that writes nothing.
+
 ## Punch range
 `recorder.set_punch(Punch { start: 1000, end: 3000 })` keeps recording from changing anything outside that range. `end` is the first tick outside it, and the range has to be longer than the glide.
 
@@ -48,7 +59,7 @@ demo/main.stet is a host that runs frame by frame, and draws the same move in ea
 - **Going in.** Writing that begins on the start glides from the curve to the control's value, and arrives one glide later. In trim mode the offset glides in from zero. Writing that begins later takes the value at once.
 - **Going out.** At the punch-out the value glides back, and lands on the end. A held control then waits for the next lap. A latch is over, so the next lap plays the ride back. A loop to a tick where the control would wait also ends a latch.
 
-A range or a glide that would leave the range too short is refused with `:bad_value`. A change of range is refused with `:recording` while the control overrides or waits, or if the new range leaves out something that the current pass has written.
+A range or a glide that would leave the range too short is refused with `:bad_value`. A change of range is refused with `:recording` while the control overrides or waits, or if the new range leaves out something that the current pass has written, such as a slope.
 
 ## Calls
 A *pass* is one unbroken run of playback. The playhead is the next tick to be played, and the control's events take effect there, so advance to an event's time before you report it.
@@ -78,9 +89,10 @@ A move takes well under a microsecond on average. Letting go takes time in propo
 proved.stet states the first three for a whole pass, whatever calls the host makes during it.
 
 - **What you perform is written.** In touch and latch mode, each value that you touch or move to, and that still overrides the curve when its tick is played, is on the curve that the pass leaves, within the tolerance that was set at the time. That's exact, and holds for any number of batches and strokes, and however the pass ends. With a punch range, it's the value that was heard at that tick, which differs from the control's only during a glide in. A value that's touched before the range, and held, is on the curve where its glide in arrives, unless the punch-out comes first.
-- **The rest is left alone.** A pass only changes a tick that it played while `is_overriding()` was true, or that's in a stop's glide. At every other tick, in any mode, an old point is kept bit for bit, and a new one, such as a pin beside a stroke, has exactly the old curve's value. Between points, the curve runs along a piece of the old line, whose ends are both on that line. A pass that overrides no tick makes no edit.
+- **The rest is left alone.** A pass only changes a tick that it played while `is_overriding()` was true, that's in a stop's glide, or that's less than a lead before a touch that began writing in touch or latch mode. At every other tick, in any mode, an old point is kept bit for bit, and a new one, such as a pin beside a stroke, has exactly the old curve's value. Between points, the curve runs along a piece of the old line, whose ends are both on that line. A pass that overrides no tick makes no edit.
 - **Undo is exact.** The edit from a stop, a seek or a loop leads from the points before the pass to those after it. Its reverse always fits the result, and restores the points bit for bit. The recorder accepts an undo or a redo just when the edit fits, the control is out of use and the pass hasn't started to write.
 - **A punch range protects the rest.** While one is set, every pass leaves every tick outside it alone, in the sense above, in any mode and whatever calls came before.
+- **A slope keeps to its limits.** It's no longer than the lead, and a trim has none. The rules above hold with any lead, so it never costs a value that you touched or moved to, or reaches outside the punch range. Nor does it begin before the pass. Once its touch has been played, it's one straight line on the curve that the pass leaves. The first in a pass begins at the old curve's value, and is as long as those limits allow. Where a later one begins is only tested.
 - A held control waits at just the ticks where it can't take effect, and a latch never outlasts the punch-out. A waiting control keeps its last value, and touching, moving or releasing it has no effect on a glide or on what's written.
 - Given a glide, the live value doesn't jump when a stroke is played up to the punch-out, and its glide lands on the end. In touch and latch mode, a stroke that begins on the start has the curve's value there, a move on the way in leaves the live value where it is, and the stroke has the control's value once a glide has passed. The line in between is only tested.
 - A pass that ends in a seek or a loop adds no point outside the time that it played, except on the one tick at each side that pins the old curve. After a stop, that range runs on past the playhead by the length of a glide.
@@ -95,8 +107,9 @@ proved.stet states the first three for a whole pass, whatever calls the host mak
 - **A piece of a line can round differently from the whole line.** So on a slope that a stroke has cut, values between points may differ from the old ones in their last bits. That a line is straight is proved to within 1e-8, for values up to a million.
 
 ## What's only tested
-- The value at every tick, in each mode: between samples, on a smoothed slope and during a glide. Generated sessions, with no thinning, are compared with a plain tape that has one value for each tick. They change the settings and the punch range, undo, redo and play negative times. They also check just which new ranges a pass that has written refuses. Another test has glides of any length, out to both ends of time.
-- That a trim, and a tick between samples, play back within the tolerance of what was heard, unless smoothing has changed them, and that values on a cut slope stay the same, all up to rounding. Generated sessions check this with thinning on, some of them over thousands of moves, and test/long_session.stet checks every tick of an hour.
+- The value at every tick, in each mode: between samples, on a smoothed slope, on the slope up to a touch and during a glide. Generated sessions, with no thinning, are compared with a plain tape that has one value for each tick. They change the settings and the punch range, undo, redo and play negative times. They also check just which new ranges a pass that has written refuses. Another test has glides of any length, out to both ends of time.
+- That a trim, and a tick between samples, play back within the tolerance of what was heard, unless smoothing or a slope over a glide has changed them, and that values on a cut slope stay the same, all up to rounding. Generated sessions check this with thinning on, some of them over thousands of moves, and test/long_session.stet checks every tick of an hour.
+- That a slope isn't heard during its own pass: generated sessions are played with and without a lead, and give the same live values. That it leaves every tick of an earlier hold alone, and a glide that has landed, is checked by the tape.
 - That the ticks after the start of a punch range, and after its punch-out, move in small steps, both live and on the curve.
 - That thinning drops the points that it can. Keeping them all would satisfy the proofs.
 - That no call in a pass, apart from the copies above, slows down with the size of the curve behind the playhead. test/many_strokes.stet times this.

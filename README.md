@@ -79,7 +79,7 @@ A *pass* is one unbroken run of playback. The playhead is the next tick to be pl
 | `configure(settings)` | Changes the settings while the control isn't overriding or waiting. |
 | `set_punch(range)`, `set_punch(none)`, `punch` | Set, clear and read the punch range. |
 
-The three calls that end a pass return its `Edit`, or none if the curve didn't change. Keep those as your undo history. To keep a curve of your own in step, call `curve.apply(change)` or `curve.apply(change.reversed())`. In other storage, replace the points from `change.start` to `change.end`, both included, with `change.after`.
+A *stroke* is what a pass writes for one use of the control. The three calls that end a pass return its `Edit`, or none if the curve didn't change. Keep those as your undo history. To keep a curve of your own in step, call `curve.apply(change)` or `curve.apply(change.reversed())`. In other storage, replace the points from `change.start` to `change.end`, both included, with `change.after`.
 
 A curve is points joined by straight lines, level beyond its ends, with at most one point at a tick. A jump is two points one tick apart, so choose ticks as fine as you'll ever read the curve. Times are within ±(2^62 − 1), and values are finite. Check a time from outside with `Time.of`.
 
@@ -88,27 +88,31 @@ A move takes well under a microsecond on average. Letting go takes time in propo
 ## What's proved
 proved.stet states the first three for a whole pass, whatever calls the host makes during it.
 
-- **What you perform is written.** In touch and latch mode, each value that you touch or move to, and that still overrides the curve when its tick is played, is on the curve that the pass leaves, within the tolerance that was set at the time. That's exact, and holds for any number of batches and strokes, and however the pass ends. With a punch range, it's the value that was heard at that tick, which differs from the control's only during a glide in. A value that's touched before the range, and held, is on the curve where its glide in arrives, unless the punch-out comes first.
-- **The rest is left alone.** A pass only changes a tick that it played while `is_overriding()` was true, that's in a stop's glide, or that's less than a lead before a touch that began writing in touch or latch mode. At every other tick, in any mode, an old point is kept bit for bit, and a new one, such as a pin beside a stroke, has exactly the old curve's value. Between points, the curve runs along a piece of the old line, whose ends are both on that line. A pass that overrides no tick makes no edit.
-- **Undo is exact.** The edit from a stop, a seek or a loop leads from the points before the pass to those after it. Its reverse always fits the result, and restores the points bit for bit. The recorder accepts an undo or a redo just when the edit fits, the control is out of use and the pass hasn't started to write.
-- **A punch range protects the rest.** While one is set, every pass leaves every tick outside it alone, in the sense above, in any mode and whatever calls came before.
-- **A slope keeps to its limits.** It's no longer than the lead, and a trim has none. The rules above hold with any lead, so it never costs a value that you touched or moved to, or reaches outside the punch range. Nor does it begin before the pass. Once its touch has been played, it's one straight line on the curve that the pass leaves. The first in a pass begins at the old curve's value, and is as long as those limits allow. Where a later one begins is only tested.
-- A held control waits at just the ticks where it can't take effect, and a latch never outlasts the punch-out. A waiting control keeps its last value, and touching, moving or releasing it has no effect on a glide or on what's written.
-- Given a glide, the live value doesn't jump when a stroke is played up to the punch-out, and its glide lands on the end. In touch and latch mode, a stroke that begins on the start has the curve's value there, a move on the way in leaves the live value where it is, and the stroke has the control's value once a glide has passed. The line in between is only tested.
-- A pass that ends in a seek or a loop adds no point outside the time that it played, except on the one tick at each side that pins the old curve. After a stop, that range runs on past the playhead by the length of a glide.
-- Only a touch starts an override, either at once or after waiting. Unless the control is waiting, a release during playback latches in latch mode, and otherwise starts a glide of the chosen length, as `unlatch` does. Given a glide, the value doesn't jump at that moment. Whenever nothing overrides it, the live value is exactly that of `curve()`.
-- Every stroke, on every lap, is given the current mode, smoothing and tolerance. `configure` takes all of its settings, and is only refused while the control overrides or waits, or if the punch range wouldn't be longer than the glide. A range is always longer than the glide.
-- The preview has exactly the points that a stop leaves.
-- `Curve.new` accepts just the points that are finite and in order, and a curve's points stay in order. A refused call changes nothing, and no index or integer arithmetic in the package can panic.
+- **What you perform is written.** In touch and latch mode, a value that you touch or move to is on the finished curve at that tick, within the tolerance that was set at the time. That's so for each value that's heard when its tick is played, however the pass ends. During a glide in, it's the value that you heard, and not the control's.
+- **The rest is left alone.** A pass changes only the ticks that it played while `is_overriding()` was true, those in a stop's glide, and those less than a lead before a new touch in touch or latch mode. Everywhere else, old points are kept bit for bit, and the curve stays on its old lines. A pass that overrides no tick makes no edit.
+- **Undo is exact.** A pass's edit leads from the points before it to those after it, and undoing it restores them bit for bit. An undo or a redo is accepted just when the edit fits, the control isn't overriding or waiting, and the current pass hasn't started to write.
+- **The preview is what a stop leaves,** point for point.
+- **A loop or a seek writes only to time that was played.** It may also add a point on the tick at each side, to hold the old curve in place. A stop may write one glide further.
+- **A punch range protects the rest.** While one is set, no pass changes a tick outside it, in any mode. A range is always longer than the glide.
+- **The control waits just where it should:** before the range, and from the punch-out on. Touching, moving or releasing it there writes nothing, and doesn't disturb a glide. A latch never outlasts the punch-out.
+- **Writing glides into the range.** In touch and latch mode, given a glide, writing that begins on the start has the curve's value there, and the control's value one glide later, unless it's cut short. A move on the way doesn't make the live value jump. A value that's touched before the range, and held still until it arrives, is on the finished curve there, within the tolerance.
+- **Letting go starts a glide.** During playback, a release latches in latch mode, unless the control is waiting. In the other modes it starts a glide of the chosen length, as `unlatch` and the punch-out do. Given a glide, the live value doesn't jump on that tick.
+- **Only a touch starts an override.** Whenever nothing overrides it, the live value is exactly that of `curve()`.
+- **A slope keeps to its limits.** It's no longer than the lead, it stays in the pass and the punch range, and a trim has none. Once its touch has been played, it's one straight line on the finished curve. The rules above hold with any lead.
+- **A pass's first touch gets its full slope,** which begins at the old curve's value. That's proved when the host's next call plays on past the touch.
+- **Every stroke uses the current settings,** on every lap. `configure` is only refused while the control overrides or waits, or if the punch range wouldn't be longer than the glide.
+- **A refused call changes nothing.** `Curve.new` accepts just the points that are finite and in order, and they stay in order. No index or integer arithmetic in the package can panic.
 
 ### Where the proofs stop
-- **A trim's values are proved only as far as its stroke.** A move's offset is the first one plus the distance from the touch, and is only refused beyond 1e290. Thinning keeps each offset within the tolerance. The stroke has a point at every corner of the offsets and of the curve under them, and each point is the sum of the two. Setting a trim up at the touch, that it doesn't jump on the start of a punch range, and playing it back from the finished curve, are only tested.
-- **Tolerance is proved at the ticks that have a sample,** and not at those in between.
-- **A piece of a line can round differently from the whole line.** So on a slope that a stroke has cut, values between points may differ from the old ones in their last bits. That a line is straight is proved to within 1e-8, for values up to a million.
+- **What's written is proved at single ticks,** such as that of a touch or a move. The ticks in between are only tested, whether the control is resting, latched or gliding.
+- **That a trim follows your hand is only tested,** both live and on the finished curve. Only its arithmetic is proved: an offset is the first one plus the distance from the touch, thinning keeps it within the tolerance, and adding it keeps every corner of the curve. REVIEWS.md has a case where a trim's glide overshoots after a loop.
+- **Which other touches get a slope is only tested,** and so is where it begins. That covers a later touch in the pass, one with another event or a stop on its own tick, and one that writes nothing.
+- **A piece of a line can round differently from the whole line.** So where a stroke has cut a sloping line, values between its points may differ from the old ones in their last bits. That a line is straight is proved to within 1e-8, for values up to a million.
+- **A time or a setting that's out of range panics in your own code,** before the package sees it. Check one from outside with `Time.of`, `Ticks.of` or `Tolerance.of`.
 
 ## What's only tested
-- The value at every tick, in each mode: between samples, on a smoothed slope, on the slope up to a touch and during a glide. Generated sessions, with no thinning, are compared with a plain tape that has one value for each tick. They change the settings and the punch range, undo, redo and play negative times. They also check just which new ranges a pass that has written refuses. Another test has glides of any length, out to both ends of time.
-- That a trim, and a tick between samples, play back within the tolerance of what was heard, unless smoothing or a slope over a glide has changed them, and that values on a cut slope stay the same, all up to rounding. Generated sessions check this with thinning on, some of them over thousands of moves, and test/long_session.stet checks every tick of an hour.
+- The value at every tick, in each mode: between moves, on a smoothed slope, on the slope up to a touch and during a glide. Generated sessions, with no thinning, are compared with a plain tape that has one value for each tick. They change the settings and the punch range, undo, redo and play negative times. They also check just which new ranges a pass that has written refuses. Another test has glides of any length, out to both ends of time.
+- That a trim, and a tick between moves, play back within the tolerance of what was heard, unless smoothing or a slope over a glide has changed them, and that values on a cut slope stay the same, all up to rounding. Generated sessions check this with thinning on, some of them over thousands of moves, and test/long_session.stet checks every tick of an hour.
 - That a slope isn't heard during its own pass: generated sessions are played with and without a lead, and give the same live values. That it leaves every tick of an earlier hold alone, and a glide that has landed, is checked by the tape.
 - That the ticks after the start of a punch range, and after its punch-out, move in small steps, both live and on the curve.
 - That thinning drops the points that it can. Keeping them all would satisfy the proofs.

@@ -1,5 +1,6 @@
 import automation { Curve, Punch, Recorder, Settings }
 import ../helpers { curve_of }
+import ./playing { expect_shape, release_at, stop_at, touch_at }
 
 const settings = Settings { mode: :touch, glide: 500, smoothing: 0, tolerance: 0.0, lead: 100 }
 
@@ -9,33 +10,6 @@ fn playing(chosen: Settings = settings, curve: Curve = level()) -> Recorder {
   var recorder = Recorder.new(curve, chosen)
   recorder.play()
   recorder
-}
-
-// Expects the same value as a curve with these points, at every tick of the song.
-fn expect_shape(curve: Curve, pairs: [(Int, F64)]) {
-  expected = curve_of(pairs)
-  for time in -10..=3600 {
-    expect curve.value_at(time).is_near(expected.value_at(time), 1e-12)
-  }
-}
-
-fn touch_at(edit recorder: Recorder, time: Int, value: F64) {
-  recorder.advance(time)
-  recorder.touch(value)
-}
-
-fn release_at(edit recorder: Recorder, time: Int) {
-  recorder.advance(time)
-  recorder.release()
-}
-
-// Returns the curve that a stop at a time leaves, which has to match the preview.
-fn stop_at(edit recorder: Recorder, time: Int) -> Curve {
-  recorder.advance(time)
-  preview = recorder.preview()
-  _ = recorder.stop()
-  expect recorder.curve() == preview
-  preview
 }
 
 test "a slope leads up to a touch, but the live value follows the touch at once" {

@@ -1,5 +1,6 @@
 import automation { Curve, Mode, Punch, Recorder, Settings }
 import ../helpers { curve_of }
+import ./playing { expect_heard, expect_shape, release_at, touch_at }
 
 const settings = Settings { mode: :touch, glide: 100, smoothing: 0, tolerance: 0.0 }
 const chorus = Punch { start: 1000, end: 2000 }
@@ -12,33 +13,6 @@ fn punched(chosen: Settings = settings, punch: Punch = chorus, curve: Curve = le
   recorder.set_punch(punch)
   recorder.play()
   recorder
-}
-
-// Plays on a tick at a time, and expects to hear a curve with these points.
-fn expect_heard(edit recorder: Recorder, to: Int, pairs: [(Int, F64)]) {
-  expected = curve_of(pairs)
-  for time in recorder.playhead..=to {
-    recorder.advance(time)
-    expect recorder.value().is_near(expected.value_at(time), 1e-12)
-  }
-}
-
-// Expects the same value as a curve with these points, at every tick of the song.
-fn expect_shape(curve: Curve, pairs: [(Int, F64)]) {
-  expected = curve_of(pairs)
-  for time in -10..=3010 {
-    expect curve.value_at(time).is_near(expected.value_at(time), 1e-12)
-  }
-}
-
-fn touch_at(edit recorder: Recorder, time: Int, value: F64) {
-  recorder.advance(time)
-  recorder.touch(value)
-}
-
-fn release_at(edit recorder: Recorder, time: Int) {
-  recorder.advance(time)
-  recorder.release()
 }
 
 test "a range can be set, read and cleared" {

@@ -1,0 +1,90 @@
+// Trims that outlast a loop, a pause or a glide.
+
+import automation { Curve, Punch, Recorder, Settings }
+import ../helpers { curve_of }
+import ./playing { expect_heard, expect_shape, release_at, stop_at, touch_at }
+
+const settings = Settings { mode: :trim, glide: 500, smoothing: 0, tolerance: 0.0 }
+
+fn level() -> Curve { curve_of([(0, 0.2)]) }
+
+fn playing(curve: Curve = level()) -> Recorder {
+  var recorder = Recorder.new(curve, settings)
+  recorder.play()
+  recorder
+}
+
+// Trims by 0.3.
+fn raise_at(edit recorder: Recorder, time: Int) {
+  touch_at(edit recorder, time, 0.5)
+  recorder.move(0.8)
+}
+
+fn move_at(edit recorder: Recorder, time: Int, value: F64) {
+  recorder.advance(time)
+  recorder.move(value)
+}
+
+// Loops back to tick 0.
+fn loop_at(edit recorder: Recorder, time: Int) {
+  recorder.advance(time)
+  _ = recorder.loop_to(0)
+}
+
+test "a trim that glides back over the step from its first lap stays level" {
+  var recorder = playing()
+  raise_at(edit recorder, 2000)
+  loop_at(edit recorder, 4000)
+  if each(true, false) {
+    expect_heard(edit recorder, 1900, [(0, 0.5)])
+    recorder.release()
+    expect_heard(edit recorder, 3000, [(0, 0.5)])
+  } else {
+    recorder.advance(1990)
+  }
+
+  expect_shape(stop_at(edit recorder, recorder.playhead), [(3999, 0.5), (4000, 0.2)])
+}
+
+test "a trim's glide follows the shape that the curve had at the touch" {
+  var recorder = playing(curve_of([(1900, 0.2), (2000, 0.4), (2100, 0.2)]))
+  raise_at(edit recorder, 2000)
+  loop_at(edit recorder, 4000)
+  move_at(edit recorder, 1600, 0.6)
+  release_at(edit recorder, 1800)
+  shape = [
+    (1599, 0.5),
+    (1600, 0.3),
+    (1800, 0.3),
+    (1900, 0.34),
+    (2000, 0.58),
+    (2100, 0.42),
+    (2300, 0.5),
+    (3999, 0.5),
+    (4000, 0.2),
+  ]
+
+  expect_heard(edit recorder, 3000, shape)
+  expect_shape(stop_at(edit recorder, 3000), shape)
+}
+
+test "a punch-out doesn't play the step that a loop left in the last one" {
+  var recorder = playing()
+  recorder.set_punch(Punch { start: 1000, end: 3000 })
+  raise_at(edit recorder, 0)
+  loop_at(edit recorder, 2600)
+  recorder.move(0.5)
+  expect_heard(edit recorder, 3500, [(0, 0.2)])
+  expect_shape(stop_at(edit recorder, 3500), [(0, 0.2)])
+}
+
+test "a trim's glide doesn't follow the one that a pause wrote" {
+  var recorder = playing()
+  raise_at(edit recorder, 1000)
+  _ = stop_at(edit recorder, 2000)
+  recorder.play()
+  move_at(edit recorder, 2100, 0.5)
+  release_at(edit recorder, 2250)
+  expect_heard(edit recorder, 3000, [(0, 0.2)])
+  expect_shape(stop_at(edit recorder, 3000), [(999, 0.2), (1000, 0.5), (2099, 0.5), (2100, 0.2)])
+}

@@ -162,12 +162,15 @@ fn Tape.keep_version(edit self) {
 
 fn Tape.glide_from_here(self) -> List<F64> {
   live = @with_control(@now, @reached())
+  landing = @now + @settings.glide
   List.filled_by(@settings.glide, step => {
     left = 1.0 - F64(step) / F64(@settings.glide)
     if @settings.mode is :trim {
-      @values[@now + step] + (live - @values[@now]) * left
+      first_offset = live - @under[@now]
+      last_offset = @values[landing] - @under[landing]
+      @under[@now + step] + first_offset * left + last_offset * (1.0 - left)
     } else {
-      live * left + @values[@now + @settings.glide] * (1.0 - left)
+      live * left + @values[landing] * (1.0 - left)
     }
   })
 }

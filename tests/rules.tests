@@ -212,6 +212,86 @@ fn is_performing(take recorder: Recorder) -> Bool {
   recorder.is_overriding()
 }
 
+// What a hand has asked of a trim, since it was touched.
+type Ride {
+  // The curve as it was at the touch, and the control's value for an offset of 0.
+  under: Curve,
+  zero: F64,
+  least: F64 = 0.0,
+  greatest: F64 = 0.0,
+}
+
+fn Ride.give(edit self, control: F64) {
+  @least = min(@least, control - @zero)
+  @greatest = max(@greatest, control - @zero)
+}
+
+fn Ride.allows(self, time: Int, value: F64) -> Bool {
+  @least - rounding <= value - @under.value_at(time) <= @greatest + rounding
+}
+
+test "a trim never adds to itself" (
+  pairs: List<(Tick, Notch)>,
+  glide: Short,
+  smoothing: Short,
+  tenths: Short,
+  seed: Int,
+) {
+  reach = Length.brief.reach
+  settings = Settings { mode: :trim, glide, smoothing, tolerance: F64(tenths) / 10.0 }
+  var session = Session.new(centered_curve(pairs), settings, seed, uses_punch: each(false, true))
+
+  // The trim that's in use, and a new one that was touched while waiting for that one's glide.
+  var current: Ride? = none, next: Ride? = none
+  var is_held = false
+  for _ in 0..Length.brief.steps {
+    earlier = session.recorder
+    (step, _) = session.take_step()
+    recorder = session.recorder
+    if recorder.settings.mode is not :trim { continue }
+
+    if step is :touch(value) and not is_held {
+      ride = Ride { under: earlier.preview(), zero: value }
+      if not earlier.is_overriding() {
+        current = ride
+      } else if recorder.is_waiting() {
+        next = ride
+      } else {
+        left = earlier.value() - earlier.curve().value_at(earlier.playhead)
+        var played = copy earlier
+        _ = played.seek(0)
+        current = Ride { under: played.curve(), zero: value - left }
+      }
+    }
+
+    if step is :touch(value) | :move(value) {
+      is_held = true
+      if edit next is some(ride) {
+        ride.give(value)
+      } else if edit current is some(ride) {
+        ride.give(value)
+      }
+    }
+
+    if step is :release {
+      is_held = false
+      next = none
+    }
+
+    if current is some(ride) {
+      expect ride.allows(recorder.playhead, recorder.value())
+      preview = recorder.preview()
+      for time in -reach - 3..reach + 12 { expect ride.allows(time, preview.value_at(time)) }
+    }
+
+    if step is :stop | :seek(_) | :loop_to(_) and next.take() is some(ride) {
+      current = Ride { ..ride, under: recorder.curve() }
+    }
+
+    if not recorder.is_overriding() and not recorder.is_waiting() { current = none }
+  }
+}
+
 test "a slope changes nothing that's heard during its pass" (
   pairs: List<(Tick, Notch)>,
   mode: Mode,

@@ -14,14 +14,16 @@ Each has the answer that the package gives today.
 6. The preview is what I get if I stop now.
 7. While a punch range is set, no pass changes the curve outside it, whatever I do.
 8. Given a glide, the value doesn't jump where writing glides in at the start, or out at the punch-out.
-9. With a lead of 0, every result is as it was before there was a lead.
+9. With a lead of 0, every result is as it was before there was a lead, except where the rules for trims below say otherwise.
 10. The slope up to a touch is never longer than the lead, and doesn't change what I hear during the pass that records it.
+11. A trim never adds to itself. From its first touch to its landing, its offset stays between the least and the greatest that I've given it, counting 0, up to rounding.
 
 ## Other rules
 ### Settled by the owner
 - A stop may glide over time that wasn't played, even past the end of a loop. A loop or a seek cuts the glide off instead.
 - A latch survives a loop, but not a seek. A punch range can end it sooner, as below.
 - A trim that's held through a loop doesn't add up. It stays an offset from the curve as it was at the touch. But a new touch trims all that was written before it. If it also takes over an offset from a glide, the next lap adds that offset to the earlier stroke, once.
+- A trim's glide follows the shape of the curve as it was at the touch. Its offset from that curve runs straight, from the one that's heard when the glide begins to the one that lands on the curve as it is now. That goes for a release, a stop and a punch-out, so none of them plays a step that the trim left on an earlier lap.
 - A trim doesn't stop at the ends of the control's range. The caller limits the value where it uses it.
 - "Unchanged" and "within the tolerance" allow for rounding, by about 1e-15 of the nearby points' size, in two places. Values between the points of a slope that a stroke has cut can move by that much. A trim can also miss the tolerance, or step at the touch, by that much.
 - The slope up to a move is written even if a seek, a loop or a release with no glide comes on the move's own tick.
@@ -35,7 +37,7 @@ Each has the answer that the package gives today.
 - A release, an unlatch or a stop during the glide in glides back from the live value, even on the start itself. But a release in latch mode latches, and lets it finish.
 - In trim mode the offset glides in, from zero. It's measured from where the control was touched, even while waiting. A touch that waits takes over no offset from a glide, and trims as much of that glide as gets written.
 - At the punch-out, before any event on that tick, a held or latched control glides back and lands on the end, even if it's still gliding in. A held control then waits, and a latch is over. A loop to a tick where the control can't take effect also ends a latch.
-- A trim fades out along the curve's shape at the punch-out too, so a step that's already in the curve there, such as one that an earlier loop left, is still heard.
+- A trim's glide out follows the curve's shape too, so a step that was there before the touch is still heard.
 - A glide in that's aimed afresh or cut short is a cut slope, so its values between points can round as above.
 - With a glide of 0, both edges are steps.
 - The range doesn't limit undo or redo.

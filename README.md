@@ -105,7 +105,7 @@ proved.stet states the first three for a whole pass, whatever calls the host mak
 
 ### Where the proofs stop
 - **What's written is proved at single ticks,** such as that of a touch or a move. The ticks in between are only tested, whether the control is resting, latched or gliding.
-- **That a trim follows your hand is only tested,** both live and on the finished curve. Only its arithmetic is proved: an offset is the first one plus the distance from the touch, thinning keeps it within the tolerance, and adding it keeps every corner of the curve. REVIEWS.md has a case where a trim's glide overshoots after a loop.
+- **That a trim follows your hand is only tested,** both live and on the finished curve. Only its arithmetic is proved: an offset is the first one plus the distance from the touch, thinning keeps it within the tolerance, and adding it keeps every corner of the curve.
 - **Which other touches get a slope is only tested,** and so is where it begins. That covers a later touch in the pass, one with another event or a stop on its own tick, and one that writes nothing.
 - **A piece of a line can round differently from the whole line.** So where a stroke has cut a sloping line, values between its points may differ from the old ones in their last bits. That a line is straight is proved to within 1e-8, for values up to a million.
 - **A time or a setting that's out of range panics in your own code,** before the package sees it. Check one from outside with `Time.of`, `Ticks.of` or `Tolerance.of`.

@@ -128,7 +128,7 @@ pub fn Hold.through(self, time: Int) -> List<Point> {
 }
 
 // Returns the stroke, followed by a glide from one time that lands on the curve at another. A trim
-// fades out along the curve's shape, and any other glide is straight.
+// follows the shape of the curve as it was at the touch, and any other glide is straight.
 pub fn Hold.with_glide(self, curve: Curve, from: Time, to: Time) -> List<Point> {
   proved require @is_within(@start(), from) and from <= to
 
@@ -148,13 +148,16 @@ pub fn Hold.with_glide(self, curve: Curve, from: Time, to: Time) -> List<Point> 
 
   var stroke = @through(min(from, to - 1))
 
-  // The gap isn't always the offset, since an earlier lap may have changed the curve. One that's
-  // too large to add safely gets a straight glide.
-  gap = @value_at(from) - curve.value_at(from)
-  if @trim is not none and is_safe_offset(gap) {
-    for time in times_between(curve, from, to) {
-      remaining = on_line(Point { time: from, value: gap }, Point { time: to, value: 0.0 }, time)
-      stroke.push(Point { time, value: curve.value_at(time) + remaining })
+  // The last offset isn't always 0, since this trim may have written there on an earlier lap. One
+  // that's too large to add safely gets a straight glide.
+  if @trim is some(trim) {
+    first = Point { time: from, value: @gesture.value_at(from) }
+    last = Point { time: to, value: curve.value_at(to) - trim.reference.value_at(to) }
+    if is_safe_offset(last.value) {
+      for time in times_between(trim.reference.value, from, to) {
+        offset = on_line(first, last, time)
+        stroke.push(Point { time, value: trim.reference.value_at(time) + offset })
+      }
     }
   }
 

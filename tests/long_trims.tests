@@ -6,6 +6,9 @@ import ./playing { expect_heard, expect_shape, release_at, stop_at, touch_at }
 
 const settings = Settings { mode: :trim, glide: 500, smoothing: 0, tolerance: 0.0 }
 
+// One lap of 4000 ticks, trimmed by 0.3.
+const raised_lap = [(-1, 0.2), (0, 0.5), (3999, 0.5), (4000, 0.2)]
+
 fn level() -> Curve { curve_of([(0, 0.2)]) }
 
 fn playing(curve: Curve = level()) -> Recorder {
@@ -43,7 +46,7 @@ test "a trim that glides back over the step from its first lap stays level" {
     recorder.advance(1990)
   }
 
-  expect_shape(stop_at(edit recorder, recorder.playhead), [(3999, 0.5), (4000, 0.2)])
+  expect_shape(stop_at(edit recorder, recorder.playhead), raised_lap)
 }
 
 test "a trim's glide follows the shape that the curve had at the touch" {
@@ -53,6 +56,8 @@ test "a trim's glide follows the shape that the curve had at the touch" {
   move_at(edit recorder, 1600, 0.6)
   release_at(edit recorder, 1800)
   shape = [
+    (-1, 0.2),
+    (0, 0.5),
     (1599, 0.5),
     (1600, 0.3),
     (1800, 0.3),

@@ -279,7 +279,6 @@ test "a trim never adds to itself" (
     }
 
     if current is some(ride) {
-      expect ride.allows(recorder.playhead, recorder.value())
       preview = recorder.preview()
       for time in -reach - 3..reach + 12 { expect ride.allows(time, preview.value_at(time)) }
     }
@@ -288,6 +287,7 @@ test "a trim never adds to itself" (
       current = Ride { ..ride, under: recorder.curve() }
     }
 
+    if current is some(ride) { expect ride.allows(recorder.playhead, recorder.value()) }
     if not recorder.is_overriding() and not recorder.is_waiting() { current = none }
   }
 }

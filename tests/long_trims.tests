@@ -93,3 +93,43 @@ test "a trim's glide doesn't follow the one that a pause wrote" {
   expect_heard(edit recorder, 3000, [(0, 0.2)])
   expect_shape(stop_at(edit recorder, 3000), [(999, 0.2), (1000, 0.5), (2099, 0.5), (2100, 0.2)])
 }
+
+test "a trim that's touched again as it glides back is the same trim on the next lap" {
+  var recorder = playing()
+  raise_at(edit recorder, 1000)
+  release_at(edit recorder, 2000)
+  touch_at(edit recorder, 2010, 0.8)
+  loop_at(edit recorder, 4000)
+  expect_heard(edit recorder, 4000, [(0, 0.494)])
+  expect_shape(stop_at(edit recorder, 4000), [(-1, 0.2), (0, 0.494), (4000, 0.494), (4500, 0.2)])
+}
+
+test "a trim that's touched again on its second lap doesn't trim its first" {
+  var recorder = playing()
+  raise_at(edit recorder, 2000)
+  loop_at(edit recorder, 4000)
+  release_at(edit recorder, 1990)
+  touch_at(edit recorder, 1995, 0.8)
+  expect_heard(edit recorder, 3000, [(0, 0.5)])
+  recorder.release()
+  expect_shape(stop_at(edit recorder, 4500), raised_lap)
+}
+
+test "a touch on the landing is a new trim of all that was written" {
+  var recorder = playing()
+  raise_at(edit recorder, 1000)
+  release_at(edit recorder, 2000)
+  touch_at(edit recorder, 2500, 0.8)
+  recorder.move(0.9)
+  loop_at(edit recorder, 4000)
+  expect_shape(stop_at(edit recorder, 4000), [
+    (-1, 0.2),
+    (0, 0.3),
+    (999, 0.3),
+    (1000, 0.6),
+    (2000, 0.6),
+    (2500, 0.3),
+    (4000, 0.3),
+    (4500, 0.2),
+  ])
+}

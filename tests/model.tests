@@ -216,8 +216,8 @@ fn Tape.perform(edit self, step: Step) {
     }
     :touch(value) | :move(value) => {
       if not @is_held and not @is_latched {
-        @zero = value - (@live() - @values[@now])
-        @under = @values
+        if @returning.is_empty() { @under = @values }
+        @zero = value - (@live() - @under[@now])
         @begin_stroke()
         range_start = if @punch is some(punch) { punch.start - tape_start } else { 0 }
         start = max(@now - @settings.lead, max(@free_from, range_start))

@@ -212,9 +212,9 @@ fn is_performing(take recorder: Recorder) -> Bool {
   recorder.is_overriding()
 }
 
-// What a hand has asked of a trim, since it was touched.
+// What a hand has asked of a trim, from its first touch to its landing.
 type Ride {
-  // The curve as it was at the touch, and the control's value for an offset of 0.
+  // The curve as it was at that touch, and the control's value for an offset of 0.
   under: Curve,
   zero: F64,
   least: F64 = 0.0,
@@ -251,16 +251,12 @@ test "a trim never adds to itself" (
     if recorder.settings.mode is not :trim { continue }
 
     if step is :touch(value) and not is_held {
-      ride = Ride { under: earlier.preview(), zero: value }
       if not earlier.is_overriding() {
-        current = ride
+        current = Ride { under: earlier.preview(), zero: value }
       } else if recorder.is_waiting() {
-        next = ride
-      } else {
-        left = earlier.value() - earlier.curve().value_at(earlier.playhead)
-        var played = copy earlier
-        _ = played.seek(0)
-        current = Ride { under: played.curve(), zero: value - left }
+        next = Ride { under: earlier.preview(), zero: value }
+      } else if edit current is some(ride) {
+        ride.zero = value - (earlier.value() - ride.under.value_at(earlier.playhead))
       }
     }
 

@@ -22,7 +22,8 @@ Each has the answer that the package gives today.
 ### Settled by the owner
 - A stop may glide over time that wasn't played, even past the end of a loop. A loop or a seek cuts the glide off instead.
 - A latch survives a loop, but not a seek. A punch range can end it sooner, as below.
-- A trim that's held through a loop doesn't add up. It stays an offset from the curve as it was at the touch. But a new touch trims all that was written before it. If it also takes over an offset from a glide, the next lap adds that offset to the earlier stroke, once.
+- A trim that's held through a loop doesn't add up. It stays an offset from the curve as it was at the touch.
+- A touch that cuts a trim's glide short carries that same trim on. It takes over the offset that's left, and stays an offset from the curve as it was at the first touch, on every lap. A touch that waits, or comes on or after the landing, is a new trim of all that was written before it.
 - A trim's glide follows the shape of the curve as it was at the touch. Its offset from that curve runs straight, from the one that's heard when the glide begins to the one that lands on the curve as it is now. That goes for a release, a stop and a punch-out, so none of them plays a step that the trim left on an earlier lap.
 - A trim doesn't stop at the ends of the control's range. The caller limits the value where it uses it.
 - "Unchanged" and "within the tolerance" allow for rounding, by about 1e-15 of the nearby points' size, in two places. Values between the points of a slope that a stroke has cut can move by that much. A trim can also miss the tolerance, or step at the touch, by that much.
@@ -57,7 +58,7 @@ Each has the answer that the package gives today.
 - With no glide, a touch that ends on the tick where it began writes nothing.
 - Each pass records over what the last one wrote, and glides back to that.
 - A glide that would run past the last possible tick lands on that tick.
-- A touch that doesn't wait cuts a glide short. In trim mode it takes over the offset that's left, so the value doesn't jump.
+- A touch that doesn't wait cuts a glide short.
 - A touch of a control that's held or latched is a move. A move with no touch is refused, and a release with no touch does nothing.
 - Of several values at one tick, the last is the recorded sample.
 - The live value follows each move at once, unless the control is waiting or gliding in. Smoothing shapes only what's recorded.

@@ -83,7 +83,7 @@ A *stroke* is what a pass writes for one use of the control. The three calls tha
 
 A curve is points joined by straight lines, level beyond its ends, with at most one point at a tick. A jump is two points one tick apart, so choose ticks as fine as you'll ever read the curve. Times are within ±(2^62 − 1), and values are finite. Check a time from outside with `Time.of`.
 
-A move takes well under a microsecond on average. Letting go takes time in proportion to the stroke. Writing a finished stroke, which `advance` does when a glide ends and `touch` does when it cuts one short, shifts the points that come after it, and the first in a pass copies the curve. So may the one at the punch-out, if a trim is still held. Such a copy, ending a pass and `preview` take time in proportion to the curve: about 50 ms with three million points. They allocate, so keep the recorder off a hard real-time audio thread.
+A move takes well under a microsecond on average. Letting go takes time in proportion to the stroke. Writing a finished stroke, which `advance` does when a glide ends and `touch` does when it cuts one short, shifts the points that come after it, and the first in a pass copies the curve. So may a held trim, once, as it takes effect on its second lap. Such a copy, ending a pass and `preview` take time in proportion to the curve: about 50 ms with three million points. They allocate, so keep the recorder off a hard real-time audio thread.
 
 ## What's proved
 proved.stet states the first three for a whole pass, whatever calls the host makes during it.

@@ -12,7 +12,7 @@ must only panic explicitly
 
 import ./curve as curves { kept_until }
 import ./gesture { Gesture }
-import ./hold { Glide, Hand, Hold, is_safe_offset }
+import ./hold { Glide, Hand, Hold, Trim }
 import ./points { in_order, last_time, runs_straight, same_outside, value_at }
 import ./punch as punches
 import ./thinning { is_close }
@@ -70,8 +70,7 @@ pub Refusal is Shown {
   }
 }
 
-// What decides the live value. A trim shares the track's curve, so drop a control that's finished
-// before writing its stroke, or the write will copy the whole curve.
+// What decides the live value.
 type Control = reading | held(Hold) | latched(Hold) | gliding(Glide)
 
 // Starts a glide from one time to another. A hold that would land where it began has overridden no
@@ -331,8 +330,7 @@ pub fn Recorder.advance(edit self, to: Time) fails Refusal {
   // Most calls leave the control in place, since moving it would be most of their cost.
   is_over = @control is :gliding(pending) and pending.landing() < to
   if is_over and replace(edit @control, :reading) is :gliding(glide) {
-    slope_start = glide.hold.slope_start
-    @track.write(glide.into_stroke(), slope_start, has_landed: true)
+    @track.write(glide.stroke, glide.hold.slope_start, has_landed: true)
   }
 }
 
@@ -647,26 +645,29 @@ fn Recorder.wrote_within(self, punch: Punch) -> Bool {
   punch.start <= glide.hold.span_start() and glide.landing() <= punch.end
 }
 
-// A trim takes over whatever is left of a glide, so that touching it never makes the value jump.
+// A touch that cuts a trim's glide short carries that trim on. Any other starts afresh.
 fn Recorder.start_hold(edit self, value: F64) fails Refusal {
   proved require @control is :reading | :gliding(_) and not @is_waiting()
 
   if not @can_take_effect() {
-    @waiting = Hand.new(@new_hold(value, 0.0, @track.committed, none), needs_curve: true)
+    @waiting = Hand.new(@new_hold(value, none, none), needs_curve: true)
     return
   }
 
-  offset = @value() - @curve().value_at(@playhead)
-  if @settings.mode is :trim and not is_safe_offset(offset) { fail :bad_value }
+  var carried: Trim? = none
+  if @is_overriding() and @control is :gliding(glide) and glide.hold.trim is some(trim) {
+    heard = Point { time: @playhead, value: @value() }
+    carried = trim.carried_on(heard, value) else fail :bad_value
+  }
 
   slope_start = @next_slope_start()
 
-  // The last stroke is written first, so that the curve under a trim includes it on the next lap.
+  // The last stroke is written first, so that a new trim has it under it on the next lap.
   stroke = @played_stroke()
   last_slope_start = @slope_start()
   @control = :reading
   @track.write(stroke, last_slope_start)
-  @control = :held(@begun(@new_hold(value, offset, @track.current(), slope_start)))
+  @control = :held(@begun(@new_hold(value, carried, slope_start)))
 }
 
 // Returns where the slope up to a new touch would begin, or none if there's no room for one. It
@@ -695,19 +696,16 @@ fn Recorder.slope_start(self) -> Time? {
   }
 }
 
-// Only a trim uses the offset and the curve, and it has no slope.
-fn Recorder.new_hold(
-  self,
-  value: F64,
-  offset: F64,
-  curve: Frozen<Curve>,
-  slope_start: Time?,
-) -> Hold {
+// A trim is a new one unless it's carried on, and it has no slope.
+fn Recorder.new_hold(self, value: F64, take carried: Trim?, slope_start: Time?) -> Hold {
   proved require if slope_start is some(time) { time < @playhead }
 
   match @settings.mode {
     :touch | :latch => Hold.absolute(@gesture_from(value), slope_start)
-    :trim => Hold.trimming(@gesture_from(offset), curve, value)
+    :trim => {
+      trim = carried else Trim.new(@track.committed, @track.span_before(@playhead), value)
+      Hold.trimming(@gesture_from(trim.first_offset), trim)
+    }
   }
 }
 

@@ -9,12 +9,12 @@ import ./points {
 import ./thinning { Sample, plays_back }
 
 // Adding no more than this to a finite number can't make it infinite.
-pub fn is_safe_offset(offset: F64) -> Bool { offset.abs() <= 1e290 }
+fn is_safe_offset(offset: F64) -> Bool { offset.abs() <= 1e290 }
 
 // A control that's overriding the curve. In a trim, the gesture's values are offsets.
 pub type Hold {
   pub readonly gesture: Gesture,
-  trim: Trim?,
+  pub readonly trim: Trim?,
 
   // Where the slope up to the touch begins, if it has one. It's kept out of the gesture, so that
   // it's neither heard nor thinned, and is only written along with a stroke.
@@ -22,9 +22,31 @@ pub type Hold {
 }
   claim if @slope_start is some(time) { time < @start() }
 
-// The offset is added to the curve as it was at the touch. If it were added to what the last lap
-// wrote, a hand that's resting through a loop would raise the value again on every lap.
-type Trim { reference: Frozen<Curve>, touched_value: F64, first_offset: F64 }
+// The offset is added to the curve as it was at the first touch. If it were added to what the last
+// lap wrote, a hand that's resting through a loop would raise the value again on every lap.
+pub type Trim {
+  reference: Frozen<Curve>,
+
+  // The span of the strokes that the pass wrote before that touch. The reference does without them
+  // until the next lap. If it shared the curve that the pass is writing to, a touch that carries
+  // the trim on would copy all of that.
+  missing: (Int, Int)?,
+
+  // The control's value and the offset at the latest touch.
+  touched_value: F64,
+  pub readonly first_offset: F64 = 0.0,
+}
+
+pub fn Trim.new(take reference: Frozen<Curve>, missing: (Int, Int)?, touched_value: F64) -> Trim {
+  Trim { reference, missing, touched_value }
+}
+
+// Returns the same trim, touched again where its glide is heard. It takes over the offset that's
+// left, so that the value doesn't jump, or is none if that's too large.
+pub fn Trim.carried_on(self, heard: Point, touched_value: F64) -> Trim? {
+  first_offset = heard.value - @reference.value_at(heard.time)
+  if is_safe_offset(first_offset) { Trim { ..self, touched_value, first_offset } } else { none }
+}
 
 // Whether it was all recorded from one time to another, both included.
 pub spec fn Hold.is_within(self, from: Int, to: Int) -> Bool {
@@ -50,14 +72,7 @@ pub fn Hold.absolute(take gesture: Gesture, slope_start: Time?) -> Hold {
 }
 
 // Starts a trim whose gesture has just its first offset.
-pub fn Hold.trimming(
-  take gesture: Gesture,
-  take reference: Frozen<Curve>,
-  touched_value: F64,
-) -> Hold {
-  first_offset = gesture.latest().value
-  Hold { gesture, trim: Trim { reference, touched_value, first_offset } }
-}
+pub fn Hold.trimming(take gesture: Gesture, take trim: Trim) -> Hold { Hold { gesture, trim } }
 
 // Records the control's new value. Returns false, and changes nothing, if the offset is too large.
 pub fn Hold.move(edit self, time: Time, value: F64) -> Bool {
@@ -128,7 +143,7 @@ pub fn Hold.through(self, time: Int) -> List<Point> {
 }
 
 // Returns the stroke, followed by a glide from one time that lands on the curve at another. A trim
-// follows the shape of the curve as it was at the touch, and any other glide is straight.
+// follows the shape of its reference, and any other glide is straight.
 pub fn Hold.with_glide(self, curve: Curve, from: Time, to: Time) -> List<Point> {
   proved require @is_within(@start(), from) and from <= to
 
@@ -182,7 +197,15 @@ pub fn Hand.move(edit self, value: F64) -> Bool { @hold.move(@hold.start(), valu
 // Returns the hold for a stroke that begins at a time, given the curve with all that's written.
 pub fn Hand.hold_at(self, time: Time, curve: Frozen<Curve>) -> Hold {
   var hold = @hold.restarted_at(time)
-  if @needs_curve and edit hold.trim is some(trim) { trim.reference = curve }
+  if edit hold.trim is some(trim) {
+    missing = trim.missing.take()
+    if @needs_curve {
+      trim.reference = curve
+    } else if missing is some((from, to)) {
+      trim.reference = Frozen.of(trim.reference.with_strokes_of(curve.value, from, to))
+    }
+  }
+
   hold
 }
 
@@ -243,9 +266,6 @@ pub fn Glide.through(self, time: Int) -> List<Point> {
 
   if time < @from { @hold.through(time) } else { through(@stroke, time) }
 }
-
-// Drops the hold. Writing to a curve that a trim still shared would copy it.
-pub fn Glide.into_stroke(take self) -> List<Point> { take @stroke }
 
 // Returns the times of a curve's points that are strictly between two others.
 fn times_between(curve: Curve, from: Time, to: Int) -> List<Time> {

@@ -4,7 +4,7 @@ import ./curve { Curve, Edit, StaleEdit, follows_itself, kept_until }
 import ./points { Point, Time, in_order, lies_in, runs_straight, same_outside, spans }
 import ./thinning { Sample, plays_back }
 
-// The curves are Frozen so that a trim can keep one without copying it.
+// The curves are Frozen so that a trim can keep the committed one without copying it.
 pub type Track {
   // The curve as the last pass left it.
   pub readonly committed: Frozen<Curve>,
@@ -68,6 +68,12 @@ pub fn Track.is_within(self, from: Int, to: Int) -> Bool {
 
 // Returns the first tick after this pass's finished strokes.
 pub fn Track.written_end(self) -> Int? { @written.map(((_, end)) => end) }
+
+// Returns the ticks that this pass's finished strokes cover, and the one where they land if that's
+// before a time.
+pub fn Track.span_before(self, time: Time) -> (Int, Int)? {
+  @written.map(((from, to)) => (from, if to < time { to + 1 } else { to }))
+}
 
 // Returns the point on the curve where a slope begins. Outside this pass's strokes, that takes its
 // value from the old curve, as a pin does.

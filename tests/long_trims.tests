@@ -133,3 +133,16 @@ test "a touch on the landing is a new trim of all that was written" {
     (4500, 0.2),
   ])
 }
+
+test "a trim that's carried on keeps an earlier one of its pass under it" {
+  var recorder = playing()
+  raise_at(edit recorder, 500)
+  release_at(edit recorder, 1000)
+  raise_at(edit recorder, each(1500, 1501, 1800))
+  release_at(edit recorder, 2000)
+  touch_at(edit recorder, 2250, 0.8)
+  for _ in 0..2 {
+    loop_at(edit recorder, 4000)
+    expect_heard(edit recorder, 4000, [(499, 0.35), (500, 0.65), (1000, 0.65), (1500, 0.35)])
+  }
+}

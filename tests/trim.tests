@@ -99,12 +99,12 @@ test "a trim that's let go on a later lap closes its gap to what the last lap wr
   }
 }
 
-test "a trim that interrupts a glide keeps the stroke before it on the next lap" {
+test "a trim that interrupts its glide replaces the stroke before it on the next lap" {
   var recorder = raised(slope())
   recorder.advance(32)
   recorder.release()
   recorder.advance(36)
   recorder.touch(0.0)
   _ = recorder.loop_to(16)
-  expect recorder.value() == 16.0 + 10.0 + 5.0
+  expect recorder.value() == 16.0 + 5.0
 }

@@ -1,6 +1,6 @@
 import automation { Curve, Punch, Recorder, Settings }
 import ../helpers { curve_of }
-import ./playing { expect_shape, release_at, stop_at, touch_at }
+import ./playing { expect_heard, expect_shape, release_at, stop_at, touch_at }
 
 const settings = Settings { mode: :touch, glide: 500, smoothing: 0, tolerance: 0.0, lead: 100 }
 
@@ -78,6 +78,27 @@ test "a slope begins on the glide that the touch cuts short" {
     (2600, 0.9),
     (3100, 0.2),
   ])
+}
+
+test "a slope reaches back over a glide that has landed, as far as its release" {
+  (lead, time, foot) = each(
+    (100, 2499, [(2399, 0.301)].list()),
+    (100, 2500, [(2400, 0.3)].list()),
+    (100, 2550, [(2450, 0.25)].list()),
+    (1000, 2600, List<(Int, F64)>()),
+  )
+
+  var recorder = playing(Settings { ..settings, lead })
+  touch_at(edit recorder, 1000, 0.7)
+  release_at(edit recorder, 2000)
+  expect_heard(edit recorder, time, [(2000, 0.7), (2500, 0.2)])
+  recorder.touch(0.9)
+  expect_shape(
+    stop_at(edit recorder, 3000),
+    [(1000 - lead, 0.2), (1000, 0.7), (2000, 0.7)].list()
+      + foot
+      + [(time, 0.9), (3000, 0.9), (3500, 0.2)],
+  )
 }
 
 test "a touch of a control that's held or latched gets no slope" {

@@ -1,5 +1,5 @@
 import automation { Curve, Punch, Recorder, Settings }
-import ../helpers { curve_of }
+import ../helpers { Notch, Tick, any_curve, curve_of }
 import ./playing { expect_heard, expect_shape, release_at, stop_at, touch_at }
 
 const settings = Settings { mode: :touch, glide: 500, smoothing: 0, tolerance: 0.0, lead: 100 }
@@ -99,6 +99,30 @@ test "a slope reaches back over a glide that has landed, as far as its release" 
       + foot
       + [(time, 0.9), (3000, 0.9), (3500, 0.2)],
   )
+}
+
+test "a second touch doesn't click, whenever it comes" (
+  pairs: List<(Tick, Notch)>,
+  glide: Tick,
+  lead: Tick,
+) {
+  gap = each(1..45)
+  chosen = Settings { ..settings, mode: each(:touch, :latch), glide, lead: lead + 1 }
+  var recorder = playing(chosen, any_curve(pairs))
+  recorder.touch(-3.0)
+  release_at(edit recorder, 5)
+  recorder.unlatch()
+
+  // The way up is spread evenly over the lead, or over all the time since the release.
+  time = 5 + gap
+  length = min(chosen.lead, gap)
+  recorder.advance(time - length)
+  step = (3.0 - recorder.value()) / F64(length)
+  touch_at(edit recorder, time, 3.0)
+  after = stop_at(edit recorder, time + 1)
+  for tick in time - length..time {
+    expect (after.value_at(tick + 1) - after.value_at(tick)).is_near(step, 1e-9)
+  }
 }
 
 test "a touch of a control that's held or latched gets no slope" {

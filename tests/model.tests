@@ -105,8 +105,8 @@ fn Tape.play_tick(edit self) {
     @written.push(tape_start + @now)
   }
 
-  // A slope leaves what was performed alone, and a glide that has landed.
-  if was_writing or @returning.size == 1 { @free_from = @now + 1 }
+  // A slope leaves what was performed alone.
+  if was_writing { @free_from = @now + 1 }
   @slope_start = none
   if not @returning.is_empty() { @returning.remove(0) }
   @now += 1

@@ -1,16 +1,14 @@
 # Notes
 
 ## Open questions
-Each has the answer that the package gives today.
-
-- **May the slope up to a touch reach back over a glide that has already landed?** No. The ticket only lets it begin on a glide that the touch cuts short, and rule 5 has a finished glide end on the old curve, which I take to hold on playback too. So the slope begins no earlier than the landing, and a touch just after one gets a short, steep slope. The alternative is to apply rule 5 only to the live value, and let the slope reach back as far as the release.
+None.
 
 ## Rules that must always hold
 1. Recording changes nothing outside the span that I wrote and its glide. The slope up to a touch is part of that span.
 2. Every value that I performed plays back within the tolerance that I chose. With a punch range, those are the values that were heard.
 3. A loop or a seek never writes to time that I didn't play.
 4. Undoing a pass gives me back exactly the points that I had.
-5. Given a glide, the value doesn't jump when I let go, and it's back on the old curve when the glide ends.
+5. Given a glide, the value doesn't jump when I let go, and it's back on the old curve when the glide ends. That holds for what I hear, and for the recording wherever no slope replaces it.
 6. The preview is what I get if I stop now.
 7. While a punch range is set, no pass changes the curve outside it, whatever I do.
 8. Given a glide, the value doesn't jump where writing glides in at the start, or out at the punch-out.
@@ -27,6 +25,7 @@ Each has the answer that the package gives today.
 - A trim's glide follows the shape of the curve as it was at the touch. Its offset from that curve runs straight, from the one that's heard when the glide begins to the one that lands on the curve as it is now. That goes for a release, a stop and a punch-out, so none of them plays a step that the trim left on an earlier lap.
 - A trim doesn't stop at the ends of the control's range. The caller limits the value where it uses it.
 - "Unchanged" and "within the tolerance" allow for rounding, by about 1e-15 of the nearby points' size, in two places. Values between the points of a slope that a stroke has cut can move by that much. A trim can also miss the tolerance, or step at the touch, by that much.
+- The slope up to a touch may reach back over this pass's last glide, landed or not, as far as the tick where that glide began.
 - The slope up to a move is written even if a seek, a loop or a release with no glide comes on the move's own tick.
 - A new punch range that leaves out what the pass has written is refused until the pass ends. Clearing the range, or setting one that takes in all that the pass wrote, is accepted.
 
@@ -45,9 +44,8 @@ Each has the answer that the package gives today.
 
 ### The lead
 - The lead is the longest slope that may lead up to a touch. It's 0 unless the host gives it, and is changed like any other setting.
-- When a touch begins writing during playback, in touch or latch mode, the recorded curve runs straight to the last value on that tick. The slope begins at the curve's value, or at the glide's if the touch cuts one short. It replaces the points under it, and isn't thinned.
-- The slope is as long as the lead, except that it begins no earlier than the start of the pass (rule 3), the start of the punch range (rule 7), the release whose glide it cuts short (rule 2), or the landing of the pass's last stroke (rules 2 and 5). With no glide, a stroke lands on its release.
-- A touch on the very tick of a landing doesn't cut that glide short, so it has no room for a slope.
+- When a touch begins writing during playback, in touch or latch mode, the recorded curve runs straight to the last value on that tick. The slope begins at the value that was heard there, whether that was the curve's or a glide's. It replaces the points under it, and isn't thinned.
+- The slope is as long as the lead, except that it begins no earlier than the start of the pass (rule 3), the start of the punch range (rule 7), or the tick where the pass's last glide began (rule 2). With a glide of 0, that's still the tick of the release.
 - There's no slope for a trim, a touch that waits or glides in, a touch of a control that's held or latched, or a touch that writes nothing. That includes one with a seek or a loop on its own tick.
 - If the control is touched, let go and touched again on one tick, the slope runs to the last value.
 - A new punch range has to take in a slope from its first tick.

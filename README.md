@@ -44,11 +44,10 @@ demo/main.stet is a host that runs frame by frame, and draws the same move in ea
 ## Lead
 A fader with no motor rests wherever it was left, so touching it records a jump. With `Settings { ..settings, lead: 100 }`, the recorded curve instead runs straight to the touched value, from up to 100 ticks earlier. The lead is 0 unless you give it. The live value still follows the touch at once.
 
-The slope begins at the curve's value, or at the glide's if the touch cuts one short. It replaces the points under it, and is in the preview and the pass's edit. It's as long as the lead, but begins no earlier than any of these, so a touch right on one of them is still a jump:
+The slope begins at the value that was heard there, whether that was the curve's or a glide's. It replaces the points under it, and is in the preview and the pass's edit. It's as long as the lead, but begins no earlier than any of these, so a touch right on one of them is still a jump:
 
 - The start of the pass, or of the punch range.
-- The release whose glide the touch cuts short.
-- The end of the pass's last stroke and its glide, if that has landed.
+- The tick where the pass's last glide began, whether or not that has landed.
 
 There's no slope for a trim, a touch that waits or glides in, a touch of a control that's held or latched, or a touch that writes nothing.
 
@@ -113,7 +112,7 @@ proved.stet states the first three for a whole pass, whatever calls the host mak
 ## What's only tested
 - The value at every tick, in each mode: between moves, on a smoothed slope, on the slope up to a touch and during a glide. Generated sessions, with no thinning, are compared with a plain tape that has one value for each tick. They change the settings and the punch range, undo, redo and play negative times. They also check just which new ranges a pass that has written refuses. Another test has glides of any length, out to both ends of time.
 - That a trim, and a tick between moves, play back within the tolerance of what was heard, unless smoothing or a slope over a glide has changed them, and that values on a cut slope stay the same, all up to rounding. Generated sessions check this with thinning on, some of them over thousands of moves, and test/long_session.stet checks every tick of an hour.
-- That a slope isn't heard during its own pass: generated sessions are played with and without a lead, and give the same live values. That it leaves every tick of an earlier hold alone, and a glide that has landed, is checked by the tape.
+- That a slope isn't heard during its own pass: generated sessions are played with and without a lead, and give the same live values. That it leaves every tick of an earlier hold alone is checked by the tape.
 - That the ticks after the start of a punch range, and after its punch-out, move in small steps, both live and on the curve.
 - That thinning drops the points that it can. Keeping them all would satisfy the proofs.
 - That no call in a pass, apart from the copies above, slows down with the size of the curve behind the playhead. test/many_strokes.stet times this.

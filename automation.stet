@@ -97,6 +97,9 @@ pub type Recorder {
 
   // A control that's held where it can't take effect. The last stroke may still be gliding back.
   waiting: Hand? = none,
+
+  // Where the glide of this pass's last finished stroke began.
+  last_release: Time? = none,
 }
   claim @start() <= @playhead
   claim if @punch is some(punch) { punch.end - punch.start > @settings.glide }
@@ -330,6 +333,7 @@ pub fn Recorder.advance(edit self, to: Time) fails Refusal {
   // Most calls leave the control in place, since moving it would be most of their cost.
   is_over = @control is :gliding(pending) and pending.landing() < to
   if is_over and replace(edit @control, :reading) is :gliding(glide) {
+    @last_release = glide.from
     @track.write(glide.stroke, glide.hold.slope_start, has_landed: true)
   }
 }
@@ -630,6 +634,7 @@ fn Recorder.end_pass(edit self, stroke: [Point], to: Time, is_playing: Bool) -> 
   slope_start = @slope_start()
   @control = :reading
   @waiting = none
+  @last_release = none
   @pass_start = if is_playing { to } else { none }
   @playhead = to
   @track.write(stroke, slope_start)
@@ -665,6 +670,7 @@ fn Recorder.start_hold(edit self, value: F64) fails Refusal {
   // The last stroke is written first, so that a new trim has it under it on the next lap.
   stroke = @played_stroke()
   last_slope_start = @slope_start()
+  if @control is :gliding(glide) { @last_release = glide.from }
   @control = :reading
   @track.write(stroke, last_slope_start)
   @control = :held(@begun(@new_hold(value, carried, slope_start)))
@@ -679,9 +685,9 @@ fn Recorder.next_slope_start(self) -> Time? {
   if @control is :gliding(glide) {
     // A stroke that began on this tick has written nothing, so the new one takes over its slope.
     if glide.hold.start() == @playhead { return glide.hold.slope_start }
-    start = max(start, if @is_overriding() { glide.from } else { glide.landing() })
-  } else if @track.written_end() is some(landing) {
-    start = max(start, landing)
+    start = max(start, glide.from)
+  } else if @last_release is some(time) {
+    start = max(start, time)
   }
 
   if start < @playhead { start } else { none }

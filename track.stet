@@ -66,9 +66,6 @@ pub fn Track.is_within(self, from: Int, to: Int) -> Bool {
   from <= first and end <= to
 }
 
-// Returns the first tick after this pass's finished strokes.
-pub fn Track.written_end(self) -> Int? { @written.map(((_, end)) => end) }
-
 // Returns the ticks that this pass's finished strokes cover, and the one where they land if that's
 // before a time.
 pub fn Track.span_before(self, time: Time) -> (Int, Int)? {

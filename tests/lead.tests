@@ -225,16 +225,9 @@ test "a slope begins no earlier than the pass" {
   ])
 }
 
-test "a slope leaves what was performed before it, and a glide that has landed" {
-  (glide, between) = each(
-    (0, [(1999, 0.7), (2000, 0.2)].list()),
-    (20, [(2000, 0.7), (2020, 0.2)].list()),
-    (49, [(2000, 0.7), (2049, 0.2)].list()),
-    (50, [(2000, 0.7), (2049, 0.21)].list()),
-    (51, [(2000, 0.7)].list()),
-    (500, [(2000, 0.7)].list()),
-  )
-
+test "a slope leaves what was performed before it, whatever the glide" {
+  glide = each(0, 20, 49, 50, 51, 500)
+  between = if glide == 0 { [(1999, 0.7), (2000, 0.2)].list() } else { [(2000, 0.7)].list() }
   var recorder = playing(Settings { ..settings, glide })
   touch_at(edit recorder, 1000, 0.7)
   release_at(edit recorder, 2000)

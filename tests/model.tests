@@ -24,8 +24,9 @@ type Tape {
   is_playing: Bool = false,
   has_played: Bool = false,
 
-  // The times that this pass has overridden.
+  // The times that this pass has overridden. Those of a trim's stroke only count once it has moved.
   written: List<Int> = [],
+  rested: List<Int> = [],
   is_held: Bool = false,
   is_latched: Bool = false,
   control: F64 = 0.0,
@@ -37,6 +38,10 @@ type Tape {
   // In a trim, the curve that the offset is added to, and the control's value for an offset of 0.
   under: List<F64> = [],
   zero: F64 = 0.0,
+
+  // Whether the trim's offset has only ever been 0, and whether that was so as its glide began.
+  is_resting: Bool = false,
+  returns_resting: Bool = false,
 
   // Whether the control has waited ever since its touch, in this pass.
   was_touched_waiting: Bool = false,
@@ -78,6 +83,7 @@ fn Tape.begin_stroke(edit self) {
   @moved_at = @now
   @earlier = none
   @rising = none
+  @rested = []
   if @is_on_start() and @is_playing and @settings.glide > 0 {
     from = if @settings.mode is :trim { @zero } else { @values[@now] }
     @rising = (@now, from, @now + @settings.glide)
@@ -100,7 +106,9 @@ fn Tape.lead_up(edit self) {
 fn Tape.play_tick(edit self) {
   was_writing = @is_writing()
   @values[@now] = @live()
-  if @is_overriding() {
+  if was_writing and @is_resting {
+    @rested.push(tape_start + @now)
+  } else if was_writing or (not @returning.is_empty() and not @returns_resting) {
     @lead_up()
     @written.push(tape_start + @now)
   }
@@ -123,7 +131,7 @@ fn Tape.play_tick(edit self) {
   }
 
   if was_writing and not @takes_effect() {
-    @returning = @glide_from_here()
+    @let_go()
     @is_latched = false
   }
 }
@@ -160,10 +168,11 @@ fn Tape.keep_version(edit self) {
   @versions.push(@values)
 }
 
-fn Tape.glide_from_here(self) -> List<F64> {
+fn Tape.let_go(edit self) {
+  @returns_resting = @is_resting
   live = @with_control(@now, @reached())
   landing = @now + @settings.glide
-  List.filled_by(@settings.glide, step => {
+  @returning = List.filled_by(@settings.glide, step => {
     left = 1.0 - F64(step) / F64(@settings.glide)
     if @settings.mode is :trim {
       first_offset = live - @under[@now]
@@ -195,7 +204,7 @@ fn Tape.perform(edit self, step: Step) {
       @was_touched_waiting = false
     }
     :stop => {
-      if @is_writing() { @returning = @glide_from_here() }
+      if @is_writing() { @let_go() }
       if @has_played {
         for ahead, value in copy @returning { @values[@now + ahead] = value }
         if not @returning.is_empty() { @lead_up() }
@@ -209,14 +218,26 @@ fn Tape.perform(edit self, step: Step) {
         @zero = value
         @under = @values
         @was_touched_waiting = true
+        @is_resting = @settings.mode is :trim
+      } else if value != @control {
+        @is_resting = false
       }
 
       @control = value
       @is_held = true
     }
     :touch(value) | :move(value) => {
+      if @is_held and @is_resting and value != @control {
+        @is_resting = false
+        @written.extend(@rested)
+      }
+
       if not @is_held and not @is_latched {
-        if @returning.is_empty() { @under = @values }
+        if @returning.is_empty() {
+          @under = @values
+          @is_resting = @settings.mode is :trim
+        }
+
         @zero = value - (@live() - @under[@now])
         @begin_stroke()
         range_start = if @punch is some(punch) { punch.start - tape_start } else { 0 }
@@ -238,14 +259,14 @@ fn Tape.perform(edit self, step: Step) {
     :release => if @is_held {
       if @is_playing and not @is_waiting() {
         @is_latched = @settings.mode is :latch
-        if not @is_latched { @returning = @glide_from_here() }
+        if not @is_latched { @let_go() }
       }
 
       @is_held = false
       @was_touched_waiting = false
     }
     :unlatch => if @is_latched {
-      @returning = @glide_from_here()
+      @let_go()
       @is_latched = false
     }
     :configure(settings) => @settings = settings

@@ -1,8 +1,9 @@
 // A finger that rests on the control in trim mode, without moving it.
 
 import automation { Curve, Recorder, Settings }
-import ../helpers { curve_of }
+import ../helpers { Notch, Tick, curve_of }
 import ./playing { touch_at }
+import ./sessions { Length, Session, Short, Step, centered_curve }
 
 const settings = Settings { mode: :trim, glide: 500, smoothing: 0, tolerance: 0.0 }
 
@@ -35,4 +36,38 @@ test "a trim that rests through a loop makes no edit on either lap" {
   expect recorder.loop_to(0) is none
   recorder.advance(3000)
   expect recorder.stop() is none
+}
+
+test "no session of resting trims writes anything" (
+  pairs: List<(Tick, Notch)>,
+  glide: Short,
+  smoothing: Short,
+  lead: Short,
+  seed: Int,
+) {
+  curve = centered_curve(pairs)
+  chosen = Settings { ..settings, glide, smoothing, lead }
+  var session = Session.new(curve, chosen, seed, uses_punch: each(false, true))
+
+  // Each touch may find the control somewhere else, but it stays there until it's let go.
+  var resting_at: F64? = none
+  for _ in 0..Length.brief.steps {
+    step = match session.next_step() {
+      :touch(value) => Step.touch(resting_at else value)
+      :move(value) => Step.move(resting_at else value)
+      :configure(next) => Step.configure(Settings { ..next, mode: :trim })
+      other => other
+    }
+
+    if step is :touch(value) { resting_at = value }
+    if step is :release { resting_at = none }
+
+    // With nothing written, only a control that's in use is a reason to refuse a range.
+    is_in_use = session.recorder.is_overriding() or session.recorder.is_waiting()
+    if step is :set_punch(_) and is_in_use { continue }
+
+    expect session.perform(step) is none
+    expect session.recorder.preview() == curve
+    expect session.recorder.value().is_near(curve.value_at(session.recorder.playhead), 1e-12)
+  }
 }

@@ -1,7 +1,10 @@
 # Notes
 
 ## Open questions
-None.
+Each has the answer that the package gives today.
+
+- **Has a trim's offset been anything but 0 if the control moved and came back before that was played,** on one tick or while it waited? Yes. Any move away from the touched value counts, so such a trim writes, and can still make an edit that changes no value.
+- **Does a resting trim's glide count as the pass's last glide, though it writes nothing?** Yes. If the host then changes to touch or latch mode, a slope reaches back only as far as that trim's release, so that what was heard under the finger plays back (rule 2).
 
 ## Rules that must always hold
 1. Recording changes nothing outside the span that I wrote and its glide. The slope up to a touch is part of that span.
@@ -23,6 +26,7 @@ None.
 - A trim that's held through a loop doesn't add up. It stays an offset from the curve as it was at the touch.
 - A touch that cuts a trim's glide short carries that same trim on. It takes over the offset that's left, and stays an offset from the curve as it was at the first touch, on every lap. A touch that waits, or comes on or after the landing, is a new trim of all that was written before it.
 - A trim's glide follows the shape of the curve as it was at the touch. Its offset from that curve runs straight, from the one that's heard when the glide begins to the one that lands on the curve as it is now. That goes for a release, a stop and a punch-out, so none of them plays a step that the trim left on an earlier lap.
+- A trim whose offset has never been anything but 0 is *resting*. It writes nothing, however many laps it lasts, but still overrides until its glide lands.
 - A trim doesn't stop at the ends of the control's range. The caller limits the value where it uses it.
 - "Unchanged" and "within the tolerance" allow for rounding, by about 1e-15 of the nearby points' size, in two places. Values between the points of a slope that a stroke has cut can move by that much. A trim can also miss the tolerance, or step at the touch, by that much.
 - The slope up to a touch may reach back over this pass's last glide, landed or not, as far as the tick where that glide began.
@@ -60,6 +64,7 @@ None.
 - A touch of a control that's held or latched is a move. A move with no touch is refused, and a release with no touch does nothing.
 - Of several values at one tick, the last is the recorded sample.
 - The live value follows each move at once, unless the control is waiting or gliding in. Smoothing shapes only what's recorded.
+- A resting trim doesn't count as writing, so from its landing on it holds up no undo, redo or change of range. If it moves, the stroke that it's in is written from its beginning.
 - A trim thins only its own offsets, so the old curve keeps every corner. An offset beyond 1e290 is refused, since it could make a value infinite.
 - Thinning works on 256 samples at a time, and may keep one spare point for each batch.
 - Undo and redo are refused while the control is overriding or waiting, or once the current pass has started to write. An edit is also refused if the points that it replaces, or their nearest neighbors, have changed.

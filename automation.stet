@@ -73,14 +73,6 @@ pub Refusal is Shown {
 // What decides the live value.
 type Control = reading | held(Hold) | latched(Hold) | gliding(Glide)
 
-// Starts a glide from one time to another. A hold that would land where it began has overridden no
-// tick, so it's dropped.
-fn Control.let_go(take hold: Hold, curve: Curve, from: Time, to: Time) -> Control {
-  proved require hold.is_within(hold.start(), from) and from <= to
-
-  if hold.start() < to { :gliding(Glide.new(hold, curve, from, to)) } else { :reading }
-}
-
 pub type Recorder {
   pub readonly settings: Settings,
 
@@ -98,7 +90,7 @@ pub type Recorder {
   // A control that's held where it can't take effect. The last stroke may still be gliding back.
   waiting: Hand? = none,
 
-  // Where the glide of this pass's last finished stroke began.
+  // Where this pass's last glide began.
   last_release: Time? = none,
 }
   claim @start() <= @playhead
@@ -331,9 +323,10 @@ pub fn Recorder.advance(edit self, to: Time) fails Refusal {
   @playhead = to
 
   // Most calls leave the control in place, since moving it would be most of their cost.
-  is_over = @control is :gliding(pending) and pending.landing() < to
-  if is_over and replace(edit @control, :reading) is :gliding(glide) {
-    @last_release = glide.from
+  is_over = @control is :gliding(pending) and pending.hold.is_over(pending.landing(), to)
+  if is_over
+      and replace(edit @control, :reading) is :gliding(glide)
+      and not glide.hold.is_resting() {
     @track.write(glide.stroke, glide.hold.slope_start, has_landed: true)
   }
 }
@@ -486,12 +479,12 @@ pub fn Recorder.release(edit self) {
   claim if @is_overriding() { identical(@value(), (old self).value()) }
 
   if @is_waiting() { @waiting = none }
-  @control = match replace(edit @control, :reading) {
+  match replace(edit @control, :reading) {
     // A nudge while stopped mustn't latch, and overwrite all that's played next.
-    :held(_) if not @is_playing() => :reading
-    :held(hold) if @settings.mode is :latch => :latched(hold)
-    :held(hold) => Control.let_go(hold, @curve(), @playhead, @landing())
-    other => other
+    :held(_) if not @is_playing() => {}
+    :held(hold) if @settings.mode is :latch => @control = :latched(hold)
+    :held(hold) => @let_go(hold)
+    other => @control = other
   }
 }
 
@@ -500,9 +493,9 @@ pub fn Recorder.unlatch(edit self) {
   claim if (old self).is_latched() { @has_begun_glide() } else { identical(self, old self) }
   claim if @is_overriding() { identical(@value(), (old self).value()) }
 
-  @control = match replace(edit @control, :reading) {
-    :latched(hold) => Control.let_go(hold, @curve(), @playhead, @landing())
-    other => other
+  match replace(edit @control, :reading) {
+    :latched(hold) => @let_go(hold)
+    other => @control = other
   }
 }
 
@@ -616,13 +609,24 @@ fn Recorder.punch_out(edit self, punch: Punch) {
   proved require @is_playing() and @punch == punch
 
   @waiting = @hand()
-  @control = match replace(edit @control, :reading) {
+  match replace(edit @control, :reading) {
     :held(hold) | :latched(hold) => {
       @playhead = punch.out(@settings.glide)
-      Control.let_go(hold, @curve(), @playhead, punch.end)
+      @let_go(hold)
     }
-    other => other
+    other => @control = other
   }
+}
+
+// Starts a glide at the playhead. A hold that would land where it began has overridden no tick, so
+// it's dropped.
+fn Recorder.let_go(edit self, take hold: Hold) {
+  proved require @control is :reading and hold.is_within(@start(), @playhead)
+
+  if hold.start() == @landing() { return }
+  @last_release = @playhead
+  if hold.is_over(@landing(), @playhead) { return }
+  @control = :gliding(Glide.new(hold, @curve(), @playhead, @landing()))
 }
 
 // Writes the pass's last stroke, puts the playhead at a time, and returns the pass's edit.
@@ -670,7 +674,6 @@ fn Recorder.start_hold(edit self, value: F64) fails Refusal {
   // The last stroke is written first, so that a new trim has it under it on the next lap.
   stroke = @played_stroke()
   last_slope_start = @slope_start()
-  if @control is :gliding(glide) { @last_release = glide.from }
   @control = :reading
   @track.write(stroke, last_slope_start)
   @control = :held(@begun(@new_hold(value, carried, slope_start)))
@@ -682,12 +685,11 @@ fn Recorder.next_slope_start(self) -> Time? {
   if @settings.lead == 0 { return none }
   var start: Int = max(@playhead - @settings.lead, try @pass_start)
   if @punch is some(punch) { start = max(start, punch.start) }
-  if @control is :gliding(glide) {
-    // A stroke that began on this tick has written nothing, so the new one takes over its slope.
-    if glide.hold.start() == @playhead { return glide.hold.slope_start }
-    start = max(start, glide.from)
-  } else if @last_release is some(time) {
-    start = max(start, time)
+  if @last_release is some(time) { start = max(start, time) }
+
+  // A stroke that began on this tick has written nothing, so the new one takes over its slope.
+  if @control is :gliding(glide) and glide.hold.start() == @playhead {
+    return glide.hold.slope_start
   }
 
   if start < @playhead { start } else { none }
@@ -722,8 +724,18 @@ fn Recorder.gesture_from(self, value: F64) -> Gesture {
 // Returns where a glide that started now would land.
 fn Recorder.landing(self) -> Time { min(@playhead + @settings.glide, last_time) }
 
+// Whether the unfinished stroke is a resting trim's, and so has nothing to write.
+fn Recorder.is_resting(self) -> Bool {
+  match @control {
+    :reading => false
+    :held(hold) | :latched(hold) => hold.is_resting()
+    :gliding(glide) => glide.hold.is_resting()
+  }
+}
+
 // Returns the part of the unfinished stroke that has been played.
 fn Recorder.played_stroke(self) -> List<Point> {
+  if @is_resting() { return [] }
   match @control {
     :reading => []
     :held(hold) | :latched(hold) => hold.through(@playhead - 1)
@@ -733,7 +745,7 @@ fn Recorder.played_stroke(self) -> List<Point> {
 
 // Returns the unfinished stroke with all of its glide. A pass that played nothing writes nothing.
 fn Recorder.closing_stroke(self) -> List<Point> {
-  if (@pass_start else @playhead) == @playhead { return [] }
+  if (@pass_start else @playhead) == @playhead or @is_resting() { return [] }
   match @control {
     :reading => []
     :held(hold) | :latched(hold) if hold.start() == @landing() => []

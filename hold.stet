@@ -35,6 +35,10 @@ pub type Trim {
   // The control's value and the offset at the latest touch.
   touched_value: F64,
   pub readonly first_offset: F64 = 0.0,
+
+  // Whether the offset has ever been anything but 0. This goes by the control, since an offset
+  // that's taken over from a glide may be off by rounding.
+  has_moved: Bool = false,
 }
 
 pub fn Trim.new(take reference: Frozen<Curve>, missing: (Int, Int)?, touched_value: F64) -> Trim {
@@ -59,6 +63,15 @@ pub fn Hold.start(self) -> Time { @gesture.start() }
 pub fn Hold.span_start(self) -> Time { @slope_start else @start() }
 
 pub spec fn Hold.is_trim(self) -> Bool { @trim is not none }
+
+// Whether it's a trim that has never moved. That overrides the curve, but writes nothing.
+pub fn Hold.is_resting(self) -> Bool { @trim is some(trim) and not trim.has_moved }
+
+// Whether the playhead is done with this hold's glide. A touch on the landing changes how a stroke
+// has to end, so one that writes is kept for that tick.
+pub fn Hold.is_over(self, landing: Time, playhead: Time) -> Bool {
+  landing < playhead or (landing == playhead and @is_resting())
+}
 
 // A trim's samples are offsets, and not values of the curve, so they don't count here.
 pub spec fn Hold.has_sample(self, sample: Sample) -> Bool {
@@ -88,9 +101,10 @@ pub fn Hold.move(edit self, time: Time, value: F64) -> Bool {
   }
 
   var level = value
-  if @trim is some(trim) {
+  if edit @trim is some(trim) {
     level = trim.first_offset + (value - trim.touched_value)
     if not is_safe_offset(level) { return false }
+    if value != trim.touched_value { trim.has_moved = true }
   }
 
   @gesture.add(Point { time, value: level })

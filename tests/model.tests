@@ -106,10 +106,10 @@ fn Tape.lead_up(edit self) {
 fn Tape.play_tick(edit self) {
   was_writing = @is_writing()
   @values[@now] = @live()
+  if @is_overriding() { @lead_up() }
   if was_writing and @is_resting {
     @rested.push(tape_start + @now)
   } else if was_writing or (not @returning.is_empty() and not @returns_resting) {
-    @lead_up()
     @written.push(tape_start + @now)
   }
 

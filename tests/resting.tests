@@ -1,16 +1,16 @@
 // A finger that rests on the control in trim mode, without moving it.
 
-import automation { Curve, Recorder, Settings }
+import automation { Curve, Recorder, Refusal, Settings }
 import ../helpers { Notch, Tick, curve_of }
-import ./playing { touch_at }
+import ./playing { expect_shape, release_at, stop_at, touch_at }
 import ./sessions { Length, Session, Short, Step, centered_curve }
 
 const settings = Settings { mode: :trim, glide: 500, smoothing: 0, tolerance: 0.0 }
 
 fn level() -> Curve { curve_of([(0, 0.2)]) }
 
-fn playing(chosen: Settings = settings) -> Recorder {
-  var recorder = Recorder.new(level(), chosen)
+fn playing(chosen: Settings = settings, curve: Curve = level()) -> Recorder {
+  var recorder = Recorder.new(curve, chosen)
   recorder.play()
   recorder
 }
@@ -36,6 +36,58 @@ test "a trim that rests through a loop makes no edit on either lap" {
   expect recorder.loop_to(0) is none
   recorder.advance(3000)
   expect recorder.stop() is none
+}
+
+test "a trim that rests through its glide and a new touch still makes no edit" {
+  curve = curve_of([(0, 0.1), (2300, 0.7), (7000, 0.3)])
+  var recorder = playing(settings, curve)
+  for time in 1000..3000 by 7 {
+    touch_at(edit recorder, time, F64(time))
+    release_at(edit recorder, time + 3)
+  }
+
+  expect stop_at(edit recorder, 3000) == curve
+}
+
+test "a trim that has moved goes on writing at an offset of 0" {
+  var recorder = playing()
+  touch_at(edit recorder, 1000, 0.5)
+  recorder.advance(4000)
+  expect recorder.loop_to(0) is none
+  recorder.move(0.8)
+  recorder.advance(4000)
+  _ = recorder.loop_to(0)
+  expect recorder.curve().value_at(500).is_near(0.5, 1e-12)
+  recorder.move(0.5)
+  recorder.advance(4000)
+  _ = recorder.loop_to(0)
+  expect_shape(recorder.curve(), [(0, 0.2)])
+}
+
+test "a trim that rested doesn't hold up an undo, from its landing on" {
+  glide = each(0, 500)
+  var recorder = playing(Settings { ..settings, glide })
+  recorder.touch(0.5)
+  recorder.move(0.8)
+  release_at(edit recorder, 100)
+  change = recorder.loop_to(0) else panic("no edit")
+  touch_at(edit recorder, 1000, 0.5)
+  recorder.advance(2000)
+  expect recorder.undo(change) fails Refusal.recording
+  recorder.release()
+  recorder.advance(2000 + glide)
+  recorder.undo(change)
+  expect recorder.curve() == level()
+}
+
+test "a slope reaches back no further than the glide of a trim that rested" {
+  var recorder = playing()
+  touch_at(edit recorder, 1000, 0.5)
+  release_at(edit recorder, 2000)
+  recorder.advance(2600)
+  recorder.configure(Settings { ..settings, mode: :touch, lead: 1000 })
+  recorder.touch(0.9)
+  expect_shape(stop_at(edit recorder, 3000), [(2000, 0.2), (2600, 0.9), (3000, 0.9), (3500, 0.2)])
 }
 
 test "no session of resting trims writes anything" (

@@ -14,6 +14,9 @@ type Pass {
   // The ticks that the control or a glide decided.
   written: Set<Int> = Set(),
 
+  // Those of them where a trim left the value as it was.
+  rested: Set<Int> = Set(),
+
   // The live value at each tick where the control was touched or moved, and how far off it may be.
   samples: Map<Int, (F64, F64)> = Map(),
 
@@ -143,6 +146,11 @@ test "every session keeps the rules" (
       :advance(to) => {
         for (time, value) in overridden_ticks(earlier, to) {
           pass.written.add(time)
+          if recorder.settings.mode is :trim
+              and value.is_near(pass.before.value_at(time), rounding) {
+            pass.rested.add(time)
+          }
+
           pass.heard[time] = (value, recorder.settings.tolerance + rounding)
         }
 
@@ -173,7 +181,7 @@ test "every session keeps the rules" (
       }
       :undo | :redo => {
         expect recorder.curve() == versions[session.done.size]
-        expect pass.written.is_empty()
+        expect pass.written == pass.rested and earlier.preview() == earlier.curve()
         pass = Pass { ..Pass.new(recorder), free_from: pass.free_from }
       }
       :configure(chosen) => expect recorder.settings == chosen

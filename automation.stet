@@ -110,6 +110,15 @@ pub type Recorder {
       and glide.is_within(@start(), @playhead)
       and @playhead <= glide.landing() <= @playhead + @settings.glide
       and glide.lands_on(@curve())
+      and @last_release == glide.from
+  }
+
+  // A pass notes each glide as it begins, and nothing else.
+  claim if @last_release is some(time) { time <= @playhead } else { @track.draft is none }
+  claim every pub method {
+    if @last_release is some(time) and @last_release != old @last_release {
+      (old self).is_in_use() and old @playhead <= time
+    }
   }
 
   // A slope is in the time that the pass played, and in the punch range. It's no longer than the
@@ -144,6 +153,7 @@ pub type Recorder {
 
   // Every stroke, on every lap, is made with the settings, and only `configure` changes those.
   claim if @control is :held(hold) | :latched(hold) { @settings.shapes(hold) }
+  claim if @control is :gliding(glide) and @is_overriding() { @settings.shapes(glide.hold) }
   claim if @waiting is some(hand) { @settings.shapes(hand.hold) }
   claim every pub method except [configure] { identical(@settings, old @settings) }
   claim every pub method except [set_punch] { @punch == old @punch }
@@ -412,8 +422,9 @@ pub fn Recorder.stop(edit self) -> Edit? {
 pub fn Recorder.touch(edit self, value: F64) fails Refusal {
   claim if succeeds { @is_held() }
 
-  // A pass's first slope is as long as the lead, the pass and the punch range allow.
+  // A slope is as long as the lead, the pass, the punch range and the last glide allow.
   spec limit = (old self).slope_limit()
+  claim if succeeds and (old self).may_slope() and limit < @playhead { @slope_start() == limit }
   claim if succeeds and (old self).may_slope() and (old self).is_idle() and limit < @playhead {
     @has_slope(Point { time: limit, value: @curve().value_at(limit) }, @playhead)
   }
@@ -479,12 +490,15 @@ pub fn Recorder.release(edit self) {
   claim if @is_overriding() { identical(@value(), (old self).value()) }
 
   if @is_waiting() { @waiting = none }
-  match replace(edit @control, :reading) {
-    // A nudge while stopped mustn't latch, and overwrite all that's played next.
-    :held(_) if not @is_playing() => {}
-    :held(hold) if @settings.mode is :latch => @control = :latched(hold)
-    :held(hold) => @let_go(hold)
-    other => @control = other
+  if @control is not :held(_) { return }
+
+  // A nudge while stopped mustn't latch, and overwrite all that's played next.
+  if not @is_playing() {
+    @control = :reading
+  } else if @settings.mode is not :latch {
+    @let_go(@playhead)
+  } else if replace(edit @control, :reading) is :held(hold) {
+    @control = :latched(hold)
   }
 }
 
@@ -493,10 +507,7 @@ pub fn Recorder.unlatch(edit self) {
   claim if (old self).is_latched() { @has_begun_glide() } else { identical(self, old self) }
   claim if @is_overriding() { identical(@value(), (old self).value()) }
 
-  match replace(edit @control, :reading) {
-    :latched(hold) => @let_go(hold)
-    other => @control = other
-  }
+  if @control is :latched(_) { @let_go(@playhead) }
 }
 
 // Takes back a pass. This works during playback too, until the current pass starts to write.
@@ -608,25 +619,24 @@ fn Recorder.punch_in(edit self, punch: Punch) {
 fn Recorder.punch_out(edit self, punch: Punch) {
   proved require @is_playing() and @punch == punch
 
-  @waiting = @hand()
-  match replace(edit @control, :reading) {
-    :held(hold) | :latched(hold) => {
-      @playhead = punch.out(@settings.glide)
-      @let_go(hold)
-    }
-    other => @control = other
-  }
+  hand = @hand()
+  if @control is :held(_) | :latched(_) { @let_go(punch.out(@settings.glide)) }
+  @waiting = hand
 }
 
-// Starts a glide at the playhead. A hold that would land where it began has overridden no tick, so
-// it's dropped.
-fn Recorder.let_go(edit self, take hold: Hold) {
-  proved require @control is :reading and hold.is_within(@start(), @playhead)
+// Plays a held or latched control on to a time, and starts its glide there. A hold that would land
+// where it began has overridden no tick, so it's dropped.
+fn Recorder.let_go(edit self, time: Time) {
+  proved require @is_playing() and @control is :held(_) | :latched(_) and @playhead <= time
+  proved require if @punch is some(punch) { time <= punch.end - @settings.glide }
 
-  if hold.start() == @landing() { return }
-  @last_release = @playhead
-  if hold.is_over(@landing(), @playhead) { return }
-  @control = :gliding(Glide.new(hold, @curve(), @playhead, @landing()))
+  :held(hold) | :latched(hold) = replace(edit @control, :reading) else return
+  @playhead = time
+  landing = @landing()
+  if hold.start() == landing { return }
+  @last_release = time
+  if hold.is_over(landing, time) { return }
+  @control = :gliding(Glide.new(hold, @curve(), time, landing))
 }
 
 // Writes the pass's last stroke, puts the playhead at a time, and returns the pass's edit.

@@ -20,7 +20,7 @@ pub type Hold {
   // it's neither heard nor thinned, and is only written along with a stroke.
   pub readonly slope_start: Time? = none,
 }
-  claim if @slope_start is some(time) { time < @start() }
+  claim if @slope_start is some(time) { time < @start() and not @is_trim() }
 
 // The offset is added to the curve as it was at the first touch. If it were added to what the last
 // lap wrote, a hand that's resting through a loop would raise the value again on every lap.

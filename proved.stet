@@ -21,6 +21,8 @@ pub type Call =
 pub type Ending = stop | seek(Time) | loop_to(Time)
 
 fn make(edit recorder: Recorder, call: Call) {
+  claim recorder.start() == (old recorder).start() and recorder.playhead >= old recorder.playhead
+
   match call {
     :play => recorder.play()
     :advance(to) => recorder.advance(to)
@@ -145,7 +147,7 @@ pub fn hold_into_range(
 
 // The first touch that a pass writes, if it's played for at least a tick, has a straight slope on
 // the curve that the pass leaves. That begins on the old curve one lead earlier, or else where the
-// pass or the punch range does.
+// pass, the punch range or a resting trim's glide does.
 pub fn lead_up(
   edit recorder: Recorder,
   foot_time: Time,

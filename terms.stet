@@ -102,12 +102,14 @@ pub spec fn Recorder.may_slope(self) -> Bool {
 }
 
 // Whether this pass has left a tick as it was, in its finished strokes, in the part of an
-// unfinished one that has been played, and in the slope up to that.
+// unfinished one that has been played, and in the slope up to that. A later slope has to be able to
+// leave it so too.
 pub spec fn Recorder.has_spared(self, time: Time) -> Bool {
   if @slope_start() is some(start) and time < @stroke_start() and not @track.shields(time, start) {
     return false
   }
 
+  if @last_release is some(release) and not @track.shields_from(time, release) { return false }
   @track.is_unchanged_at(time) and not (@stroke_start() <= time < @playhead)
 }
 
@@ -116,9 +118,15 @@ pub spec fn Recorder.is_unwritten(self) -> Bool {
   @track.draft is none and @stroke_start() == @playhead
 }
 
+// The first tick of this pass's finished strokes whose point may yet be replaced, by the unfinished
+// stroke or by a slope.
+spec fn Recorder.kept_until(self) -> Int {
+  min(kept_until(@stroke_start(), @slope_start()), kept_until(@playhead, @last_release))
+}
+
 // Whether this pass has recorded a sample in touch or latch mode.
 pub spec fn Recorder.has_sample(self, sample: Sample) -> Bool {
-  @track.has_sample(sample, kept_until(@stroke_start(), @slope_start())) or match @control {
+  @track.has_sample(sample, @kept_until()) or match @control {
     :reading => false
     :held(hold) | :latched(hold) => hold.has_sample(sample) and sample.point.time <= @playhead
     :gliding(glide) => glide.has_sample(sample)
@@ -127,7 +135,7 @@ pub spec fn Recorder.has_sample(self, sample: Sample) -> Bool {
 
 // Whether this pass has a slope from a point up to a touch at a later tick, even an unplayed one.
 pub spec fn Recorder.has_slope(self, foot: Point, top: Time) -> Bool {
-  @track.has_slope(foot, top, kept_until(@stroke_start(), @slope_start()))
+  @track.has_slope(foot, top, @kept_until())
     or (@slope_start() == foot.time
       and @stroke_start() == top
       and identical(@track.foot_at(foot.time), foot))
@@ -142,9 +150,9 @@ pub spec fn Recorder.has_slopes_in(self, after: Curve) -> Bool {
   }
 }
 
-// The earliest tick where a slope could begin, if this pass had written nothing.
+// The earliest tick where the slope up to a new touch could begin.
 pub spec fn Recorder.slope_limit(self) -> Int {
-  limit = max(@playhead - @settings.lead, @start())
+  limit = max(@playhead - @settings.lead, max(@start(), @last_release else @start()))
   if @punch is some(punch) { max(limit, punch.start) } else { limit }
 }
 

@@ -55,6 +55,12 @@ pub spec fn Track.shields(self, time: Int, slope_start: Int) -> Bool {
       or @current().value.has_corner(time, slope_start))
 }
 
+// Whether that's so for every slope that begins after the tick, and no earlier than a time.
+pub spec fn Track.shields_from(self, time: Int, earliest: Int) -> Bool {
+  not (@written is some((_, to)) and time < to and earliest < to)
+    or @current().value.has_corner(time, earliest)
+}
+
 // Whether this pass's finished strokes have left a tick as it was.
 pub spec fn Track.is_unchanged_at(self, time: Time) -> Bool {
   @current().value.follows(@committed.value, time)

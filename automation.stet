@@ -191,6 +191,13 @@ pub type Recorder {
   }
   claim if @is_unwritten() and not @is_in_use() { @is_idle() }
 
+  // Only a move ends a trim's rest.
+  claim every pub method except [touch, move, configure] {
+    every value: F64 {
+      if (old self).rests_at(value) { @rests_at(value) }
+    }
+  }
+
   // A pass keeps each sample until it ends. Only one at the playhead can still be lost, to a later
   // move there, to a release with no glide, or to a play that has the control wait or glide in.
   claim every pub method except [seek, loop_to, stop] {

@@ -67,6 +67,10 @@ pub spec fn Hold.is_trim(self) -> Bool { @trim is not none }
 // Whether it's a trim that has never moved. That overrides the curve, but writes nothing.
 pub fn Hold.is_resting(self) -> Bool { @trim is some(trim) and not trim.has_moved }
 
+pub spec fn Hold.rests_at(self, value: F64) -> Bool {
+  @is_resting() and @trim is some(trim) and trim.touched_value == value
+}
+
 // Whether the playhead is done with this hold's glide. A touch on the landing changes how a stroke
 // has to end, so one that writes is kept for that tick.
 pub fn Hold.is_over(self, landing: Time, playhead: Time) -> Bool {

@@ -232,6 +232,31 @@ pub fn silent_pass(edit recorder: Recorder, calls: [Call], ending: Ending) -> Pr
   proof_only(allows_undo and (is_written or change is none))
 }
 
+// In trim mode, a pass makes no edit if the control is only ever touched at one value, and never
+// moved from it. The next pass begins in the same state, so that goes for any number of laps.
+pub fn resting_pass(edit recorder: Recorder, value: F64, calls: [Call], ending: Ending) -> Edit? {
+  proved require value.is_finite()
+  proved require recorder.settings.mode is :trim
+    and (recorder.is_idle() or recorder.rests_at(value))
+  proved require every call in calls {
+    match call {
+      :touch(given) | :move(given) => given == value
+      :configure(settings) => settings.mode is :trim
+      _ => true
+    }
+  }
+
+  claim result is none and recorder.rests_at(value)
+
+  for call in calls {
+    invariant recorder.rests_at(value)
+
+    make(edit recorder, call) catch _ {}
+  }
+
+  end_pass(edit recorder, ending)
+}
+
 // Whether playing on to a time would override a tick, either at once or at the start of the range.
 fn overrides_before(recorder: Recorder, to: Time) -> Bool {
   if recorder.playhead < to and recorder.is_overriding() { return true }

@@ -124,6 +124,16 @@ spec fn Recorder.kept_until(self) -> Int {
   min(kept_until(@stroke_start(), @slope_start()), kept_until(@playhead, @last_release))
 }
 
+// Whether this pass has nothing to write, and the control is out of use, or is a trim that has only
+// ever been at one value.
+pub spec fn Recorder.rests_at(self, value: F64) -> Bool {
+  @settings.mode is :trim
+    and @track.draft is none
+    and (@control is :reading or @is_resting())
+    and not (@control is :held(hold) | :latched(hold) and not hold.rests_at(value))
+    and not (@waiting is some(hand) and not hand.hold.rests_at(value))
+}
+
 // Whether this pass has recorded a sample in touch or latch mode.
 pub spec fn Recorder.has_sample(self, sample: Sample) -> Bool {
   @track.has_sample(sample, @kept_until()) or match @control {

@@ -15,7 +15,7 @@ Each has the answer that the package gives today.
 6. The preview is what I get if I stop now.
 7. While a punch range is set, no pass changes the curve outside it, whatever I do.
 8. Given a glide, the value doesn't jump where writing glides in at the start, or out at the punch-out.
-9. With a lead of 0, every result is as it was before there was a lead, except where the rules for trims below say otherwise.
+9. With a lead of 0, every result is as it was before there was a lead, apart from a trim that glides over its own writing, is carried on, or rests.
 10. The slope up to a touch is never longer than the lead, and doesn't change what I hear during the pass that records it.
 11. A trim never adds to itself. From its first touch to its landing, its offset stays between the least and the greatest that I've given it, counting 0, up to rounding.
 
@@ -32,6 +32,10 @@ Each has the answer that the package gives today.
 - The slope up to a touch may reach back over this pass's last glide, landed or not, as far as the tick where that glide began.
 - The slope up to a move is written even if a seek, a loop or a release with no glide comes on the move's own tick.
 - A new punch range that leaves out what the pass has written is refused until the pass ends. Clearing the range, or setting one that takes in all that the pass wrote, is accepted.
+- Whatever the lead, a jump is recorded for a touch on the tick of a release or the next, for a control that's held before play begins, and for a pause during a glide in, which resumes at the control's value.
+- A stop on the tick of a loop writes no glide, since its pass has played nothing.
+- A touch and a release for each of a knob's values leaves a touch-mode recording unthinned.
+- A setting that's out of range panics in the host, and isn't a refusal.
 
 ### The punch range
 - There's one range at most, from its start up to but not including its end. It must be longer than the glide, and a range or a change of glide that would break that is refused.

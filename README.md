@@ -37,9 +37,18 @@ demo/main.stet is a host that runs frame by frame, and draws the same move in ea
 |-|-|-|
 | `:touch` | Writes its value | Glides straight back to the old curve |
 | `:latch` | Writes its value | Goes on writing it, through loops, until `stop`, `seek` or `unlatch` |
-| `:trim` | Adds how far it has moved since the touch to the old curve | Fades that offset out |
+| `:trim` | Adds how far it has moved since the touch to the old curve | Glides back along the curve's shape |
 
 `glide` is how many ticks the return takes. `smoothing` is the longest slope that may lead up to a move: set it a little above the time between your control's events, or to 0 to record each move as a step. `tolerance` is how far thinning may take the curve from a recorded value.
+
+Thinning works within one stroke. So if you send a touch and a release for each of a knob's values, a touch-mode recording is left unthinned. Send one touch, then moves, and a release when the knob comes to rest, or use latch mode.
+
+## Trims
+A trim lasts from its first touch until its glide lands, through any loops, seeks and pauses while it's held. All that time it's an offset from the curve as it was at that touch, so it never adds to itself.
+
+- **Gliding back.** The offset runs straight to the one that lands on the latest curve. That's 0, unless the trim has written there before.
+- **Touching again.** A touch that cuts the glide short carries the same trim on, from the offset that's left. A touch that waits, or comes on or after the landing, is a new trim of all that was written before it.
+- **Resting.** A trim whose offset has never been anything but 0 writes nothing. It still overrides until its glide lands.
 
 ## Lead
 A fader with no motor rests wherever it was left, so touching it records a jump. With `Settings { ..settings, lead: 100 }`, the recorded curve instead runs straight to the touched value, from up to 100 ticks earlier. The lead is 0 unless you give it. The live value still follows the touch at once.
@@ -98,20 +107,22 @@ proved.stet states the first three for a whole pass, whatever calls the host mak
 - **Letting go starts a glide.** During playback, a release latches in latch mode, unless the control is waiting. In the other modes it starts a glide of the chosen length, as `unlatch` and the punch-out do. Given a glide, the live value doesn't jump on that tick.
 - **Only a touch starts an override.** Whenever nothing overrides it, the live value is exactly that of `curve()`.
 - **A slope keeps to its limits.** It's no longer than the lead, it stays in the pass and the punch range, and a trim has none. Once its touch has been played, it's one straight line on the finished curve. The rules above hold with any lead.
-- **A pass's first touch gets its full slope,** which begins at the old curve's value. That's proved when the host's next call plays on past the touch.
+- **A touch is given its full slope:** as long as the lead, the pass, the range and the start of the last glide allow. For the first touch that a pass writes, that slope is on the finished curve and begins at the old curve's value, if the host's next call plays on past the touch.
+- **A resting trim makes no edit,** on any lap. That's proved for passes in trim mode where the control is only ever reported at one value.
 - **Every stroke uses the current settings,** on every lap. `configure` is only refused while the control overrides or waits, or if the punch range wouldn't be longer than the glide.
 - **A refused call changes nothing.** `Curve.new` accepts just the points that are finite and in order, and they stay in order. No index or integer arithmetic in the package can panic.
 
 ### Where the proofs stop
-- **What's written is proved at single ticks,** such as that of a touch or a move. The ticks in between are only tested, whether the control is resting, latched or gliding.
-- **That a trim follows your hand is only tested,** both live and on the finished curve. Only its arithmetic is proved: an offset is the first one plus the distance from the touch, thinning keeps it within the tolerance, and adding it keeps every corner of the curve.
-- **Which other touches get a slope is only tested,** and so is where it begins. That covers a later touch in the pass, one with another event or a stop on its own tick, and one that writes nothing.
+- **What's written is proved at single ticks,** such as that of a touch or a move. The ticks in between are only tested, whether the control is still, latched or gliding.
+- **That a trim follows your hand, and never adds to itself, is only tested,** both live and on the finished curve. Only its arithmetic is proved: an offset is the first one plus the distance from the touch, thinning keeps it within the tolerance, and adding it keeps every corner of the curve.
+- **That other touches keep their slopes is only tested,** and so is the value where one begins. That covers a later touch in the pass, one with another event or a stop on its own tick, and one that writes nothing.
 - **A piece of a line can round differently from the whole line.** So where a stroke has cut a sloping line, values between its points may differ from the old ones in their last bits. That a line is straight is proved to within 1e-8, for values up to a million.
 - **A time or a setting that's out of range panics in your own code,** before the package sees it. Check one from outside with `Time.of`, `Ticks.of` or `Tolerance.of`.
 
 ## What's only tested
 - The value at every tick, in each mode: between moves, on a smoothed slope, on the slope up to a touch and during a glide. Generated sessions, with no thinning, are compared with a plain tape that has one value for each tick. They change the settings and the punch range, undo, redo and play negative times. They also check just which new ranges a pass that has written refuses. Another test has glides of any length, out to both ends of time.
 - That a trim, and a tick between moves, play back within the tolerance of what was heard, unless smoothing or a slope over a glide has changed them, and that values on a cut slope stay the same, all up to rounding. Generated sessions check this with thinning on, some of them over thousands of moves, and test/long_session.stet checks every tick of an hour.
+- That a trim's offset stays between the least and the greatest that it was given, counting 0. Generated sessions check the live value and every tick of the preview after each call. Others check that resting trims write nothing when each touch finds the control somewhere new.
 - That a slope isn't heard during its own pass: generated sessions are played with and without a lead, and give the same live values. That it leaves every tick of an earlier hold alone is checked by the tape.
 - That the ticks after the start of a punch range, and after its punch-out, move in small steps, both live and on the curve.
 - That thinning drops the points that it can. Keeping them all would satisfy the proofs.

@@ -31,7 +31,8 @@ pub type Sample = thinning.Sample
 
 // - Touch writes the control's value while it's held.
 // - Latch goes on writing its last value after it's released, until a stop, a seek or an unlatch.
-// - Trim adds how far the control has moved since it was touched to the curve, while it's held.
+// - Trim adds how far the control has moved since it was touched to the curve, while it's held. It
+//   writes nothing unless it has moved.
 pub type Mode = touch | latch | trim
 
 pub data Settings {
@@ -425,7 +426,8 @@ pub fn Recorder.stop(edit self) -> Edit? {
   @end_pass(@closing_stroke(), @playhead, is_playing: false)
 }
 
-// Takes hold of the control, which is at this value. If it's held or latched, this is a move.
+// Takes hold of the control, which is at this value. If it's held or latched, this is a move. If it
+// cuts a trim's glide short, it carries that trim on.
 pub fn Recorder.touch(edit self, value: F64) fails Refusal {
   claim if succeeds { @is_held() }
 

@@ -68,7 +68,7 @@ Each has the answer that the package gives today.
 - A touch of a control that's held or latched is a move. A move with no touch is refused, and a release with no touch does nothing.
 - Of several values at one tick, the last is the recorded sample.
 - The live value follows each move at once, unless the control is waiting or gliding in. Smoothing shapes only what's recorded.
-- A resting trim doesn't count as writing, so from its landing on it holds up no undo, redo or change of range. If it moves, the stroke that it's in is written from its beginning.
+- A resting trim doesn't count as writing, so from its landing on it holds up no undo, redo or change of range. If it moves, the stroke that it's in is written from its beginning. Like any touch on the very tick of a landing, it ends the glide before it with one more point, which changes no value.
 - A trim thins only its own offsets, so the old curve keeps every corner. An offset beyond 1e290 is refused, since it could make a value infinite.
 - Thinning works on 256 samples at a time, and may keep one spare point for each batch.
 - Undo and redo are refused while the control is overriding or waiting, or once the current pass has started to write. An edit is also refused if the points that it replaces, or their nearest neighbors, have changed.

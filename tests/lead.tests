@@ -261,6 +261,21 @@ test "a slope stays in the punch range, and a touch that waits or glides in gets
   ])
 }
 
+test "a pause during the glide in resumes with a jump, whatever the lead" {
+  var recorder = playing()
+  recorder.set_punch(Punch { start: 1000, end: 3000 })
+  recorder.touch(0.9)
+  _ = stop_at(edit recorder, 1050)
+  recorder.play()
+  expect_shape(stop_at(edit recorder, 3500), [
+    (1000, 0.2),
+    (1049, 0.2686),
+    (1050, 0.9),
+    (2500, 0.9),
+    (3000, 0.2),
+  ])
+}
+
 test "a new range has to take in the slope" {
   var recorder = playing()
   touch_at(edit recorder, 1000, 0.9)

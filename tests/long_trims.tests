@@ -146,3 +146,39 @@ test "a trim that's carried on keeps an earlier one of its pass under it" {
     expect_heard(edit recorder, 4000, [(499, 0.35), (500, 0.65), (1000, 0.65), (1500, 0.35)])
   }
 }
+
+test "a trim has an earlier touch of its pass under it on the next lap, with its slope" {
+  var recorder = playing()
+  recorder.configure(Settings { ..settings, mode: :touch, lead: 100 })
+  touch_at(edit recorder, 500, 0.7)
+  release_at(edit recorder, 1000)
+  recorder.advance(1600)
+  recorder.configure(Settings { ..settings, lead: 100 })
+  touch_at(edit recorder, 2000, 0.5)
+  recorder.move(0.6)
+  loop_at(edit recorder, 4000)
+  expect_shape(stop_at(edit recorder, 4000), [
+    (-1, 0.2),
+    (0, 0.3),
+    (400, 0.3),
+    (500, 0.8),
+    (1000, 0.8),
+    (1500, 0.3),
+    (4000, 0.3),
+    (4500, 0.2),
+  ])
+}
+
+test "a touch on the landing ends the stroke before it with one more point" {
+  (time, times) =
+    each((2500, [0, 999, 1000, 2000, 2499, 2500].list()), (2501, [0, 999, 1000, 2000, 2500].list()))
+
+  var recorder = playing()
+  raise_at(edit recorder, 1000)
+  release_at(edit recorder, 2000)
+  touch_at(edit recorder, time, 0.8)
+  release_at(edit recorder, 2600)
+  after = stop_at(edit recorder, 3500)
+  expect after.points.map(point => point.time) == times
+  expect_shape(after, [(999, 0.2), (1000, 0.5), (2000, 0.5), (2500, 0.2)])
+}

@@ -1,6 +1,6 @@
 import automation { Curve, Mode, Punch, Recorder, Settings }
 import ../helpers { curve_of }
-import ./playing { expect_heard, expect_shape, release_at, touch_at }
+import ./playing { expect_heard, expect_shape, release_at, stop_at, touch_at }
 
 const settings = Settings { mode: :touch, glide: 100, smoothing: 0, tolerance: 0.0 }
 const chorus = Punch { start: 1000, end: 2000 }
@@ -291,6 +291,13 @@ test "a release, an unlatch or a stop during the glide in glides back from the l
 
   _ = recorder.stop()
   expect_shape(recorder.curve(), [(1000, 0.5), (1050, 0.7), (1150, 0.5)])
+}
+
+test "a release on the start itself still writes its glide back" {
+  var recorder = punched(settings, chorus, curve_of([(1000, 0.5), (1050, 0.0), (1100, 0.5)]))
+  touch_at(edit recorder, 500, 0.9)
+  release_at(edit recorder, 1000)
+  expect_shape(stop_at(edit recorder, 3000), [(0, 0.5)])
 }
 
 test "a trim's offset glides in from zero, and doesn't add up over laps" {

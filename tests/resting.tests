@@ -1,6 +1,6 @@
 // A finger that rests on the control in trim mode, without moving it.
 
-import automation { Curve, Recorder, Refusal, Settings }
+import automation { Curve, Punch, Recorder, Refusal, Settings }
 import ../helpers { Notch, Tick, curve_of }
 import ./playing { expect_shape, release_at, stop_at, touch_at }
 import ./sessions { Length, Session, Short, Step, centered_curve }
@@ -62,6 +62,29 @@ test "a trim that has moved goes on writing at an offset of 0" {
   recorder.advance(4000)
   _ = recorder.loop_to(0)
   expect_shape(recorder.curve(), [(0, 0.2)])
+}
+
+test "a trim that moves after a rest is written from its touch" {
+  var recorder = playing()
+  touch_at(edit recorder, 1000, 0.5)
+  recorder.advance(1500)
+  recorder.move(0.8)
+  release_at(edit recorder, 2000)
+  recorder.advance(2600)
+  expect recorder.set_punch(Punch { start: 1001, end: 3000 }) fails :recording
+  recorder.set_punch(Punch { start: 1000, end: 3000 })
+}
+
+test "a trim that moves and comes straight back has moved" {
+  var recorder = playing()
+  touch_at(edit recorder, 1000, 0.5)
+  recorder.advance(1500)
+  recorder.move(0.8)
+  recorder.move(0.5)
+  release_at(edit recorder, 2000)
+  recorder.advance(3000)
+  expect recorder.stop() is not none
+  expect recorder.curve() == curve_of([(0, 0.2), (1000, 0.2), (2000, 0.2), (2500, 0.2)])
 }
 
 test "a trim that rested doesn't hold up an undo, from its landing on" {

@@ -15,6 +15,7 @@ import ./gesture { Gesture }
 import ./hold { Glide, Hand, Hold, Trim }
 import ./points { in_order, last_time, runs_straight, same_outside, value_at }
 import ./punch as punches
+import ./reference { Reference }
 import ./thinning { is_close }
 import ./track { Track, leads }
 
@@ -678,7 +679,7 @@ fn Recorder.start_hold(edit self, value: F64) fails Refusal {
   proved require @control is :reading | :gliding(_) and not @is_waiting()
 
   if not @can_take_effect() {
-    @waiting = Hand.new(@new_hold(value, none, none), needs_curve: true)
+    @waiting = Hand.new(@new_hold(value, none, none))
     return
   }
 
@@ -730,7 +731,8 @@ fn Recorder.new_hold(self, value: F64, take carried: Trim?, slope_start: Time?) 
   match @settings.mode {
     :touch | :latch => Hold.absolute(@gesture_from(value), slope_start)
     :trim => {
-      trim = carried else Trim.new(@track.committed, @track.span_before(@playhead), value)
+      is_waiting = not @can_take_effect()
+      trim = carried else Trim.new(Reference.new(@track, @playhead, is_waiting), value)
       Hold.trimming(@gesture_from(trim.first_offset), trim)
     }
   }

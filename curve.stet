@@ -175,16 +175,6 @@ internal fn Curve.overwrite(edit self, stroke: [Point], base: Curve, foot: Point
   @points.replace_range(from, to, patch)
 }
 
-// Returns this curve with the strokes that a later version of it has from one time up to but not
-// including another.
-internal fn Curve.with_strokes_of(self, later: Curve, from: Int, to: Int) -> Curve {
-  start = count_before(later.points, from)
-  end = max(start, count_before(later.points, to))
-  var curve = copy self
-  curve.overwrite(later.points[start..end], self)
-  curve
-}
-
 // Whether a time is in a stroke, or in the slope from its foot.
 spec fn covers(stroke: [Point], foot: Point?, time: Int) -> Bool {
   stroke.size > 0 and (foot else stroke[0]).time <= time <= stroke[stroke.size - 1].time

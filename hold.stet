@@ -6,6 +6,7 @@ import ./points {
   Point, Time, count_before, has_point, height, spans, in_order, last_time, lies_in, on_line,
   through, value_at,
 }
+import ./reference { Reference }
 import ./thinning { Sample, plays_back }
 
 // Adding no more than this to a finite number can't make it infinite.
@@ -22,15 +23,9 @@ pub type Hold {
 }
   claim if @slope_start is some(time) { time < @start() and not @is_trim() }
 
-// The offset is added to the curve as it was at the first touch. If it were added to what the last
-// lap wrote, a hand that's resting through a loop would raise the value again on every lap.
+// What turns the control's values into offsets, and those into values of the curve.
 pub type Trim {
-  reference: Frozen<Curve>,
-
-  // The span of the strokes that the pass wrote before that touch. The reference does without them
-  // until the next lap. If it shared the curve that the pass is writing to, a touch that carries
-  // the trim on would copy all of that.
-  missing: (Int, Int)?,
+  reference: Reference,
 
   // The control's value and the offset at the latest touch.
   touched_value: F64,
@@ -41,8 +36,8 @@ pub type Trim {
   has_moved: Bool = false,
 }
 
-pub fn Trim.new(take reference: Frozen<Curve>, missing: (Int, Int)?, touched_value: F64) -> Trim {
-  Trim { reference, missing, touched_value }
+pub fn Trim.new(take reference: Reference, touched_value: F64) -> Trim {
+  Trim { reference, touched_value }
 }
 
 // Returns the same trim, touched again where its glide is heard. It takes over the offset that's
@@ -150,13 +145,17 @@ pub fn Hold.through(self, time: Int) -> List<Point> {
 
   // A trim's stroke has a point at each corner of its offsets and of the curve under it, and each
   // of its points is the sum of the two.
-  claim if @trim is some(trim) { is_sum(result, trim.reference.value, @gesture.through(time)) }
+  claim if @trim is some(trim) {
+    is_sum(result, trim.reference.curve.value, @gesture.through(time))
+  }
 
   levels = @gesture.through(time)
   trim = @trim else return levels
   first = levels.first() else return []
-  times =
-    merged(levels.map(point => point.time), times_between(trim.reference.value, first.time, time))
+  times = merged(
+    levels.map(point => point.time),
+    times_between(trim.reference.curve.value, first.time, time),
+  )
   times.map(at => Point { time: at, value: trim.reference.value_at(at) + value_at(levels, at) })
 }
 
@@ -187,7 +186,7 @@ pub fn Hold.with_glide(self, curve: Curve, from: Time, to: Time) -> List<Point> 
     first = Point { time: from, value: @gesture.value_at(from) }
     last = Point { time: to, value: curve.value_at(to) - trim.reference.value_at(to) }
     if is_safe_offset(last.value) {
-      for time in times_between(trim.reference.value, from, to) {
+      for time in times_between(trim.reference.curve.value, from, to) {
         offset = on_line(first, last, time)
         stroke.push(Point { time, value: trim.reference.value_at(time) + offset })
       }
@@ -199,31 +198,19 @@ pub fn Hold.with_glide(self, curve: Curve, from: Time, to: Time) -> List<Point> 
 }
 
 // A control that's held between one stroke and the next. Its hold has only the last move.
-//
-// A trim that was touched while waiting doesn't have its curve yet. The glide before it may still
-// be under way, and a jump may cut that off.
-pub type Hand { pub readonly hold: Hold, needs_curve: Bool }
+pub type Hand { pub readonly hold: Hold }
   claim @hold.is_within(@hold.start(), @hold.start())
 
-pub fn Hand.new(hold: Hold, needs_curve: Bool = false) -> Hand {
-  Hand { hold: hold.restarted_at(hold.start()), needs_curve }
-}
+pub fn Hand.new(hold: Hold) -> Hand { Hand { hold: hold.restarted_at(hold.start()) } }
 
 // Remembers the control's new value, unless `Hold.move` would refuse it.
 pub fn Hand.move(edit self, value: F64) -> Bool { @hold.move(@hold.start(), value) }
 
 // Returns the hold for a stroke that begins at a time, given the curve with all that's written.
+// This is where a trim gets the rest of its reference.
 pub fn Hand.hold_at(self, time: Time, curve: Frozen<Curve>) -> Hold {
   var hold = @hold.restarted_at(time)
-  if edit hold.trim is some(trim) {
-    missing = trim.missing.take()
-    if @needs_curve {
-      trim.reference = curve
-    } else if missing is some((from, to)) {
-      trim.reference = Frozen.of(trim.reference.with_strokes_of(curve.value, from, to))
-    }
-  }
-
+  if edit hold.trim is some(trim) { trim.reference.complete(curve) }
   hold
 }
 

@@ -4,6 +4,11 @@ import ./curve { Curve, Edit, StaleEdit, follows_itself, kept_until }
 import ./points { Point, Time, in_order, lies_in, runs_straight, same_outside, spans }
 import ./thinning { Sample, plays_back }
 
+// A run of ticks. The end is the first tick outside it.
+pub data Span { start: Int, end: Int }
+
+fn Span.has(self, time: Int) -> Bool { @start <= time < @end }
+
 // The curves are Frozen so that a trim can keep the committed one without copying it.
 pub type Track {
   // The curve as the last pass left it.
@@ -12,18 +17,18 @@ pub type Track {
   // The same with this pass's finished strokes, if it has any.
   pub readonly draft: Frozen<Curve>?,
 
-  // The ticks that those strokes cover, from the first up to but not including the second.
-  written: (Int, Int)? = none,
+  // The ticks that those strokes cover, along with any gaps between them.
+  pub readonly written: Span? = none,
 }
   claim if @draft is some(draft) { identical(draft.fallback, @committed.fallback) }
   claim (@draft is none) == (@written is none)
-  claim if @draft is some(draft) and @written is some((from, to)) {
+  claim if @draft is some(draft) and @written is some(span) {
     every time: Time {
-      from <= time < to or draft.value.follows(@committed.value, time)
+      span.has(time) or draft.value.follows(@committed.value, time)
     }
   }
-  claim if @draft is some(draft) and @written is some((from, _)) {
-    draft.value.has_corner(from, from)
+  claim if @draft is some(draft) and @written is some(span) {
+    draft.value.has_corner(span.start, span.start)
   }
 
 pub fn Track.new(take curve: Curve) -> Track { Track { committed: Frozen.of(curve), draft: none } }
@@ -35,15 +40,15 @@ pub fn Track.current(self) -> read Frozen<Curve> {
 // Whether this pass has written a sample, in a stroke that ended before a time.
 pub spec fn Track.has_sample(self, sample: Sample, until: Int) -> Bool {
   @draft is some(draft)
-    and @written is some((_, end))
-    and plays_back(draft.points, sample, min(until, end + 1))
+    and @written is some(span)
+    and plays_back(draft.points, sample, min(until, span.end + 1))
 }
 
 // Whether this pass has written a slope from a point, up to a tick that's before a time.
 pub spec fn Track.has_slope(self, foot: Point, top: Time, until: Int) -> Bool {
   @draft is some(draft)
-    and @written is some((_, end))
-    and top < min(until, end + 1)
+    and @written is some(span)
+    and top < min(until, span.end + 1)
     and runs_straight(draft.points, foot, top)
 }
 
@@ -51,13 +56,13 @@ pub spec fn Track.has_slope(self, foot: Point, top: Time, until: Int) -> Bool {
 // the old curve, or if there's a point between them.
 pub spec fn Track.shields(self, time: Int, slope_start: Int) -> Bool {
   time <= slope_start
-    and (not (@written is some((from, to)) and from <= slope_start < to)
+    and (not (@written is some(span) and span.start <= slope_start < span.end)
       or @current().value.has_corner(time, slope_start))
 }
 
 // Whether that's so for every slope that begins after the tick, and no earlier than a time.
 pub spec fn Track.shields_from(self, time: Int, earliest: Int) -> Bool {
-  not (@written is some((_, to)) and time < to and earliest < to)
+  not (@written is some(span) and time < span.end and earliest < span.end)
     or @current().value.has_corner(time, earliest)
 }
 
@@ -68,20 +73,14 @@ pub spec fn Track.is_unchanged_at(self, time: Time) -> Bool {
 
 // Whether this pass's finished strokes are all from one time up to but not including another.
 pub fn Track.is_within(self, from: Int, to: Int) -> Bool {
-  (first, end) = @written else return true
-  from <= first and end <= to
-}
-
-// Returns the ticks that this pass's finished strokes cover, and the one where they land if that's
-// before a time.
-pub fn Track.span_before(self, time: Time) -> (Int, Int)? {
-  @written.map(((from, to)) => (from, if to < time { to + 1 } else { to }))
+  span = @written else return true
+  from <= span.start and span.end <= to
 }
 
 // Returns the point on the curve where a slope begins. Outside this pass's strokes, that takes its
 // value from the old curve, as a pin does.
 pub fn Track.foot_at(self, time: Time) -> Point {
-  is_written = @written is some((from, to)) and from <= time < to
+  is_written = @written is some(span) and span.has(time)
   Point {
     time,
     value: if is_written { @current().value_at(time) } else { @committed.value_at(time) },
@@ -163,8 +162,8 @@ pub fn Track.write(edit self, stroke: [Point], slope_start: Time?, has_landed: B
   last = stroke[stroke.size - 1]
   end = if has_landed { last.time } else { last.time + 1 }
   start = slope_start else stroke[0].time
-  (from, to) = @written else (start, end)
-  @written = (min(from, start), max(to, end))
+  earlier = @written else Span { start, end }
+  @written = Span { start: min(earlier.start, start), end: max(earlier.end, end) }
 }
 
 // Ends the pass, and returns its edit if it changed the curve.

@@ -10,6 +10,7 @@ part terms
 // A panic in the middle of a pass would cost someone their performance.
 must only panic explicitly
 
+import ./control { Control }
 import ./curve as curves { kept_until }
 import ./gesture { Gesture }
 import ./hold { Glide, Hand, Hold, Trim }
@@ -72,9 +73,6 @@ pub Refusal is Shown {
   }
 }
 
-// What decides the live value.
-type Control = reading | held(Hold) | latched(Hold) | gliding(Glide)
-
 pub type Recorder {
   pub readonly settings: Settings,
 
@@ -108,11 +106,15 @@ pub type Recorder {
     :reading => true
     :held(hold) => hold.is_within(@start(), @playhead)
     :latched(hold) => @pass_start is not none and hold.is_within(@start(), @playhead)
-    :gliding(glide) => @pass_start is not none
+    :released(glide, _) => @pass_start is not none
       and glide.is_within(@start(), @playhead)
       and @playhead <= glide.landing() <= @playhead + @settings.glide
       and glide.lands_on(@curve())
       and @last_release == glide.from
+  }
+  claim if @control is :released(glide, :gliding) { @playhead < glide.landing() }
+  claim if @control is :released(glide, :landed) {
+    @playhead == glide.landing() and not glide.hold.is_resting()
   }
 
   // A pass notes each glide as it begins, and nothing else.
@@ -125,7 +127,7 @@ pub type Recorder {
 
   // A slope is in the time that the pass played, and in the punch range. It's no longer than the
   // lead, and a trim has none.
-  claim if @slope_start() is some(start) {
+  claim if @control.slope_start() is some(start) {
     @start() <= start
       and not (@punch is some(punch) and start < punch.start)
       and (not @is_overriding()
@@ -146,7 +148,7 @@ pub type Recorder {
   claim if @is_on_way_in()
       and @playhead == @punch?.start
       and @settings.mode is not :trim
-      and @control is not :gliding(_) {
+      and @control is not :released(_, _) {
         identical(@value(), @curve().value_at(@playhead))
       }
   claim every pub method except [touch, move] {
@@ -155,7 +157,7 @@ pub type Recorder {
 
   // Every stroke, on every lap, is made with the settings, and only `configure` changes those.
   claim if @control is :held(hold) | :latched(hold) { @settings.shapes(hold) }
-  claim if @control is :gliding(glide) and @is_overriding() { @settings.shapes(glide.hold) }
+  claim if @control is :released(glide, :gliding) { @settings.shapes(glide.hold) }
   claim if @waiting is some(hand) { @settings.shapes(hand.hold) }
   claim every pub method except [configure] { identical(@settings, old @settings) }
   claim every pub method except [set_punch] { @punch == old @punch }
@@ -238,7 +240,7 @@ pub fn Recorder.value(self) -> F64 {
   match @control {
     :reading => @curve().value_at(@playhead)
     :held(hold) | :latched(hold) => hold.value_at(@playhead)
-    :gliding(glide) => value_at(glide.stroke, @playhead)
+    :released(glide, _) => value_at(glide.stroke, @playhead)
   }
 }
 
@@ -248,18 +250,16 @@ pub fn Recorder.curve(self) -> read Curve { @track.committed.value }
 // Returns the curve as it would be after a stop right now, for drawing. This copies the curve.
 pub fn Recorder.preview(self) -> Curve {
   var curve = copy @track.current().value
-  curve.overwrite(@closing_stroke(), @curve(), @slope_start().map(time => @track.foot_at(time)))
+  curve.overwrite(
+    @closing_stroke(),
+    @curve(),
+    @control.slope_start().map(time => @track.foot_at(time)),
+  )
   curve
 }
 
 // Whether the live value comes from the control or its glide, and not from the curve.
-pub fn Recorder.is_overriding(self) -> Bool {
-  match @control {
-    :reading => false
-    :held(_) | :latched(_) => true
-    :gliding(glide) => @playhead < glide.landing()
-  }
-}
+pub fn Recorder.is_overriding(self) -> Bool { @control.is_overriding() }
 
 // Whether the control is held where the punch range keeps it from taking effect.
 pub fn Recorder.is_waiting(self) -> Bool { @waiting is not none }
@@ -339,15 +339,7 @@ pub fn Recorder.advance(edit self, to: Time) fails Refusal {
     if punch.out(@settings.glide) <= to { @punch_out(punch) }
   }
 
-  @playhead = to
-
-  // Most calls leave the control in place, since moving it would be most of their cost.
-  is_over = @control is :gliding(pending) and pending.hold.is_over(pending.landing(), to)
-  if is_over
-      and replace(edit @control, :reading) is :gliding(glide)
-      and not glide.hold.is_resting() {
-    @track.write(glide.stroke, glide.hold.slope_start, has_landed: true)
-  }
+  @play_to(to)
 }
 
 // Jumps to a time. If playing, that ends the pass and starts another, and returns the edit if the
@@ -434,7 +426,10 @@ pub fn Recorder.touch(edit self, value: F64) fails Refusal {
 
   // A slope is as long as the lead, the pass, the punch range and the last glide allow.
   spec limit = (old self).slope_limit()
-  claim if succeeds and (old self).may_slope() and limit < @playhead { @slope_start() == limit }
+  claim if succeeds and (old self).may_slope() and limit < @playhead {
+    @control.slope_start() == limit
+  }
+
   claim if succeeds and (old self).may_slope() and (old self).is_idle() and limit < @playhead {
     @has_slope(Point { time: limit, value: @curve().value_at(limit) }, @playhead)
   }
@@ -536,9 +531,8 @@ pub fn Recorder.redo(edit self, change: Edit) fails Refusal | StaleEdit {
   claim if succeeds { change.turns((old self).curve().points, @curve().points) }
 
   // The pass's own edit would put back the points that this one replaces.
-  if @control is not :reading or @is_waiting() or @track.draft is not none {
-    fail Refusal.recording
-  }
+  has_written = @track.draft is not none or @control is :released(_, :landed)
+  if @is_in_use() or has_written { fail Refusal.recording }
 
   @track.apply(change)
 }
@@ -640,13 +634,38 @@ fn Recorder.let_go(edit self, time: Time) {
   proved require @is_playing() and @control is :held(_) | :latched(_) and @playhead <= time
   proved require if @punch is some(punch) { time <= punch.end - @settings.glide }
 
+  has_stroke = @control.unwritten() is not :nothing
   :held(hold) | :latched(hold) = replace(edit @control, :reading) else return
   @playhead = time
   landing = @landing()
   if hold.start() == landing { return }
   @last_release = time
-  if hold.is_over(landing, time) { return }
-  @control = :gliding(Glide.new(hold, @curve(), time, landing))
+  if time < landing {
+    @control = :released(Glide.new(hold, @curve(), time, landing), :gliding)
+  } else if has_stroke {
+    @control = :released(Glide.new(hold, @curve(), time, landing), :landed)
+  }
+}
+
+// Plays on to a time, with no edge of the range on the way. A glide lands as the playhead reaches
+// its landing, and is written once that tick has been played.
+fn Recorder.play_to(edit self, time: Time) {
+  proved require @is_playing() and @playhead <= time
+  proved require if @punch is some(punch) {
+    not (@playhead < punch.start <= time and @is_waiting())
+      and (time < punch.end - @settings.glide or @control is not :held(_) | :latched(_))
+  }
+
+  @playhead = time
+  if not @control.lands_by(time) { return }
+  match @control.unwritten() {
+    :glide(glide) if glide.landing() == time => @control.land()
+    :glide(glide) => {
+      @track.write(glide.stroke, glide.hold.slope_start, has_landed: true)
+      @control = :reading
+    }
+    _ => @control = :reading
+  }
 }
 
 // Writes the pass's last stroke, puts the playhead at a time, and returns the pass's edit.
@@ -655,7 +674,7 @@ fn Recorder.end_pass(edit self, stroke: [Point], to: Time, is_playing: Bool) -> 
   proved require if stroke.first() is some(first) { first.time == @stroke_start() }
 
   hand = @hand()
-  slope_start = @slope_start()
+  slope_start = @control.slope_start()
   @control = :reading
   @waiting = none
   @last_release = none
@@ -670,13 +689,13 @@ fn Recorder.end_pass(edit self, stroke: [Point], to: Time, is_playing: Bool) -> 
 // Whether a range takes in this pass's finished strokes, and any that has been let go.
 fn Recorder.wrote_within(self, punch: Punch) -> Bool {
   if not @track.is_within(punch.start, punch.end) { return false }
-  :gliding(glide) = @control else return true
+  :released(glide, _) = @control else return true
   punch.start <= glide.hold.span_start() and glide.landing() <= punch.end
 }
 
 // A touch that cuts a trim's glide short carries that trim on. Any other starts afresh.
 fn Recorder.start_hold(edit self, value: F64) fails Refusal {
-  proved require @control is :reading | :gliding(_) and not @is_waiting()
+  proved require @control is :reading | :released(_, _) and not @is_waiting()
 
   if not @can_take_effect() {
     @waiting = Hand.new(@new_hold(value, none, none))
@@ -684,16 +703,17 @@ fn Recorder.start_hold(edit self, value: F64) fails Refusal {
   }
 
   var carried: Trim? = none
-  if @is_overriding() and @control is :gliding(glide) and glide.hold.trim is some(trim) {
+  if @control is :released(glide, :gliding) and glide.hold.trim is some(trim) {
     heard = Point { time: @playhead, value: @value() }
     carried = trim.carried_on(heard, value) else fail :bad_value
   }
 
   slope_start = @next_slope_start()
 
-  // The last stroke is written first, so that a new trim has it under it on the next lap.
+  // The last stroke ends on the tick before this one, even if it has just landed. It's written
+  // first, so that a new trim has it under it on the next lap.
   stroke = @played_stroke()
-  last_slope_start = @slope_start()
+  last_slope_start = @control.slope_start()
   @control = :reading
   @track.write(stroke, last_slope_start)
   @control = :held(@begun(@new_hold(value, carried, slope_start)))
@@ -708,20 +728,11 @@ fn Recorder.next_slope_start(self) -> Time? {
   if @last_release is some(time) { start = max(start, time) }
 
   // A stroke that began on this tick has written nothing, so the new one takes over its slope.
-  if @control is :gliding(glide) and glide.hold.start() == @playhead {
+  if @control is :released(glide, :gliding) and glide.hold.start() == @playhead {
     return glide.hold.slope_start
   }
 
   if start < @playhead { start } else { none }
-}
-
-// Returns where the slope up to the unfinished stroke begins, if it has one.
-fn Recorder.slope_start(self) -> Time? {
-  match @control {
-    :reading => none
-    :held(hold) | :latched(hold) => hold.slope_start
-    :gliding(glide) => glide.hold.slope_start
-  }
 }
 
 // A trim is a new one unless it's carried on, and it has no slope.
@@ -745,32 +756,22 @@ fn Recorder.gesture_from(self, value: F64) -> Gesture {
 // Returns where a glide that started now would land.
 fn Recorder.landing(self) -> Time { min(@playhead + @settings.glide, last_time) }
 
-// Whether the unfinished stroke is a resting trim's, and so has nothing to write.
-fn Recorder.is_resting(self) -> Bool {
-  match @control {
-    :reading => false
-    :held(hold) | :latched(hold) => hold.is_resting()
-    :gliding(glide) => glide.hold.is_resting()
-  }
-}
-
 // Returns the part of the unfinished stroke that has been played.
 fn Recorder.played_stroke(self) -> List<Point> {
-  if @is_resting() { return [] }
-  match @control {
-    :reading => []
-    :held(hold) | :latched(hold) => hold.through(@playhead - 1)
-    :gliding(glide) => glide.through(@playhead - 1)
+  match @control.unwritten() {
+    :nothing => []
+    :hold(hold) => hold.through(@playhead - 1)
+    :glide(glide) => glide.through(@playhead - 1)
   }
 }
 
 // Returns the unfinished stroke with all of its glide. A pass that played nothing writes nothing.
 fn Recorder.closing_stroke(self) -> List<Point> {
-  if (@pass_start else @playhead) == @playhead or @is_resting() { return [] }
-  match @control {
-    :reading => []
-    :held(hold) | :latched(hold) if hold.start() == @landing() => []
-    :held(hold) | :latched(hold) => hold.with_glide(@curve(), @playhead, @landing())
-    :gliding(glide) => glide.stroke
+  if (@pass_start else @playhead) == @playhead { return [] }
+  match @control.unwritten() {
+    :nothing => []
+    :hold(hold) if hold.start() == @landing() => []
+    :hold(hold) => hold.with_glide(@curve(), @playhead, @landing())
+    :glide(glide) => glide.stroke
   }
 }

@@ -66,12 +66,6 @@ pub spec fn Hold.rests_at(self, value: F64) -> Bool {
   @is_resting() and @trim is some(trim) and trim.touched_value == value
 }
 
-// Whether the playhead is done with this hold's glide. A touch on the landing changes how a stroke
-// has to end, so one that writes is kept for that tick.
-pub fn Hold.is_over(self, landing: Time, playhead: Time) -> Bool {
-  landing < playhead or (landing == playhead and @is_resting())
-}
-
 // A trim's samples are offsets, and not values of the curve, so they don't count here.
 pub spec fn Hold.has_sample(self, sample: Sample) -> Bool {
   not @is_trim() and @gesture.has_sample(sample)

@@ -13,10 +13,10 @@ pub spec fn Recorder.will_override(self, time: Int) -> Bool {
   is_ahead = @is_waiting() and @punch is some(punch) and @playhead < punch.start <= time < punch.end
   is_ahead
     or @playhead <= time and match @control {
-      :reading => false
+      :reading | :released(_, :landed) => false
       :held(_) | :latched(_) =>
         not @is_playing() or not (@punch is some(punch) and time >= punch.end)
-      :gliding(glide) => time < glide.landing()
+      :released(glide, :gliding) => time < glide.landing()
     }
 }
 
@@ -73,9 +73,9 @@ pub spec fn Recorder.is_protected_in(self, after: Curve) -> Bool {
 pub spec fn Recorder.has_begun_glide(self) -> Bool {
   landing = min(@playhead + @settings.glide, last_time)
   match @control {
-    :reading => landing == @playhead
+    :reading | :released(_, :landed) => landing == @playhead
     :held(_) | :latched(_) => false
-    :gliding(glide) => glide.landing() == landing
+    :released(glide, :gliding) => glide.landing() == landing
   }
 }
 
@@ -105,7 +105,9 @@ pub spec fn Recorder.may_slope(self) -> Bool {
 // unfinished one that has been played, and in the slope up to that. A later slope has to be able to
 // leave it so too.
 pub spec fn Recorder.has_spared(self, time: Time) -> Bool {
-  if @slope_start() is some(start) and time < @stroke_start() and not @track.shields(time, start) {
+  if @control.slope_start() is some(start)
+      and time < @stroke_start()
+      and not @track.shields(time, start) {
     return false
   }
 
@@ -121,7 +123,7 @@ pub spec fn Recorder.is_unwritten(self) -> Bool {
 // The first tick of this pass's finished strokes whose point may yet be replaced, by the unfinished
 // stroke or by a slope.
 spec fn Recorder.kept_until(self) -> Int {
-  min(kept_until(@stroke_start(), @slope_start()), kept_until(@playhead, @last_release))
+  min(kept_until(@stroke_start(), @control.slope_start()), kept_until(@playhead, @last_release))
 }
 
 // Whether this pass has nothing to write, and the control is out of use, or is a trim that has only
@@ -129,7 +131,7 @@ spec fn Recorder.kept_until(self) -> Int {
 pub spec fn Recorder.rests_at(self, value: F64) -> Bool {
   @settings.mode is :trim
     and @track.draft is none
-    and (@control is :reading or @is_resting())
+    and not (@control.hold() is some(hold) and not hold.is_resting())
     and not (@control is :held(hold) | :latched(hold) and not hold.rests_at(value))
     and not (@waiting is some(hand) and not hand.hold.rests_at(value))
 }
@@ -139,14 +141,14 @@ pub spec fn Recorder.has_sample(self, sample: Sample) -> Bool {
   @track.has_sample(sample, @kept_until()) or match @control {
     :reading => false
     :held(hold) | :latched(hold) => hold.has_sample(sample) and sample.point.time <= @playhead
-    :gliding(glide) => glide.has_sample(sample)
+    :released(glide, _) => glide.has_sample(sample)
   }
 }
 
 // Whether this pass has a slope from a point up to a touch at a later tick, even an unplayed one.
 pub spec fn Recorder.has_slope(self, foot: Point, top: Time) -> Bool {
   @track.has_slope(foot, top, @kept_until())
-    or (@slope_start() == foot.time
+    or (@control.slope_start() == foot.time
       and @stroke_start() == top
       and identical(@track.foot_at(foot.time), foot))
 }
@@ -188,11 +190,7 @@ pub spec fn Recorder.is_played_back_by(self, after: Curve, until: Int) -> Bool {
 
 // Where the unfinished stroke began, or the playhead if there's none.
 spec fn Recorder.stroke_start(self) -> Int {
-  match @control {
-    :reading => @playhead
-    :held(hold) | :latched(hold) => hold.start()
-    :gliding(glide) => glide.hold.start()
-  }
+  if @control.hold() is some(hold) { hold.start() } else { @playhead }
 }
 
 // Where the pass began, or the playhead while stopped.

@@ -11,14 +11,14 @@ part terms
 must only panic explicitly
 
 import ./control { Control }
-import ./curve as curves { kept_until }
+import ./curve as curves { first_replaced }
 import ./gesture { Gesture }
 import ./hold { Glide, Hand, Hold, Trim }
 import ./points { in_order, last_time, runs_straight, same_outside, value_at }
 import ./punch as punches
 import ./reference { Reference }
 import ./thinning { is_close }
-import ./track { Track, leads }
+import ./track { Track, is_edit_between }
 
 pub type Time = points.Time
 pub type Ticks = points.Ticks
@@ -43,7 +43,7 @@ pub data Settings {
   // How long the value takes to return to the old curve. With 0, it jumps back.
   glide: Ticks,
 
-  // The longest that a move is spread over, as a slope that leads up to it. A little more than the
+  // The longest that a move is spread over, as a ramp that leads up to it. A little more than the
   // time between a control's events joins them smoothly. With 0, each move is a step.
   smoothing: Ticks,
 
@@ -90,8 +90,8 @@ pub type Recorder {
   // A control that's held where it can't take effect. The last stroke may still be gliding back.
   waiting: Hand? = none,
 
-  // Where this pass's last glide began.
-  last_release: Time? = none,
+  // Where this pass's last glide began, at a release, an unlatch or the punch-out.
+  last_glide_start: Time? = none,
 }
   claim @start() <= @playhead
   claim if @punch is some(punch) { punch.end - punch.start > @settings.glide }
@@ -110,7 +110,7 @@ pub type Recorder {
       and glide.is_within(@start(), @playhead)
       and @playhead <= glide.landing() <= @playhead + @settings.glide
       and glide.lands_on(@curve())
-      and @last_release == glide.from
+      and @last_glide_start == glide.from
   }
   claim if @control is :released(glide, :gliding) { @playhead < glide.landing() }
   claim if @control is :released(glide, :landed) {
@@ -118,9 +118,9 @@ pub type Recorder {
   }
 
   // A pass notes each glide as it begins, and nothing else.
-  claim if @last_release is some(time) { time <= @playhead } else { @track.draft is none }
+  claim if @last_glide_start is some(time) { time <= @playhead } else { @track.draft is none }
   claim every pub method {
-    if @last_release is some(time) and @last_release != old @last_release {
+    if @last_glide_start is some(time) and @last_glide_start != old @last_glide_start {
       (old self).is_in_use() and old @playhead <= time
     }
   }
@@ -358,7 +358,7 @@ pub fn Recorder.seek(edit self, to: Time) -> Edit? {
   claim if @is_in_use() and @settings.mode is not :trim { @has_sampled((old self).level()) }
   claim (old self).is_protected_in(@curve())
   claim (old self).has_slopes_in(@curve())
-  claim leads(result, (old self).curve().points, @curve().points)
+  claim is_edit_between(result, (old self).curve().points, @curve().points)
 
   @end_pass(@played_stroke(), to, is_playing: @is_playing())
 }
@@ -379,7 +379,7 @@ pub fn Recorder.loop_to(edit self, start: Time) -> Edit? {
   claim if @is_in_use() and @settings.mode is not :trim { @has_sampled((old self).level()) }
   claim (old self).is_protected_in(@curve())
   claim (old self).has_slopes_in(@curve())
-  claim leads(result, (old self).curve().points, @curve().points)
+  claim is_edit_between(result, (old self).curve().points, @curve().points)
 
   :latched(hold) = @control else return @seek(start)
   carried = hold.restarted_at(start)
@@ -414,7 +414,7 @@ pub fn Recorder.stop(edit self) -> Edit? {
   )
   claim (old self).is_protected_in(@curve())
   claim (old self).has_slopes_in(@curve())
-  claim leads(result, (old self).curve().points, @curve().points)
+  claim is_edit_between(result, (old self).curve().points, @curve().points)
 
   @end_pass(@closing_stroke(), @playhead, is_playing: false)
 }
@@ -601,7 +601,7 @@ fn Recorder.resume(edit self, take held: Hand?) {
 
 // Every stroke begins here. One that begins on the start of the range glides in.
 fn Recorder.begun(self, take hold: Hold) -> Hold {
-  proved require hold.start() == @playhead
+  proved require hold.stroke_start() == @playhead
 
   if @would_glide_in() { hold.gliding_in(@curve(), @landing()) } else { hold }
 }
@@ -638,8 +638,8 @@ fn Recorder.let_go(edit self, time: Time) {
   :held(hold) | :latched(hold) = replace(edit @control, :reading) else return
   @playhead = time
   landing = @landing()
-  if hold.start() == landing { return }
-  @last_release = time
+  if hold.stroke_start() == landing { return }
+  @last_glide_start = time
   if time < landing {
     @control = :released(Glide.new(hold, @curve(), time, landing), :gliding)
   } else if has_stroke {
@@ -677,7 +677,7 @@ fn Recorder.end_pass(edit self, stroke: [Point], to: Time, is_playing: Bool) -> 
   slope_start = @control.slope_start()
   @control = :reading
   @waiting = none
-  @last_release = none
+  @last_glide_start = none
   @pass_start = if is_playing { to } else { none }
   @playhead = to
   @track.write(stroke, slope_start)
@@ -725,10 +725,10 @@ fn Recorder.next_slope_start(self) -> Time? {
   if @settings.lead == 0 { return none }
   var start: Int = max(@playhead - @settings.lead, try @pass_start)
   if @punch is some(punch) { start = max(start, punch.start) }
-  if @last_release is some(time) { start = max(start, time) }
+  if @last_glide_start is some(time) { start = max(start, time) }
 
   // A stroke that began on this tick has written nothing, so the new one takes over its slope.
-  if @control is :released(glide, :gliding) and glide.hold.start() == @playhead {
+  if @control is :released(glide, :gliding) and glide.hold.stroke_start() == @playhead {
     return glide.hold.slope_start
   }
 
@@ -770,7 +770,7 @@ fn Recorder.closing_stroke(self) -> List<Point> {
   if (@pass_start else @playhead) == @playhead { return [] }
   match @control.unwritten() {
     :nothing => []
-    :hold(hold) if hold.start() == @landing() => []
+    :hold(hold) if hold.stroke_start() == @landing() => []
     :hold(hold) => hold.with_glide(@curve(), @playhead, @landing())
     :glide(glide) => glide.stroke
   }

@@ -140,7 +140,7 @@ internal fn Curve.overwrite(edit self, stroke: [Point], base: Curve, foot: Point
       if stroke.size > 0
           and (old self).keeps_behind(foot)
           and runs_straight(old @points, from, to)
-          and to < kept_until(stroke[0].time, foot?.time) {
+          and to < first_replaced(stroke[0].time, foot?.time) {
         runs_straight(@points, from, to)
       }
     }
@@ -156,8 +156,8 @@ internal fn Curve.overwrite(edit self, stroke: [Point], base: Curve, foot: Point
   claim every sample: Sample {
     if stroke.size > 0
         and (old self).keeps_behind(foot)
-        and plays_back(old @points, sample, kept_until(stroke[0].time, foot?.time)) {
-      plays_back(@points, sample, kept_until(stroke[0].time, foot?.time))
+        and plays_back(old @points, sample, first_replaced(stroke[0].time, foot?.time)) {
+      plays_back(@points, sample, first_replaced(stroke[0].time, foot?.time))
     }
   }
 
@@ -181,7 +181,7 @@ spec fn covers(stroke: [Point], foot: Point?, time: Int) -> Bool {
 }
 
 // The first tick whose point a stroke may replace with another. A slope's foot is on the curve.
-pub spec fn kept_until(start: Int, slope_start: Time?) -> Int {
+pub spec fn first_replaced(start: Int, slope_start: Time?) -> Int {
   if slope_start is some(time) { time + 1 } else { start }
 }
 

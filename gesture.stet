@@ -88,11 +88,11 @@ pub fn Gesture.add(edit self, move: Point) {
     if (old self).has_sample(earlier) and earlier.point.time < move.time { @has_sample(earlier) }
   }
 
-  // The value before the move is held until its slope begins.
-  spec slope_start = move.time - max(old @smoothing, 1)
-  claim if slope_start > (old @aim else (old self).latest()).time {
+  // The value before the move is held until its ramp begins.
+  spec ramp_start = move.time - max(old @smoothing, 1)
+  claim if ramp_start > (old @aim else (old self).latest()).time {
     @has_sample(Sample {
-      point: Point { time: slope_start, value: (old self).level() },
+      point: Point { time: ramp_start, value: (old self).level() },
       tolerance: @tolerance,
     })
   }
@@ -104,20 +104,20 @@ pub fn Gesture.add(edit self, move: Point) {
     time = if is_on_the_way { move.time } else { min(aim.time, move.time - 1) }
     reached = Point { time, value: @value_at(time) }
     @aim = none
-    @record(reached, slope_start: @latest().time)
+    @record(reached, ramp_start: @latest().time)
     if is_on_the_way {
       @aim = Point { ..aim, value: move.value }
       return
     }
   }
 
-  @record(move, slope_start: move.time - max(@smoothing, 1))
+  @record(move, ramp_start: move.time - max(@smoothing, 1))
 }
 
-// Adds a sample, with a slope that leads up to it from no earlier than a time.
-fn Gesture.record(edit self, sample: Point, slope_start: Int) {
+// Adds a sample, with a ramp that leads up to it from no earlier than a time.
+fn Gesture.record(edit self, sample: Point, ramp_start: Int) {
   proved require @aim is none and @latest().time <= sample.time
-  proved require slope_start < sample.time or slope_start <= @latest().time
+  proved require ramp_start < sample.time or ramp_start <= @latest().time
   claim @start() == (old self).start() and identical(@latest(), sample)
   claim @is_shaped_by(old @smoothing, old @tolerance) and @aim is none
   claim @has_sample(Sample { point: sample, tolerance: @tolerance })
@@ -125,9 +125,9 @@ fn Gesture.record(edit self, sample: Point, slope_start: Int) {
     if (old self).has_sample(earlier) and earlier.point.time < sample.time { @has_sample(earlier) }
   }
 
-  claim if slope_start > (old self).latest().time {
+  claim if ramp_start > (old self).latest().time {
     @has_sample(Sample {
-      point: Point { ..(old self).latest(), time: slope_start },
+      point: Point { ..(old self).latest(), time: ramp_start },
       tolerance: @tolerance,
     })
   }
@@ -144,9 +144,9 @@ fn Gesture.record(edit self, sample: Point, slope_start: Int) {
   }
 
   // A control that's at rest sends nothing, so a pause has to be drawn as level, and not as a slow
-  // slope toward the next move.
-  if slope_start > previous.time {
-    @points.push(Point { time: slope_start, value: previous.value })
+  // ramp toward the next move.
+  if ramp_start > previous.time {
+    @points.push(Point { time: ramp_start, value: previous.value })
   }
 
   @points.push(sample)

@@ -22,4 +22,4 @@ pub fn any_curve(pairs: [(Tick, Notch)]) -> Curve {
 }
 
 // A line that climbs by 1 each tick, from 0 to 128.
-pub fn slope() -> Curve { curve_of([(0, 0.0), (128, 128.0)]) }
+pub fn diagonal() -> Curve { curve_of([(0, 0.0), (128, 128.0)]) }

@@ -12,7 +12,8 @@ import ./thinning { Sample, plays_back }
 // Adding no more than this to a finite number can't make it infinite.
 fn is_safe_offset(offset: F64) -> Bool { offset.abs() <= 1e290 }
 
-// A control that's overriding the curve. In a trim, the gesture's values are offsets.
+// The record of one use of the control, from which its stroke is made. Whether it's heard is up to
+// the Control, Glide or Hand that has it. In a trim, the gesture's values are offsets.
 pub type Hold {
   pub readonly gesture: Gesture,
   pub readonly trim: Trim?,
@@ -21,7 +22,7 @@ pub type Hold {
   // it's neither heard nor thinned, and is only written along with a stroke.
   pub readonly slope_start: Time? = none,
 }
-  claim if @slope_start is some(time) { time < @start() and not @is_trim() }
+  claim if @slope_start is some(time) { time < @stroke_start() and not @is_trim() }
 
 // What turns the control's values into offsets, and those into values of the curve.
 pub type Trim {
@@ -49,13 +50,13 @@ pub fn Trim.carried_on(self, heard: Point, touched_value: F64) -> Trim? {
 
 // Whether it was all recorded from one time to another, both included.
 pub spec fn Hold.is_within(self, from: Int, to: Int) -> Bool {
-  from <= @start() and @gesture.latest().time <= to
+  from <= @stroke_start() and @gesture.latest().time <= to
 }
 
-pub fn Hold.start(self) -> Time { @gesture.start() }
+pub fn Hold.stroke_start(self) -> Time { @gesture.start() }
 
 // Returns the first tick of the span that it writes, which takes in its slope.
-pub fn Hold.span_start(self) -> Time { @slope_start else @start() }
+pub fn Hold.span_start(self) -> Time { @slope_start else @stroke_start() }
 
 pub spec fn Hold.is_trim(self) -> Bool { @trim is not none }
 
@@ -82,9 +83,9 @@ pub fn Hold.trimming(take gesture: Gesture, take trim: Trim) -> Hold { Hold { ge
 
 // Records the control's new value. Returns false, and changes nothing, if the offset is too large.
 pub fn Hold.move(edit self, time: Time, value: F64) -> Bool {
-  proved require @is_within(@start(), time)
-  claim @start() == (old self).start()
-  claim if result { @is_within(@start(), time) } else { identical(self, old self) }
+  proved require @is_within(@stroke_start(), time)
+  claim @stroke_start() == (old self).stroke_start()
+  claim if result { @is_within(@stroke_start(), time) } else { identical(self, old self) }
 
   // A trim follows the control by any amount up to its limit.
   claim if @trim is some(trim) {
@@ -111,10 +112,13 @@ pub fn Hold.restarted_at(self, time: Time) -> Hold {
 
 // Returns the same hold, but gliding in from the curve at its start. A trim's offset starts from 0.
 pub fn Hold.gliding_in(self, curve: Curve, arrival: Time) -> Hold {
-  proved require @start() < arrival
+  proved require @stroke_start() < arrival
 
-  value = if @trim is none { curve.value_at(@start()) } else { 0.0 }
-  Hold { gesture: @gesture.gliding_in(Point { time: @start(), value }, arrival), trim: @trim }
+  value = if @trim is none { curve.value_at(@stroke_start()) } else { 0.0 }
+  Hold {
+    gesture: @gesture.gliding_in(Point { time: @stroke_start(), value }, arrival),
+    trim: @trim,
+  }
 }
 
 // Returns the value at a time after the last move.
@@ -126,9 +130,9 @@ pub fn Hold.value_at(self, time: Time) -> F64 {
 // Returns the stroke up to and including a time. Only a trim's offsets are thinned, so the curve
 // under it keeps every point, however often it's trimmed.
 pub fn Hold.through(self, time: Int) -> List<Point> {
-  proved require @is_within(@start(), time + 1) and time <= last_time
-  claim lies_in(result, @start(), time + 1)
-  claim if time >= @start() { result.first()?.time == @start() }
+  proved require @is_within(@stroke_start(), time + 1) and time <= last_time
+  claim lies_in(result, @stroke_start(), time + 1)
+  claim if time >= @stroke_start() { result.first()?.time == @stroke_start() }
   claim every sample: Sample {
     if @has_sample(sample) and sample.point.time <= time { plays_back(result, sample, time + 1) }
   }
@@ -156,11 +160,13 @@ pub fn Hold.through(self, time: Int) -> List<Point> {
 // Returns the stroke, followed by a glide from one time that lands on the curve at another. A trim
 // follows the shape of its reference, and any other glide is straight.
 pub fn Hold.with_glide(self, curve: Curve, from: Time, to: Time) -> List<Point> {
-  proved require @is_within(@start(), from) and from <= to
+  proved require @is_within(@stroke_start(), from) and from <= to
 
   // With no tick before the landing, the stroke would be a stray point on the old curve.
-  proved require @start() < to
-  claim result.size > 0 and lies_in(result, @start(), to + 1) and result[0].time == @start()
+  proved require @stroke_start() < to
+  claim result.size > 0
+    and lies_in(result, @stroke_start(), to + 1)
+    and result[0].time == @stroke_start()
   claim identical(result[result.size - 1], Point { time: to, value: curve.value_at(to) })
   claim every sample: Sample {
     if @has_sample(sample) and sample.point.time < min(from + 1, to) {
@@ -193,12 +199,12 @@ pub fn Hold.with_glide(self, curve: Curve, from: Time, to: Time) -> List<Point> 
 
 // A control that's held between one stroke and the next. Its hold has only the last move.
 pub type Hand { pub readonly hold: Hold }
-  claim @hold.is_within(@hold.start(), @hold.start())
+  claim @hold.is_within(@hold.stroke_start(), @hold.stroke_start())
 
-pub fn Hand.new(hold: Hold) -> Hand { Hand { hold: hold.restarted_at(hold.start()) } }
+pub fn Hand.new(hold: Hold) -> Hand { Hand { hold: hold.restarted_at(hold.stroke_start()) } }
 
 // Remembers the control's new value, unless `Hold.move` would refuse it.
-pub fn Hand.move(edit self, value: F64) -> Bool { @hold.move(@hold.start(), value) }
+pub fn Hand.move(edit self, value: F64) -> Bool { @hold.move(@hold.stroke_start(), value) }
 
 // Returns the hold for a stroke that begins at a time, given the curve with all that's written.
 // This is where a trim gets the rest of its reference.
@@ -215,10 +221,12 @@ pub type Glide {
   pub readonly from: Time,
   pub readonly stroke: List<Point>,
 }
-  claim @hold.is_within(@hold.start(), @from)
-  claim @stroke.size > 0 and lies_in(@stroke, @hold.start(), @stroke[@stroke.size - 1].time + 1)
-  claim @stroke[0].time == @hold.start()
-  claim @from <= @stroke[@stroke.size - 1].time and @hold.start() < @stroke[@stroke.size - 1].time
+  claim @hold.is_within(@hold.stroke_start(), @from)
+  claim @stroke.size > 0
+    and lies_in(@stroke, @hold.stroke_start(), @stroke[@stroke.size - 1].time + 1)
+  claim @stroke[0].time == @hold.stroke_start()
+  claim @from <= @stroke[@stroke.size - 1].time
+    and @hold.stroke_start() < @stroke[@stroke.size - 1].time
   claim every sample: Sample {
     if @hold.has_sample(sample)
         and sample.point.time < min(@from + 1, @stroke[@stroke.size - 1].time) {
@@ -227,7 +235,9 @@ pub type Glide {
   }
 
 pub fn Glide.new(take hold: Hold, curve: Curve, from: Time, to: Time) -> Glide {
-  proved require hold.is_within(hold.start(), from) and from <= to and hold.start() < to
+  proved require hold.is_within(hold.stroke_start(), from)
+    and from <= to
+    and hold.stroke_start() < to
 
   stroke = hold.with_glide(curve, from, to)
   Glide { hold, from, stroke }
@@ -248,15 +258,15 @@ pub spec fn Glide.lands_on(self, curve: Curve) -> Bool {
 
 // Whether it was recorded and let go from one time to another, both included.
 pub spec fn Glide.is_within(self, from: Int, to: Int) -> Bool {
-  from <= @hold.start() and @from <= to
+  from <= @hold.stroke_start() and @from <= to
 }
 
 // Returns the stroke up to and including a time. One that ends before the glide is thinned afresh,
 // since cutting a line that has been thinned could round a sample out of the tolerance.
 pub fn Glide.through(self, time: Int) -> List<Point> {
   proved require @from <= time + 1 and time <= last_time
-  claim lies_in(result, @hold.start(), time + 1)
-  claim if time >= @hold.start() { result.first()?.time == @hold.start() }
+  claim lies_in(result, @hold.stroke_start(), time + 1)
+  claim if time >= @hold.stroke_start() { result.first()?.time == @hold.stroke_start() }
   claim every sample: Sample {
     if @has_sample(sample) and sample.point.time <= time {
       plays_back(result, sample, min(time, @from) + 1)

@@ -54,7 +54,9 @@ pub spec fn Recorder.level(self) -> F64? {
 // Whether a stroke glides in just if it began on the start of the range, and arrives a glide later.
 spec fn Recorder.aims(self, hold: Hold) -> Bool {
   if hold.gesture.aim is some(aim) {
-    @is_playing() and hold.start() == @punch?.start and aim.time == hold.start() + @settings.glide
+    @is_playing()
+      and hold.stroke_start() == @punch?.start
+      and aim.time == hold.stroke_start() + @settings.glide
   } else {
     not @is_gliding_in()
   }
@@ -111,7 +113,7 @@ pub spec fn Recorder.has_spared(self, time: Time) -> Bool {
     return false
   }
 
-  if @last_release is some(release) and not @track.shields_from(time, release) { return false }
+  if @last_glide_start is some(start) and not @track.shields_from(time, start) { return false }
   @track.is_unchanged_at(time) and not (@stroke_start() <= time < @playhead)
 }
 
@@ -122,8 +124,11 @@ pub spec fn Recorder.is_unwritten(self) -> Bool {
 
 // The first tick of this pass's finished strokes whose point may yet be replaced, by the unfinished
 // stroke or by a slope.
-spec fn Recorder.kept_until(self) -> Int {
-  min(kept_until(@stroke_start(), @control.slope_start()), kept_until(@playhead, @last_release))
+spec fn Recorder.settled_until(self) -> Int {
+  min(
+    first_replaced(@stroke_start(), @control.slope_start()),
+    first_replaced(@playhead, @last_glide_start),
+  )
 }
 
 // Whether this pass has nothing to write, and the control is out of use, or is a trim that has only
@@ -138,7 +143,7 @@ pub spec fn Recorder.rests_at(self, value: F64) -> Bool {
 
 // Whether this pass has recorded a sample in touch or latch mode.
 pub spec fn Recorder.has_sample(self, sample: Sample) -> Bool {
-  @track.has_sample(sample, @kept_until()) or match @control {
+  @track.has_sample(sample, @settled_until()) or match @control {
     :reading => false
     :held(hold) | :latched(hold) => hold.has_sample(sample) and sample.point.time <= @playhead
     :released(glide, _) => glide.has_sample(sample)
@@ -147,7 +152,7 @@ pub spec fn Recorder.has_sample(self, sample: Sample) -> Bool {
 
 // Whether this pass has a slope from a point up to a touch at a later tick, even an unplayed one.
 pub spec fn Recorder.has_slope(self, foot: Point, top: Time) -> Bool {
-  @track.has_slope(foot, top, @kept_until())
+  @track.has_slope(foot, top, @settled_until())
     or (@control.slope_start() == foot.time
       and @stroke_start() == top
       and identical(@track.foot_at(foot.time), foot))
@@ -164,7 +169,7 @@ pub spec fn Recorder.has_slopes_in(self, after: Curve) -> Bool {
 
 // The earliest tick where the slope up to a new touch could begin.
 pub spec fn Recorder.slope_limit(self) -> Int {
-  limit = max(@playhead - @settings.lead, max(@start(), @last_release else @start()))
+  limit = max(@playhead - @settings.lead, max(@start(), @last_glide_start else @start()))
   if @punch is some(punch) { max(limit, punch.start) } else { limit }
 }
 
@@ -190,7 +195,7 @@ pub spec fn Recorder.is_played_back_by(self, after: Curve, until: Int) -> Bool {
 
 // Where the unfinished stroke began, or the playhead if there's none.
 spec fn Recorder.stroke_start(self) -> Int {
-  if @control.hold() is some(hold) { hold.start() } else { @playhead }
+  if @control.hold() is some(hold) { hold.stroke_start() } else { @playhead }
 }
 
 // Where the pass began, or the playhead while stopped.

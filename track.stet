@@ -1,6 +1,6 @@
 // A curve that collects a pass's strokes, and turns them into one edit.
 
-import ./curve { Curve, Edit, StaleEdit, follows_itself, kept_until }
+import ./curve { Curve, Edit, StaleEdit, follows_itself, first_replaced }
 import ./points { Point, Time, in_order, lies_in, runs_straight, same_outside, spans }
 import ./thinning { Sample, plays_back }
 
@@ -109,7 +109,8 @@ pub fn Track.write(edit self, stroke: [Point], slope_start: Time?, has_landed: B
   }
 
   claim every sample: Sample {
-    if stroke.size > 0 and (old self).has_sample(sample, kept_until(stroke[0].time, slope_start)) {
+    if stroke.size > 0
+        and (old self).has_sample(sample, first_replaced(stroke[0].time, slope_start)) {
       @has_sample(sample, stroke[0].time)
     }
   }
@@ -127,7 +128,7 @@ pub fn Track.write(edit self, stroke: [Point], slope_start: Time?, has_landed: B
   claim every from: Point {
     every to: Time {
       if stroke.size > 0
-          and (old self).has_slope(from, to, kept_until(stroke[0].time, slope_start)) {
+          and (old self).has_slope(from, to, first_replaced(stroke[0].time, slope_start)) {
         @has_slope(from, to, stroke[0].time)
       }
     }
@@ -169,7 +170,7 @@ pub fn Track.write(edit self, stroke: [Point], slope_start: Time?, has_landed: B
 // Ends the pass, and returns its edit if it changed the curve.
 pub fn Track.commit(edit self) -> Edit? {
   claim @draft is none and identical(@committed.points, (old self).current().points)
-  claim leads(result, old @committed.points, @committed.points)
+  claim is_edit_between(result, old @committed.points, @committed.points)
 
   @written = none
   draft = try @draft.take()
@@ -184,6 +185,6 @@ pub fn Track.apply(edit self, change: Edit) fails StaleEdit {
 }
 
 // Whether this is the edit from one list of points to another, or is none and they're the same.
-pub spec fn leads(change: Edit?, before: [Point], after: [Point]) -> Bool {
+pub spec fn is_edit_between(change: Edit?, before: [Point], after: [Point]) -> Bool {
   if change is some(made) { made.turns(before, after) } else { identical(before, after) }
 }

@@ -1,5 +1,5 @@
 import automation { Edit, Recorder, Settings, StaleEdit }
-import ../helpers { slope }
+import ../helpers { diagonal }
 
 const settings = Settings { mode: :latch, glide: 8, smoothing: 0, tolerance: 0.0 }
 
@@ -14,20 +14,20 @@ fn record(edit recorder: Recorder, value: F64, from: Int, to: Int) -> Edit {
 }
 
 test "the preview shows the pass so far, with its glide" {
-  var recorder = Recorder.new(slope(), settings)
-  expect recorder.preview() == slope()
+  var recorder = Recorder.new(diagonal(), settings)
+  expect recorder.preview() == diagonal()
   recorder.play()
   recorder.touch(100.0)
   recorder.advance(32)
   preview = recorder.preview()
   expect [10, 36, 64].map(time => preview.value_at(time)) == [100.0, 70.0, 64.0]
-  expect recorder.curve() == slope()
+  expect recorder.curve() == diagonal()
   _ = recorder.stop()
   expect recorder.curve() == preview
 }
 
 test "passes are undone and redone in turn, even during playback" {
-  var recorder = Recorder.new(slope(), settings)
+  var recorder = Recorder.new(diagonal(), settings)
   first = record(edit recorder, 100.0, 0, 64)
   second = record(edit recorder, 50.0, 0, 32)
   both = recorder.preview()
@@ -36,7 +36,7 @@ test "passes are undone and redone in turn, even during playback" {
   recorder.undo(second)
   expect recorder.value() == 100.0
   recorder.undo(first)
-  expect recorder.curve() == slope()
+  expect recorder.curve() == diagonal()
 
   expect recorder.redo(second) fails StaleEdit {}
   recorder.redo(first)
@@ -45,7 +45,7 @@ test "passes are undone and redone in turn, even during playback" {
 }
 
 test "nothing is undone under a pass that has started to write" {
-  var recorder = Recorder.new(slope(), settings)
+  var recorder = Recorder.new(diagonal(), settings)
   change = record(edit recorder, 100.0, 64, 96)
   recorder.touch(5.0)
   expect recorder.undo(change) fails :recording
@@ -57,18 +57,18 @@ test "nothing is undone under a pass that has started to write" {
 }
 
 test "a tap that overrides nothing doesn't stand in the way of an undo" {
-  var recorder = Recorder.new(slope(), Settings { ..settings, glide: 0 })
+  var recorder = Recorder.new(diagonal(), Settings { ..settings, glide: 0 })
   change = record(edit recorder, 100.0, 64, 96)
   recorder.touch(5.0)
   recorder.release()
   recorder.unlatch()
   recorder.advance(each(0, 20))
   recorder.undo(change)
-  expect recorder.curve() == slope()
+  expect recorder.curve() == diagonal()
 }
 
 test "the mode can change between gestures, but not during one" {
-  var recorder = Recorder.new(slope(), settings, playhead: 16)
+  var recorder = Recorder.new(diagonal(), settings, playhead: 16)
   trim = Settings { ..settings, mode: :trim }
   recorder.touch(5.0)
   expect recorder.configure(trim) fails :recording

@@ -1,9 +1,12 @@
 import automation { Recorder, Settings }
-import ../helpers { curve_of, slope }
+import ../helpers { curve_of, diagonal }
 
 fn touched_at(time: Int) -> Recorder {
-  var recorder =
-    Recorder.new(slope(), Settings { mode: :touch, glide: 8, smoothing: 4, tolerance: 0.0 }, time)
+  var recorder = Recorder.new(
+    diagonal(),
+    Settings { mode: :touch, glide: 8, smoothing: 4, tolerance: 0.0 },
+    time,
+  )
   recorder.play()
   recorder.touch(100.0)
   recorder
@@ -61,12 +64,12 @@ test "scrubbing with the control held writes nothing" {
     expect recorder.seek(time) is none
   }
 
-  expect recorder.stop() is none and recorder.curve() == slope()
+  expect recorder.stop() is none and recorder.curve() == diagonal()
 }
 
 test "letting go just before a jump or a touch keeps even a tolerance of 0" {
   settings = Settings { mode: :touch, glide: 8, smoothing: 1, tolerance: 0.0 }
-  var recorder = Recorder.new(slope(), settings)
+  var recorder = Recorder.new(diagonal(), settings)
   recorder.play()
 
   // These are on one line to the last bit, so thinning can drop all but its ends.

@@ -1,11 +1,11 @@
 import automation { Recorder, Settings }
-import ../helpers { curve_of, slope }
+import ../helpers { curve_of, diagonal }
 
 const settings = Settings { mode: :latch, glide: 8, smoothing: 0, tolerance: 0.0 }
 
 // Returns a recorder that was latched at 100 on tick 16, and has played on to 32.
 fn latched() -> Recorder {
-  var recorder = Recorder.new(slope(), settings, playhead: 16)
+  var recorder = Recorder.new(diagonal(), settings, playhead: 16)
   recorder.play()
   recorder.touch(100.0)
   recorder.release()
@@ -64,7 +64,7 @@ test "a seek ends a latch" {
 }
 
 test "a nudge while stopped doesn't latch" {
-  var recorder = Recorder.new(slope(), settings)
+  var recorder = Recorder.new(diagonal(), settings)
   recorder.touch(100.0)
   recorder.release()
   recorder.play()

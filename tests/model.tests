@@ -150,7 +150,7 @@ fn Tape.with_control(self, index: Int, control: F64) -> F64 {
   if @settings.mode is :trim { @under[index] + control - @zero } else { control }
 }
 
-// Goes back over the ticks just before a move, and makes them a slope that leads up to it.
+// Goes back over the ticks just before a move, and makes them a ramp that leads up to it.
 fn Tape.smooth(edit self) {
   (earlier_at, from) = @earlier else return
   start = max(earlier_at, @now - @settings.smoothing)

@@ -1,11 +1,11 @@
 import automation { Curve, Mode, Recorder, Settings }
-import ../helpers { curve_of, slope }
+import ../helpers { curve_of, diagonal }
 
 const settings = Settings { mode: :touch, glide: 8, smoothing: 0, tolerance: 0.0 }
 
 // Returns a recorder whose control has been held at 100 from tick 16 to the playhead, at 32.
 fn holding(chosen: Settings = settings) -> Recorder {
-  var recorder = Recorder.new(slope(), chosen)
+  var recorder = Recorder.new(diagonal(), chosen)
   recorder.play()
   recorder.advance(16)
   recorder.touch(100.0)
@@ -18,7 +18,7 @@ fn written_once() -> Curve {
 }
 
 test "with no touch, the value follows the curve and there's no edit" {
-  var recorder = Recorder.new(slope(), settings)
+  var recorder = Recorder.new(diagonal(), settings)
   recorder.play()
   recorder.advance(20)
   expect recorder.value() == 20.0
@@ -34,11 +34,11 @@ test "the control overrides the curve while it's held, and then glides back" {
     expect recorder.value() == value
   }
 
-  expect recorder.curve() == slope()
+  expect recorder.curve() == diagonal()
   change = recorder.stop() else panic("no edit")
   expect recorder.curve() == written_once()
 
-  var mine = slope()
+  var mine = diagonal()
   mine.apply(change)
   expect mine == written_once()
 }
@@ -60,7 +60,7 @@ test "with no glide, the value jumps back at the release" {
 }
 
 test "with no glide, a tap that lasts no ticks leaves the curve alone" {
-  var recorder = Recorder.new(slope(), Settings { ..settings, mode: each(Mode.all), glide: 0 })
+  var recorder = Recorder.new(diagonal(), Settings { ..settings, mode: each(Mode.all), glide: 0 })
   recorder.play()
   recorder.advance(30)
   recorder.touch(5.0)
@@ -70,7 +70,7 @@ test "with no glide, a tap that lasts no ticks leaves the curve alone" {
     recorder.advance(60)
   }
 
-  expect recorder.stop() is none and recorder.curve() == slope()
+  expect recorder.stop() is none and recorder.curve() == diagonal()
 }
 
 test "a touch cuts a glide short" {
@@ -93,23 +93,23 @@ test "two touches make one edit, which leaves the gap between them alone" {
 
   var mine = copy recorder.curve()
   mine.apply(change.reversed())
-  expect mine == slope()
+  expect mine == diagonal()
 }
 
 test "while stopped, the control is heard but not written" {
-  var recorder = Recorder.new(slope(), settings, playhead: 16)
+  var recorder = Recorder.new(diagonal(), settings, playhead: 16)
   recorder.touch(5.0)
   recorder.move(6.0)
   expect recorder.value() == 6.0
   recorder.play()
   expect recorder.stop() is none
   recorder.release()
-  expect recorder.value() == 16.0 and recorder.curve() == slope()
+  expect recorder.value() == 16.0 and recorder.curve() == diagonal()
 }
 
 test "a glide stops at the end of time" {
   last = (1 << 62) - 1
-  var recorder = Recorder.new(slope(), Settings { ..settings, glide: last }, playhead: last - 4)
+  var recorder = Recorder.new(diagonal(), Settings { ..settings, glide: last }, playhead: last - 4)
   recorder.play()
   recorder.touch(0.0)
   recorder.advance(each(last - 1, last))

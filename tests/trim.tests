@@ -1,5 +1,5 @@
 import automation { Curve, Recorder, Settings }
-import ../helpers { curve_of, slope }
+import ../helpers { curve_of, diagonal }
 
 const settings = Settings { mode: :trim, glide: 8, smoothing: 0, tolerance: 0.0 }
 
@@ -35,7 +35,7 @@ test "a trim keeps details of the curve that are smaller than the tolerance" {
 }
 
 test "a trim that's held through a loop doesn't add up" {
-  var recorder = raised(slope())
+  var recorder = raised(diagonal())
   for _ in 0..5 {
     expect recorder.value() == 26.0
     recorder.advance(32)
@@ -46,7 +46,7 @@ test "a trim that's held through a loop doesn't add up" {
 }
 
 test "a new touch trims what the last pass wrote" {
-  var recorder = raised(slope())
+  var recorder = raised(diagonal())
   recorder.advance(32)
   recorder.release()
   _ = recorder.loop_to(16)
@@ -56,7 +56,7 @@ test "a new touch trims what the last pass wrote" {
 }
 
 test "a touch during a glide takes over the offset that's left" {
-  var recorder = raised(slope())
+  var recorder = raised(diagonal())
   recorder.advance(32)
   recorder.release()
   recorder.advance(36)
@@ -100,7 +100,7 @@ test "a trim that's let go on a later lap closes its gap to what the last lap wr
 }
 
 test "a trim that interrupts its glide replaces the stroke before it on the next lap" {
-  var recorder = raised(slope())
+  var recorder = raised(diagonal())
   recorder.advance(32)
   recorder.release()
   recorder.advance(36)

@@ -5,7 +5,7 @@
 
 pub module
 
-part terms
+part claims, terms
 
 // A panic in the middle of a pass would cost someone their performance.
 must only panic explicitly
@@ -73,6 +73,7 @@ pub Refusal is Shown {
   }
 }
 
+// Its claims are listed by subject below it, and claims.stet spells out the ones that have names.
 pub type Recorder {
   pub readonly settings: Settings,
 
@@ -93,135 +94,50 @@ pub type Recorder {
   // Where this pass's last glide began, at a release, an unlatch or the punch-out.
   last_glide_start: Time? = none,
 }
-  claim @start() <= @playhead
-  claim if @punch is some(punch) { punch.end - punch.start > @settings.glide }
-
-  // All that a pass has written, or has yet to write, is in the time that it played, or in a glide.
-  claim if @track.draft is some(draft) {
-    @start() < @playhead
-      and same_outside(@track.committed.points, draft.points, @start(), @playhead)
-  }
-  claim @track.is_within(@start(), @playhead)
-  claim match @control {
-    :reading => true
-    :held(hold) => hold.is_within(@start(), @playhead)
-    :latched(hold) => @pass_start is not none and hold.is_within(@start(), @playhead)
-    :released(glide, _) => @pass_start is not none
-      and glide.is_within(@start(), @playhead)
-      and @playhead <= glide.landing() <= @playhead + @settings.glide
-      and glide.lands_on(@curve())
-      and @last_glide_start == glide.from
-  }
-  claim if @control is :released(glide, :gliding) { @playhead < glide.landing() }
-  claim if @control is :released(glide, :landed) {
-    @playhead == glide.landing() and not glide.hold.is_resting()
-  }
-
-  // A pass notes each glide as it begins, and nothing else.
-  claim if @last_glide_start is some(time) { time <= @playhead } else { @track.draft is none }
-  claim every pub method {
-    if @last_glide_start is some(time) and @last_glide_start != old @last_glide_start {
-      (old self).is_in_use() and old @playhead <= time
-    }
-  }
-
-  // A slope is in the time that the pass played, and in the punch range. It's no longer than the
-  // lead, and a trim has none.
-  claim if @control.slope_start() is some(start) {
-    @start() <= start
-      and not (@punch is some(punch) and start < punch.start)
-      and (not @is_overriding()
-        or (@stroke_start() - start <= @settings.lead and @settings.mode is not :trim))
-  }
-
-  // A held control waits just where it can't take effect, and a latch is never there.
-  claim if @control is :held(_) | :latched(_) { not @is_waiting() and not @must_wait() }
-  claim if @is_waiting() { @must_wait() }
-
-  // All that a pass has written, or has yet to write, is in the punch range.
-  claim if @punch is some(punch) and @is_playing() {
-    @wrote_within(punch) and (@control is :reading or punch.start <= @stroke_start())
-  }
-
-  // Writing glides in from the curve, and then follows the control.
-  claim if @control is :held(hold) | :latched(hold) { @aims(hold) }
-  claim if @is_on_way_in()
-      and @playhead == @punch?.start
-      and @settings.mode is not :trim
-      and @control is not :released(_, _) {
-        identical(@value(), @curve().value_at(@playhead))
-      }
-  claim every pub method except [touch, move] {
-    if @is_held() or @is_latched() { identical(@level(), (old self).level()) }
-  }
-
-  // Every stroke, on every lap, is made with the settings, and only `configure` changes those.
-  claim if @control is :held(hold) | :latched(hold) { @settings.shapes(hold) }
-  claim if @control is :released(glide, :gliding) { @settings.shapes(glide.hold) }
-  claim if @waiting is some(hand) { @settings.shapes(hand.hold) }
-  claim every pub method except [configure] { identical(@settings, old @settings) }
-  claim every pub method except [set_punch] { @punch == old @punch }
-
+  // What a call may change.
   claim every pub method {
     if fails { identical(self, old self) }
   }
-
-  // Only the calls that end a pass move its start, and only they and undo change the curve.
+  claim every pub method except [configure] { identical(@settings, old @settings) }
+  claim every pub method except [set_punch] { @punch == old @punch }
   claim every pub method except [seek, loop_to, stop] { @start() == (old self).start() }
   claim every pub method except [seek, loop_to, stop, undo, redo] {
     identical(@curve().points, (old self).curve().points)
   }
   claim every pub method { identical(@curve().fallback, (old self).curve().fallback) }
 
-  // Only a touch starts to override the curve, or to wait.
+  // What the control does. Only a touch starts it overriding or waiting.
+  claim @control_is_in_pass()
+  claim @glide_lands()
+  claim @waits_where_it_must()
+  claim @glides_in_from_curve()
+  claim @strokes_use_settings()
+  claim every pub method except [touch, move] { @keeps_level(old self) }
   claim every pub method except [touch] {
     if @is_in_use() { (old self).is_in_use() }
   }
 
-  // A tick is only written by playing it while the control overrides the curve, by a stop's glide,
-  // or by the slope up to a touch.
-  claim every time: Time {
-    if time < @start() or time >= @playhead { @track.is_unchanged_at(time) }
-  }
-  claim every pub method except [advance, touch] {
-    every time: Time {
-      if (old self).has_spared(time) { @has_spared(time) }
-    }
-  }
-
-  // A pass that has overridden no tick has nothing to write, and doesn't hold up an undo.
+  // Where a pass writes: on ticks that it overrides, in a stop's glide, and on the slope up to a
+  // touch. One that has overridden no tick has nothing to write, and doesn't hold up an undo.
+  claim @stays_in_played_time()
+  claim @stays_in_range()
+  claim every pub method except [advance, touch] { @still_spares(old self) }
+  claim every pub method except [touch, move, configure] { @still_rests(old self) }
   claim every pub method except [advance] {
     if (old self).is_unwritten() { @is_unwritten() }
   }
   claim if @is_unwritten() and not @is_in_use() { @is_idle() }
 
-  // Only a move ends a trim's rest.
-  claim every pub method except [touch, move, configure] {
-    every value: F64 {
-      if (old self).rests_at(value) { @rests_at(value) }
-    }
-  }
+  // Where a slope begins.
+  claim @slope_keeps_limits()
+  claim @notes_each_glide()
+  claim every pub method { @notes_only_glides(old self) }
 
-  // A pass keeps each sample until it ends. Only one at the playhead can still be lost, to a later
+  // What a pass keeps until it ends. Only a sample at the playhead can still be lost, to a later
   // move there, to a release with no glide, or to a play that has the control wait or glide in.
-  claim every pub method except [seek, loop_to, stop] {
-    every sample: Sample {
-      if (old self).has_sample(sample) and sample.point.time < @playhead { @has_sample(sample) }
-    }
-  }
+  claim every pub method except [seek, loop_to, stop] { @keeps_played(old self) }
   claim every pub method except [seek, loop_to, stop, touch, move, play] {
-    every sample: Sample {
-      if (old self).has_sample(sample) and @is_overriding() { @has_sample(sample) }
-    }
-  }
-
-  // It keeps each slope too, once its touch has been played.
-  claim every pub method except [seek, loop_to, stop] {
-    every foot: Point {
-      every top: Time {
-        if (old self).has_slope(foot, top) and top < @playhead { @has_slope(foot, top) }
-      }
-    }
+    if @is_overriding() { @keeps_samples(old self) }
   }
 
 // A new recorder is stopped.
@@ -270,11 +186,7 @@ pub fn Recorder.is_playing(self) -> Bool { @pass_start is not none }
 pub fn Recorder.play(edit self) {
   claim @is_playing() and @is_held() == (old self).is_held()
   claim if (old self).is_playing() { identical(self, old self) }
-  claim every sample: Sample {
-    if (old self).has_sample(sample) and @is_overriding() and not @is_gliding_in() {
-      @has_sample(sample)
-    }
-  }
+  claim if @is_overriding() and not @is_gliding_in() { @keeps_samples(old self) }
 
   if @is_playing() { return }
   hand = @hand()
@@ -331,6 +243,9 @@ pub fn Recorder.advance(edit self, to: Time) fails Refusal {
 
   claim if (old self).is_unwritten() and not (old self).will_override_before(to) { @is_unwritten() }
 
+  // By itself, the prover doesn't look inside the last call below.
+  proof unfold Recorder.play_to
+
   if not @is_playing() { fail :not_playing }
   if to < @playhead { fail :backward }
 
@@ -346,19 +261,9 @@ pub fn Recorder.advance(edit self, to: Time) fails Refusal {
 // pass changed the curve. Nothing is written past the last tick that was played, so a glide is cut
 // off. A held control goes on writing from the new time, or waits there.
 pub fn Recorder.seek(edit self, to: Time) -> Edit? {
+  claim @has_ended_pass(old self, result) and @has_cut_pass(old self, result)
   claim @start() == to and @playhead == to
-  claim @is_held() == (old self).is_held() and @is_in_use() == @is_held()
-  claim if (old self).is_unwritten() { result is none }
-  claim (old self).wrote_only_played(@curve().points)
-  claim every time: Time {
-    if (old self).has_spared(time) { @curve().follows((old self).curve(), time) }
-  }
-
-  claim (old self).is_played_back_by(@curve(), old @playhead)
-  claim if @is_in_use() and @settings.mode is not :trim { @has_sampled((old self).level()) }
-  claim (old self).is_protected_in(@curve())
-  claim (old self).has_slopes_in(@curve())
-  claim is_edit_between(result, (old self).curve().points, @curve().points)
+  claim @is_in_use() == @is_held()
 
   @end_pass(@played_stroke(), to, is_playing: @is_playing())
 }
@@ -366,20 +271,10 @@ pub fn Recorder.seek(edit self, to: Time) -> Edit? {
 // Jumps like a seek, but a latch carries on if it can take effect there. Call it after advancing to
 // the loop's end, which is the first tick outside the loop.
 pub fn Recorder.loop_to(edit self, start: Time) -> Edit? {
+  claim @has_ended_pass(old self, result) and @has_cut_pass(old self, result)
   claim @start() == start and @playhead == start
-  claim @is_held() == (old self).is_held() and @is_in_use() == (@is_held() or @is_latched())
+  claim @is_in_use() == (@is_held() or @is_latched())
   claim @is_latched() == ((old self).is_latched() and not @must_wait())
-  claim if (old self).is_unwritten() { result is none }
-  claim (old self).wrote_only_played(@curve().points)
-  claim every time: Time {
-    if (old self).has_spared(time) { @curve().follows((old self).curve(), time) }
-  }
-
-  claim (old self).is_played_back_by(@curve(), old @playhead)
-  claim if @is_in_use() and @settings.mode is not :trim { @has_sampled((old self).level()) }
-  claim (old self).is_protected_in(@curve())
-  claim (old self).has_slopes_in(@curve())
-  claim is_edit_between(result, (old self).curve().points, @curve().points)
 
   :latched(hold) = @control else return @seek(start)
   carried = hold.restarted_at(start)
@@ -391,11 +286,24 @@ pub fn Recorder.loop_to(edit self, start: Time) -> Edit? {
 // Ends the pass, and returns its edit if it changed the curve. Whatever was being written glides
 // back to the old curve, past the playhead.
 pub fn Recorder.stop(edit self) -> Edit? {
+  claim @has_ended_pass(old self, result)
   claim not @is_playing() and @playhead == old @playhead
   claim @is_overriding() == (old self).is_held()
   claim identical(@curve().points, (old self).preview().points)
+
+  // When it writes nothing.
   claim if (old self).start() == @playhead { result is none }
   claim if (old self).is_unwritten() and @settings.glide == 0 { result is none }
+  claim if (old self).is_idle() { result is none and @is_idle() }
+
+  // Unlike a jump, it writes as far as the landing of its glide.
+  claim if (old self).start() < @playhead { (old self).is_played_back_by(@curve(), @landing()) }
+  claim same_outside(
+    (old self).curve().points,
+    @curve().points,
+    (old self).start(),
+    @playhead + @settings.glide + 1,
+  )
   claim every time: Time {
     is_in_glide =
       (old self).is_overriding() and time < @landing() and (old self).will_override(time)
@@ -403,18 +311,6 @@ pub fn Recorder.stop(edit self) -> Edit? {
       @curve().follows((old self).curve(), time)
     }
   }
-
-  claim if (old self).start() < @playhead { (old self).is_played_back_by(@curve(), @landing()) }
-  claim if @is_in_use() and @settings.mode is not :trim { @has_sampled((old self).level()) }
-  claim same_outside(
-    (old self).curve().points,
-    @curve().points,
-    (old self).start(),
-    @playhead + @settings.glide + 1,
-  )
-  claim (old self).is_protected_in(@curve())
-  claim (old self).has_slopes_in(@curve())
-  claim is_edit_between(result, (old self).curve().points, @curve().points)
 
   @end_pass(@closing_stroke(), @playhead, is_playing: false)
 }

@@ -53,17 +53,8 @@ pub fn undo(edit curve: Curve, change: Edit, before: Curve) {
   curve.apply(change.reversed())
 }
 
-// A recorder that undoes the pass it has just ended has the points that it had before. Only a
-// control that's still held can make it refuse.
-pub fn stop_and_undo(edit recorder: Recorder) {
-  claim succeeds and identical(recorder.curve().points, (old recorder).curve().points)
-
-  change = recorder.stop() else return
-  recorder.release()
-  recorder.undo(change)
-}
-
-// The same however the pass ended, once the control has been let go and the recorder has stopped.
+// However a pass ends, undoing it gives back the points from before it. That's never refused once
+// the control has been let go and the recorder is stopped.
 pub fn end_and_undo(edit recorder: Recorder, ending: Ending) {
   claim succeeds and identical(recorder.curve().points, (old recorder).curve().points)
 
@@ -71,7 +62,7 @@ pub fn end_and_undo(edit recorder: Recorder, ending: Ending) {
   spec after = recorder.curve().points
   prove change.turns((old recorder).curve().points, after)
   recorder.release()
-  _ = recorder.stop()
+  if ending is not :stop { _ = recorder.stop() }
   prove recorder.is_idle() and identical(recorder.curve().points, after)
   prove change.reversed().turns(after, (old recorder).curve().points)
   recorder.undo(change)

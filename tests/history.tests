@@ -1,5 +1,6 @@
 import automation { Edit, Recorder, Settings, StaleEdit }
 import ../helpers { diagonal }
+import ./playing { release_at }
 
 const settings = Settings { mode: :latch, glide: 8, smoothing: 0, tolerance: 0.0 }
 
@@ -8,8 +9,7 @@ fn record(edit recorder: Recorder, value: F64, from: Int, to: Int) -> Edit {
   _ = recorder.seek(from)
   recorder.play()
   recorder.touch(value)
-  recorder.advance(to)
-  recorder.release()
+  release_at(edit recorder, to)
   recorder.seek(0) else panic("no edit")
 }
 

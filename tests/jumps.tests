@@ -1,5 +1,6 @@
 import automation { Recorder, Settings }
 import ../helpers { curve_of, diagonal }
+import ./playing { playing, release_at, touch_at }
 
 fn touched_at(time: Int) -> Recorder {
   var recorder = Recorder.new(
@@ -46,8 +47,7 @@ test "a seek back records over the last pass, and glides to what that one wrote"
 
 test "a seek cuts a glide off, and doesn't carry it along" {
   var recorder = touched_at(16)
-  recorder.advance(32)
-  recorder.release()
+  release_at(edit recorder, 32)
   recorder.advance(37)
   _ = recorder.seek(0)
   expect recorder.value() == 0.0
@@ -69,15 +69,11 @@ test "scrubbing with the control held writes nothing" {
 
 test "letting go just before a jump or a touch keeps even a tolerance of 0" {
   settings = Settings { mode: :touch, glide: 8, smoothing: 1, tolerance: 0.0 }
-  var recorder = Recorder.new(diagonal(), settings)
-  recorder.play()
+  var recorder = playing(settings, diagonal())
 
   // These are on one line to the last bit, so thinning can drop all but its ends.
   ramp = curve_of([(0, 0.0), (10, 1.0)])
-  for time in 0..=10 {
-    recorder.advance(time)
-    recorder.touch(ramp.value_at(time))
-  }
+  for time in 0..=10 { touch_at(edit recorder, time, ramp.value_at(time)) }
 
   recorder.release()
   if each(true, false) { recorder.touch(5.0) }

@@ -1,5 +1,6 @@
 import automation { Recorder, Settings }
 import ../helpers { curve_of, diagonal }
+import ./playing { loop_at }
 
 const settings = Settings { mode: :latch, glide: 8, smoothing: 0, tolerance: 0.0 }
 
@@ -46,13 +47,11 @@ test "a latch carries around a loop, and writes nothing outside it" {
   var recorder = latched()
   expect recorder.loop_to(1) is not none
   expect recorder.value() == 100.0
-  recorder.advance(32)
-  expect recorder.loop_to(1) is not none
+  expect loop_at(edit recorder, 32, start: 1) is not none
   expect recorder.curve() == curve_of([(0, 0.0), (1, 100.0), (31, 100.0), (32, 32.0), (128, 128.0)])
 
   // Another lap at the same value changes nothing, and nor does a stop right at the loop's start.
-  recorder.advance(32)
-  expect recorder.loop_to(1) is none
+  expect loop_at(edit recorder, 32, start: 1) is none
   expect recorder.stop() is none
 }
 

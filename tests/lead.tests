@@ -1,16 +1,10 @@
 import automation { Curve, Punch, Recorder, Settings }
 import ../helpers { Notch, Tick, any_curve, curve_of }
-import ./playing { expect_heard, expect_shape, release_at, stop_at, touch_at }
+import ./playing {
+  expect_heard, expect_shape, level, move_at, playing, release_at, stop_at, touch_at,
+}
 
 const settings = Settings { mode: :touch, glide: 500, smoothing: 0, tolerance: 0.0, lead: 100 }
-
-fn level() -> Curve { curve_of([(0, 0.2)]) }
-
-fn playing(chosen: Settings = settings, curve: Curve = level()) -> Recorder {
-  var recorder = Recorder.new(curve, chosen)
-  recorder.play()
-  recorder
-}
 
 test "a slope leads up to a touch, but the live value follows the touch at once" {
   (chosen, slope_start) = each(
@@ -47,7 +41,7 @@ test "a slope replaces the points under it, and undo gives them back" {
 }
 
 test "a slope runs to the last value on the tick of the touch" {
-  var recorder = playing()
+  var recorder = playing(settings)
   touch_at(edit recorder, 1000, 0.9)
   if each(true, false) {
     recorder.move(0.6)
@@ -60,7 +54,7 @@ test "a slope runs to the last value on the tick of the touch" {
 }
 
 test "a slope begins on the glide that the touch cuts short" {
-  var recorder = playing()
+  var recorder = playing(settings)
   touch_at(edit recorder, 1000, 0.7)
   release_at(edit recorder, 2000)
   if each(true, false) {
@@ -143,8 +137,7 @@ test "a touch of a control that's held or latched gets no slope" {
 fn trimmed(lead: Int) -> Curve {
   var recorder = playing(Settings { ..settings, mode: :trim, lead })
   touch_at(edit recorder, 1000, 0.9)
-  recorder.advance(1500)
-  recorder.move(1.0)
+  move_at(edit recorder, 1500, 1.0)
   release_at(edit recorder, 2000)
   stop_at(edit recorder, 3000)
 }
@@ -195,7 +188,7 @@ test "a touch that writes nothing doesn't shorten the next slope" {
 }
 
 test "a stop on the tick of the touch writes the slope with the glide" {
-  var recorder = playing()
+  var recorder = playing(settings)
   touch_at(edit recorder, 1000, 0.9)
   expect_shape(stop_at(edit recorder, 1000), [(900, 0.2), (1000, 0.9), (1500, 0.2)])
 }
@@ -204,7 +197,7 @@ type Beginning = play | seek | loop_to
 
 test "a slope begins no earlier than the pass" {
   (start, slope_start) = each((850, 900), (960, 960), (1000, 999))
-  var recorder = playing()
+  var recorder = playing(settings)
   recorder.advance(2000)
   match each(Beginning.all) {
     :seek => _ = recorder.seek(start)
@@ -241,7 +234,7 @@ test "a slope leaves what was performed before it, whatever the glide" {
 }
 
 test "a slope leaves a value that was let go on the tick of its touch" {
-  var recorder = playing()
+  var recorder = playing(settings)
   touch_at(edit recorder, 1000, 0.7)
   recorder.release()
   touch_at(edit recorder, 1050, 0.9)
@@ -250,8 +243,7 @@ test "a slope leaves a value that was let go on the tick of its touch" {
 
 test "a slope stays in the punch range, and a touch that waits or glides in gets none" {
   (time, arrival) = each((900, 1500), (1000, 1500), (1040, 1040))
-  var recorder = playing()
-  recorder.set_punch(Punch { start: 1000, end: 3000 })
+  var recorder = playing(settings, punch: Punch { start: 1000, end: 3000 })
   touch_at(edit recorder, time, 0.9)
   expect_shape(stop_at(edit recorder, 3500), [
     (1000, 0.2),
@@ -262,8 +254,7 @@ test "a slope stays in the punch range, and a touch that waits or glides in gets
 }
 
 test "a pause during the glide in resumes with a jump, whatever the lead" {
-  var recorder = playing()
-  recorder.set_punch(Punch { start: 1000, end: 3000 })
+  var recorder = playing(settings, punch: Punch { start: 1000, end: 3000 })
   recorder.touch(0.9)
   _ = stop_at(edit recorder, 1050)
   recorder.play()
@@ -277,7 +268,7 @@ test "a pause during the glide in resumes with a jump, whatever the lead" {
 }
 
 test "a new range has to take in the slope" {
-  var recorder = playing()
+  var recorder = playing(settings)
   touch_at(edit recorder, 1000, 0.9)
   release_at(edit recorder, 2000)
   recorder.advance(each(2500, 2600))
@@ -286,7 +277,7 @@ test "a new range has to take in the slope" {
 }
 
 test "the lead is changed like the other settings" {
-  var recorder = playing()
+  var recorder = playing(settings)
   recorder.advance(990)
   recorder.configure(Settings { ..settings, lead: 300 })
   touch_at(edit recorder, 1000, 0.9)
@@ -297,8 +288,7 @@ test "the lead is changed like the other settings" {
 test "a slope isn't thinned, or bent by smoothing" {
   var recorder = playing(Settings { ..settings, smoothing: 200, tolerance: 1.0 })
   touch_at(edit recorder, 1000, 0.3)
-  recorder.advance(1010)
-  recorder.move(0.9)
+  move_at(edit recorder, 1010, 0.9)
   expect stop_at(edit recorder, 1010)
     == curve_of([(0, 0.2), (900, 0.2), (1000, 0.3), (1010, 0.9), (1510, 0.2)])
 }

@@ -1,21 +1,15 @@
 // Trims that outlast a loop, a pause or a glide.
 
-import automation { Curve, Punch, Recorder, Settings }
+import automation { Punch, Recorder, Settings }
 import ../helpers { curve_of }
-import ./playing { expect_heard, expect_shape, release_at, stop_at, touch_at }
+import ./playing {
+  expect_heard, expect_shape, loop_at, move_at, playing, release_at, stop_at, touch_at,
+}
 
 const settings = Settings { mode: :trim, glide: 500, smoothing: 0, tolerance: 0.0 }
 
 // One lap of 4000 ticks, trimmed by 0.3.
 const raised_lap = [(-1, 0.2), (0, 0.5), (3999, 0.5), (4000, 0.2)]
-
-fn level() -> Curve { curve_of([(0, 0.2)]) }
-
-fn playing(curve: Curve = level()) -> Recorder {
-  var recorder = Recorder.new(curve, settings)
-  recorder.play()
-  recorder
-}
 
 // Trims by 0.3.
 fn raise_at(edit recorder: Recorder, time: Int) {
@@ -23,21 +17,10 @@ fn raise_at(edit recorder: Recorder, time: Int) {
   recorder.move(0.8)
 }
 
-fn move_at(edit recorder: Recorder, time: Int, value: F64) {
-  recorder.advance(time)
-  recorder.move(value)
-}
-
-// Loops back to tick 0.
-fn loop_at(edit recorder: Recorder, time: Int) {
-  recorder.advance(time)
-  _ = recorder.loop_to(0)
-}
-
 test "a trim that glides back over the step from its first lap stays level" {
-  var recorder = playing()
+  var recorder = playing(settings)
   raise_at(edit recorder, 2000)
-  loop_at(edit recorder, 4000)
+  _ = loop_at(edit recorder, 4000)
   if each(true, false) {
     expect_heard(edit recorder, 1900, [(0, 0.5)])
     recorder.release()
@@ -50,9 +33,9 @@ test "a trim that glides back over the step from its first lap stays level" {
 }
 
 test "a trim's glide follows the shape that the curve had at the touch" {
-  var recorder = playing(curve_of([(1900, 0.2), (2000, 0.4), (2100, 0.2)]))
+  var recorder = playing(settings, curve_of([(1900, 0.2), (2000, 0.4), (2100, 0.2)]))
   raise_at(edit recorder, 2000)
-  loop_at(edit recorder, 4000)
+  _ = loop_at(edit recorder, 4000)
   move_at(edit recorder, 1600, 0.6)
   release_at(edit recorder, 1800)
   shape = [
@@ -74,17 +57,16 @@ test "a trim's glide follows the shape that the curve had at the touch" {
 }
 
 test "a punch-out doesn't play the step that a loop left in the last one" {
-  var recorder = playing()
-  recorder.set_punch(Punch { start: 1000, end: 3000 })
+  var recorder = playing(settings, punch: Punch { start: 1000, end: 3000 })
   raise_at(edit recorder, 0)
-  loop_at(edit recorder, 2600)
+  _ = loop_at(edit recorder, 2600)
   recorder.move(0.5)
   expect_heard(edit recorder, 3500, [(0, 0.2)])
   expect_shape(stop_at(edit recorder, 3500), [(0, 0.2)])
 }
 
 test "a trim's glide doesn't follow the one that a pause wrote" {
-  var recorder = playing()
+  var recorder = playing(settings)
   raise_at(edit recorder, 1000)
   _ = stop_at(edit recorder, 2000)
   recorder.play()
@@ -95,19 +77,19 @@ test "a trim's glide doesn't follow the one that a pause wrote" {
 }
 
 test "a trim that's touched again as it glides back is the same trim on the next lap" {
-  var recorder = playing()
+  var recorder = playing(settings)
   raise_at(edit recorder, 1000)
   release_at(edit recorder, 2000)
   touch_at(edit recorder, 2010, 0.8)
-  loop_at(edit recorder, 4000)
+  _ = loop_at(edit recorder, 4000)
   expect_heard(edit recorder, 4000, [(0, 0.494)])
   expect_shape(stop_at(edit recorder, 4000), [(-1, 0.2), (0, 0.494), (4000, 0.494), (4500, 0.2)])
 }
 
 test "a trim that's touched again on its second lap doesn't trim its first" {
-  var recorder = playing()
+  var recorder = playing(settings)
   raise_at(edit recorder, 2000)
-  loop_at(edit recorder, 4000)
+  _ = loop_at(edit recorder, 4000)
   release_at(edit recorder, 1990)
   touch_at(edit recorder, 1995, 0.8)
   expect_heard(edit recorder, 3000, [(0, 0.5)])
@@ -116,12 +98,12 @@ test "a trim that's touched again on its second lap doesn't trim its first" {
 }
 
 test "a touch on the landing is a new trim of all that was written" {
-  var recorder = playing()
+  var recorder = playing(settings)
   raise_at(edit recorder, 1000)
   release_at(edit recorder, 2000)
   touch_at(edit recorder, 2500, 0.8)
   recorder.move(0.9)
-  loop_at(edit recorder, 4000)
+  _ = loop_at(edit recorder, 4000)
   expect_shape(stop_at(edit recorder, 4000), [
     (-1, 0.2),
     (0, 0.3),
@@ -135,20 +117,20 @@ test "a touch on the landing is a new trim of all that was written" {
 }
 
 test "a trim that's carried on keeps an earlier one of its pass under it" {
-  var recorder = playing()
+  var recorder = playing(settings)
   raise_at(edit recorder, 500)
   release_at(edit recorder, 1000)
   raise_at(edit recorder, each(1500, 1501, 1800))
   release_at(edit recorder, 2000)
   touch_at(edit recorder, 2250, 0.8)
   for _ in 0..2 {
-    loop_at(edit recorder, 4000)
+    _ = loop_at(edit recorder, 4000)
     expect_heard(edit recorder, 4000, [(499, 0.35), (500, 0.65), (1000, 0.65), (1500, 0.35)])
   }
 }
 
 test "a trim has an earlier touch of its pass under it on the next lap, with its slope" {
-  var recorder = playing()
+  var recorder = playing(settings)
   recorder.configure(Settings { ..settings, mode: :touch, lead: 100 })
   touch_at(edit recorder, 500, 0.7)
   release_at(edit recorder, 1000)
@@ -156,7 +138,7 @@ test "a trim has an earlier touch of its pass under it on the next lap, with its
   recorder.configure(Settings { ..settings, lead: 100 })
   touch_at(edit recorder, 2000, 0.5)
   recorder.move(0.6)
-  loop_at(edit recorder, 4000)
+  _ = loop_at(edit recorder, 4000)
   expect_shape(stop_at(edit recorder, 4000), [
     (-1, 0.2),
     (0, 0.3),
@@ -173,7 +155,7 @@ test "a touch on the landing ends the stroke before it with one more point" {
   (time, times) =
     each((2500, [0, 999, 1000, 2000, 2499, 2500].list()), (2501, [0, 999, 1000, 2000, 2500].list()))
 
-  var recorder = playing()
+  var recorder = playing(settings)
   raise_at(edit recorder, 1000)
   release_at(edit recorder, 2000)
   touch_at(edit recorder, time, 0.8)

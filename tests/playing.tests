@@ -1,16 +1,37 @@
 // Shorthand for the tests that play a session by hand.
 
-import automation { Curve, Recorder }
+import automation { Curve, Edit, Punch, Recorder, Settings }
 import ../helpers { curve_of }
+
+pub fn level(value: F64 = 0.2) -> Curve { curve_of([(0, value)]) }
+
+// Returns a recorder that's playing from 0.
+pub fn playing(settings: Settings, curve: Curve = level(), punch: Punch? = none) -> Recorder {
+  var recorder = Recorder.new(curve, settings)
+  recorder.set_punch(punch)
+  recorder.play()
+  recorder
+}
 
 pub fn touch_at(edit recorder: Recorder, time: Int, value: F64) {
   recorder.advance(time)
   recorder.touch(value)
 }
 
+pub fn move_at(edit recorder: Recorder, time: Int, value: F64) {
+  recorder.advance(time)
+  recorder.move(value)
+}
+
 pub fn release_at(edit recorder: Recorder, time: Int) {
   recorder.advance(time)
   recorder.release()
+}
+
+// Plays on to the end of a loop, and goes back to its start.
+pub fn loop_at(edit recorder: Recorder, end: Int, start: Int = 0) -> Edit? {
+  recorder.advance(end)
+  recorder.loop_to(start)
 }
 
 // Returns the curve that a stop at a time leaves, which has to match the preview.

@@ -1,23 +1,16 @@
-import automation { Curve, Mode, Punch, Recorder, Settings }
+import automation { Mode, Punch, Recorder, Settings }
 import ../helpers { curve_of }
-import ./playing { expect_heard, expect_shape, release_at, stop_at, touch_at }
+import ./playing {
+  expect_heard, expect_shape, level, loop_at, move_at, playing, release_at, stop_at, touch_at,
+}
 
 const settings = Settings { mode: :touch, glide: 100, smoothing: 0, tolerance: 0.0 }
 const chorus = Punch { start: 1000, end: 2000 }
-
-fn level() -> Curve { curve_of([(0, 0.5)]) }
-
-// Returns a recorder with a range, that's playing from 0.
-fn punched(chosen: Settings = settings, punch: Punch = chorus, curve: Curve = level()) -> Recorder {
-  var recorder = Recorder.new(curve, chosen)
-  recorder.set_punch(punch)
-  recorder.play()
-  recorder
-}
+const halfway = level(0.5)
 
 test "a range can be set, read and cleared" {
-  expect Recorder.new(level(), settings).punch is none
-  var recorder = punched()
+  expect Recorder.new(halfway, settings).punch is none
+  var recorder = playing(settings, halfway, chorus)
   expect recorder.punch == chorus
   recorder.set_punch(none)
   expect recorder.punch is none
@@ -25,7 +18,7 @@ test "a range can be set, read and cleared" {
 }
 
 test "a range has to be longer than the glide" {
-  var recorder = punched()
+  var recorder = playing(settings, halfway, chorus)
   expect recorder.set_punch(Punch { start: 1000, end: each(1100, 1000, 0) }) fails :bad_value
   expect recorder.configure(Settings { ..settings, glide: 1000 }) fails :bad_value
   expect recorder.punch == chorus and recorder.settings == settings
@@ -36,9 +29,8 @@ test "a range has to be longer than the glide" {
 }
 
 test "the range can't change while the control or its glide overrides the curve" {
-  var recorder = punched()
-  recorder.advance(1200)
-  recorder.touch(0.9)
+  var recorder = playing(settings, halfway, chorus)
+  touch_at(edit recorder, 1200, 0.9)
   if each(true, false) { recorder.release() }
   recorder.advance(1299)
   expect recorder.set_punch(none) fails :recording
@@ -46,13 +38,10 @@ test "the range can't change while the control or its glide overrides the curve"
 }
 
 test "a new range has to take in all that the pass has written" {
-  var recorder = Recorder.new(level(), settings)
-  recorder.play()
+  var recorder = playing(settings, halfway)
   for start in [1000, 1700] {
-    recorder.advance(start)
-    recorder.touch(0.9)
-    recorder.advance(start + 200)
-    recorder.release()
+    touch_at(edit recorder, start, 0.9)
+    release_at(edit recorder, start + 200)
   }
 
   recorder.advance(each(2000, 2500))
@@ -66,8 +55,7 @@ test "a new range has to take in all that the pass has written" {
 }
 
 test "a tick that was overridden counts as written, even if it kept its value" {
-  var recorder = Recorder.new(level(), Settings { ..settings, glide: 0 })
-  recorder.play()
+  var recorder = playing(Settings { ..settings, glide: 0 }, halfway)
   touch_at(edit recorder, 1500, 0.5)
   release_at(edit recorder, 2001)
   if each(true, false) {
@@ -79,14 +67,12 @@ test "a tick that was overridden counts as written, even if it kept its value" {
 }
 
 test "a latch ends at the punch-out, so the next lap plays the ride back" {
-  var recorder = punched(Settings { ..settings, mode: :latch })
+  var recorder = playing(Settings { ..settings, mode: :latch }, halfway, chorus)
   _ = recorder.seek(1000)
   touch_at(edit recorder, 1200, 0.8)
-  recorder.advance(1500)
-  recorder.move(0.6)
+  move_at(edit recorder, 1500, 0.6)
   release_at(edit recorder, each(1600, 1950))
-  recorder.advance(2000)
-  expect recorder.loop_to(1000) is not none
+  expect loop_at(edit recorder, 2000, start: 1000) is not none
   expect_shape(recorder.curve(), [
     (1199, 0.5),
     (1200, 0.8),
@@ -113,16 +99,15 @@ test "a latch only survives a loop from and to ticks where it takes effect" {
     (1900, 1000, false),
   )
 
-  var recorder = punched(Settings { ..settings, mode: :latch })
+  var recorder = playing(Settings { ..settings, mode: :latch }, halfway, chorus)
   touch_at(edit recorder, 1200, 0.8)
   recorder.release()
-  recorder.advance(from)
-  _ = recorder.loop_to(to)
+  _ = loop_at(edit recorder, from, start: to)
   expect recorder.is_overriding() == survives and not recorder.is_waiting()
 }
 
 test "a touch that waits doesn't cut a glide short" {
-  var recorder = punched()
+  var recorder = playing(settings, halfway, chorus)
   touch_at(edit recorder, 1500, 0.9)
   release_at(edit recorder, 1880)
   touch_at(edit recorder, 1930, 0.1)
@@ -140,7 +125,7 @@ test "a touch that waits doesn't cut a glide short" {
 }
 
 test "a waiting control blocks changes, and doesn't latch" {
-  var recorder = punched(Settings { ..settings, mode: :latch })
+  var recorder = playing(Settings { ..settings, mode: :latch }, halfway, chorus)
   touch_at(edit recorder, 200, 0.9)
   recorder.advance(500)
   expect recorder.is_waiting() and not recorder.is_overriding()
@@ -158,7 +143,7 @@ test "a waiting control blocks changes, and doesn't latch" {
 }
 
 test "a waiting control blocks undo and redo" {
-  var recorder = punched()
+  var recorder = playing(settings, halfway, chorus)
   touch_at(edit recorder, 1500, 0.9)
   recorder.advance(1600)
   change = recorder.seek(0) else panic("no edit")
@@ -170,7 +155,7 @@ test "a waiting control blocks undo and redo" {
 }
 
 test "a seek into the range writes at once, and a seek past the punch-out waits" {
-  var recorder = punched()
+  var recorder = playing(settings, halfway, chorus)
   recorder.touch(0.9)
   recorder.advance(500)
   expect recorder.seek(1500) is none
@@ -182,7 +167,7 @@ test "a seek into the range writes at once, and a seek past the punch-out waits"
 }
 
 test "with no glide, both edges are steps" {
-  var recorder = punched(Settings { ..settings, glide: 0 })
+  var recorder = playing(Settings { ..settings, glide: 0 }, halfway, chorus)
   touch_at(edit recorder, 500, 0.9)
   release_at(edit recorder, 3000)
   _ = recorder.stop()
@@ -191,15 +176,14 @@ test "with no glide, both edges are steps" {
 
 test "a trim that's touched while waiting trims the glide before it, as far as that was written" {
   (loop_end, under) = each((1900, 0.5), (1930, 0.6), (3000, 0.6))
-  var recorder = punched(Settings { ..settings, mode: :trim })
+  var recorder = playing(Settings { ..settings, mode: :trim }, halfway, chorus)
   touch_at(edit recorder, 1500, 0.0)
   recorder.move(0.2)
   release_at(edit recorder, 1850)
   touch_at(edit recorder, 1900, 3.0)
   recorder.move(4.0)
   expect recorder.move(1e300) fails :bad_value
-  recorder.advance(loop_end)
-  _ = recorder.loop_to(0)
+  _ = loop_at(edit recorder, loop_end)
   for (time, value) in [(1400, 1.5), (1600, 1.7), (1875, 1.65), (1900, under + 1.0)] {
     recorder.advance(time)
     expect recorder.value().is_near(value, 1e-12)
@@ -212,7 +196,7 @@ test "a control that's held across the range glides in and out" {
     (1150, [(1000, 0.5), (1050, 0.7), (1150, 0.5)].list()),
   )
 
-  var recorder = punched(settings, Punch { start: 1000, end })
+  var recorder = playing(settings, halfway, Punch { start: 1000, end })
   touch_at(edit recorder, 500, 0.9)
   expect recorder.is_waiting() and recorder.value() == 0.5
   if each(true, false) { expect_heard(edit recorder, 3000, shape) }
@@ -222,7 +206,7 @@ test "a control that's held across the range glides in and out" {
 }
 
 test "a move aims the glide in afresh, and a move at the punch-out waits" {
-  var recorder = punched(Settings { ..settings, smoothing: each(0, 20) })
+  var recorder = playing(Settings { ..settings, smoothing: each(0, 20) }, halfway, chorus)
   shape = [(1000, 0.5), (1050, 0.7), (1100, 0.3), (1900, 0.3), (2000, 0.5)]
   touch_at(edit recorder, 500, 0.9)
   for (time, value) in [(1050, 0.3), (1900, 1.0)] {
@@ -238,7 +222,7 @@ test "a move aims the glide in afresh, and a move at the punch-out waits" {
 
 test "a move as the glide in arrives, or just after, doesn't bend it" {
   (time, corner) = each((1100, (1099, 0.896)), (1105, (1100, 0.9)))
-  var recorder = punched(Settings { ..settings, smoothing: 20 })
+  var recorder = playing(Settings { ..settings, smoothing: 20 }, halfway, chorus)
   recorder.touch(0.9)
   touch_at(edit recorder, time, 0.1)
   expect recorder.value() == 0.1
@@ -251,7 +235,7 @@ type Beginning = playback | loop_to | seek | play | touch
 
 test "writing glides in however it begins on the start" {
   mode = each(Mode.all)
-  var recorder = punched(Settings { ..settings, mode })
+  var recorder = playing(Settings { ..settings, mode }, halfway, chorus)
   beginning = each(Beginning.all)
   if beginning is :play { _ = recorder.stop() }
   if beginning is :touch { recorder.advance(1000) }
@@ -271,7 +255,7 @@ test "writing glides in however it begins on the start" {
 }
 
 test "a latch lets the glide in finish, and glides in again after a loop to the start" {
-  var recorder = punched(Settings { ..settings, mode: :latch })
+  var recorder = playing(Settings { ..settings, mode: :latch }, halfway, chorus)
   recorder.touch(0.9)
   release_at(edit recorder, 1050)
   if each(true, false) { _ = recorder.loop_to(1000) }
@@ -279,7 +263,7 @@ test "a latch lets the glide in finish, and glides in again after a loop to the 
 }
 
 test "a release, an unlatch or a stop during the glide in glides back from the live value" {
-  var recorder = punched(Settings { ..settings, mode: each(Mode.all) })
+  var recorder = playing(Settings { ..settings, mode: each(Mode.all) }, halfway, chorus)
   recorder.touch(0.5)
   recorder.move(0.9)
   recorder.advance(1050)
@@ -294,7 +278,7 @@ test "a release, an unlatch or a stop during the glide in glides back from the l
 }
 
 test "a release on the start itself still writes its glide back" {
-  var recorder = punched(settings, chorus, curve_of([(1000, 0.5), (1050, 0.0), (1100, 0.5)]))
+  var recorder = playing(settings, curve_of([(1000, 0.5), (1050, 0.0), (1100, 0.5)]), chorus)
   touch_at(edit recorder, 500, 0.9)
   release_at(edit recorder, 1000)
   expect_shape(stop_at(edit recorder, 3000), [(0, 0.5)])
@@ -302,10 +286,9 @@ test "a release on the start itself still writes its glide back" {
 
 test "a trim's offset glides in from zero, and doesn't add up over laps" {
   curve = curve_of([(1000, 0.2), (1500, 0.7), (2000, 0.2)])
-  var recorder = punched(Settings { ..settings, mode: :trim }, chorus, curve)
+  var recorder = playing(Settings { ..settings, mode: :trim }, curve, chorus)
   recorder.touch(0.5)
-  recorder.advance(500)
-  recorder.move(0.6)
+  move_at(edit recorder, 500, 0.6)
   shape = [(1000, 0.2), (1100, 0.4), (1500, 0.8), (1900, 0.4), (2000, 0.2)]
   for _ in 0..3 {
     expect_heard(edit recorder, 3000, shape)
@@ -316,7 +299,7 @@ test "a trim's offset glides in from zero, and doesn't add up over laps" {
 
 test "a range can be all of time" {
   last = (1 << 62) - 1
-  var recorder = Recorder.new(level(), Settings { ..settings, glide: last }, playhead: -last)
+  var recorder = Recorder.new(halfway, Settings { ..settings, glide: last }, playhead: -last)
   recorder.set_punch(Punch { start: -last, end: last })
   recorder.play()
   recorder.touch(0.9)

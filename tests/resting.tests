@@ -1,22 +1,14 @@
 // A finger that rests on the control in trim mode, without moving it.
 
-import automation { Curve, Punch, Recorder, Refusal, Settings }
+import automation { Punch, Refusal, Settings }
 import ../helpers { Notch, Tick, curve_of }
-import ./playing { expect_shape, release_at, stop_at, touch_at }
+import ./playing { expect_shape, level, loop_at, move_at, playing, release_at, stop_at, touch_at }
 import ./sessions { Length, Session, Short, Step, centered_curve }
 
 const settings = Settings { mode: :trim, glide: 500, smoothing: 0, tolerance: 0.0 }
 
-fn level() -> Curve { curve_of([(0, 0.2)]) }
-
-fn playing(chosen: Settings = settings, curve: Curve = level()) -> Recorder {
-  var recorder = Recorder.new(curve, chosen)
-  recorder.play()
-  recorder
-}
-
 test "a trim that rests overrides until its glide lands, but makes no edit" {
-  var recorder = playing()
+  var recorder = playing(settings)
   for time in 0..3000 {
     if time == 1000 { recorder.touch(0.5) }
     if time == 1500 { recorder.move(0.5) }
@@ -30,10 +22,9 @@ test "a trim that rests overrides until its glide lands, but makes no edit" {
 }
 
 test "a trim that rests through a loop makes no edit on either lap" {
-  var recorder = playing()
+  var recorder = playing(settings)
   touch_at(edit recorder, 1000, 0.5)
-  recorder.advance(4000)
-  expect recorder.loop_to(0) is none
+  expect loop_at(edit recorder, 4000) is none
   recorder.advance(3000)
   expect recorder.stop() is none
 }
@@ -50,25 +41,21 @@ test "a trim that rests through its glide and a new touch still makes no edit" {
 }
 
 test "a trim that has moved goes on writing at an offset of 0" {
-  var recorder = playing()
+  var recorder = playing(settings)
   touch_at(edit recorder, 1000, 0.5)
-  recorder.advance(4000)
-  expect recorder.loop_to(0) is none
+  expect loop_at(edit recorder, 4000) is none
   recorder.move(0.8)
-  recorder.advance(4000)
-  _ = recorder.loop_to(0)
+  _ = loop_at(edit recorder, 4000)
   expect recorder.curve().value_at(500).is_near(0.5, 1e-12)
   recorder.move(0.5)
-  recorder.advance(4000)
-  _ = recorder.loop_to(0)
+  _ = loop_at(edit recorder, 4000)
   expect_shape(recorder.curve(), [(0, 0.2)])
 }
 
 test "a trim that moves after a rest is written from its touch" {
-  var recorder = playing()
+  var recorder = playing(settings)
   touch_at(edit recorder, 1000, 0.5)
-  recorder.advance(1500)
-  recorder.move(0.8)
+  move_at(edit recorder, 1500, 0.8)
   release_at(edit recorder, 2000)
   recorder.advance(2600)
   expect recorder.set_punch(Punch { start: 1001, end: 3000 }) fails :recording
@@ -76,10 +63,9 @@ test "a trim that moves after a rest is written from its touch" {
 }
 
 test "a trim that moves and comes straight back has moved" {
-  var recorder = playing()
+  var recorder = playing(settings)
   touch_at(edit recorder, 1000, 0.5)
-  recorder.advance(1500)
-  recorder.move(0.8)
+  move_at(edit recorder, 1500, 0.8)
   recorder.move(0.5)
   release_at(edit recorder, 2000)
   recorder.advance(3000)
@@ -104,7 +90,7 @@ test "a trim that rested doesn't hold up an undo, from its landing on" {
 }
 
 test "a slope reaches back no further than the glide of a trim that rested" {
-  var recorder = playing()
+  var recorder = playing(settings)
   touch_at(edit recorder, 1000, 0.5)
   release_at(edit recorder, 2000)
   recorder.advance(2600)

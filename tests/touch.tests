@@ -1,14 +1,13 @@
 import automation { Curve, Mode, Recorder, Settings }
 import ../helpers { curve_of, diagonal }
+import ./playing { playing, touch_at }
 
 const settings = Settings { mode: :touch, glide: 8, smoothing: 0, tolerance: 0.0 }
 
 // Returns a recorder whose control has been held at 100 from tick 16 to the playhead, at 32.
 fn holding(chosen: Settings = settings) -> Recorder {
-  var recorder = Recorder.new(diagonal(), chosen)
-  recorder.play()
-  recorder.advance(16)
-  recorder.touch(100.0)
+  var recorder = playing(chosen, diagonal())
+  touch_at(edit recorder, 16, 100.0)
   recorder.advance(32)
   recorder
 }
@@ -18,8 +17,7 @@ fn written_once() -> Curve {
 }
 
 test "with no touch, the value follows the curve and there's no edit" {
-  var recorder = Recorder.new(diagonal(), settings)
-  recorder.play()
+  var recorder = playing(settings, diagonal())
   recorder.advance(20)
   expect recorder.value() == 20.0
   expect recorder.stop() is none
@@ -60,10 +58,8 @@ test "with no glide, the value jumps back at the release" {
 }
 
 test "with no glide, a tap that lasts no ticks leaves the curve alone" {
-  var recorder = Recorder.new(diagonal(), Settings { ..settings, mode: each(Mode.all), glide: 0 })
-  recorder.play()
-  recorder.advance(30)
-  recorder.touch(5.0)
+  var recorder = playing(Settings { ..settings, mode: each(Mode.all), glide: 0 }, diagonal())
+  touch_at(edit recorder, 30, 5.0)
   if each(true, false) {
     recorder.release()
     recorder.unlatch()
@@ -76,8 +72,7 @@ test "with no glide, a tap that lasts no ticks leaves the curve alone" {
 test "a touch cuts a glide short" {
   var recorder = holding()
   recorder.release()
-  recorder.advance(37)
-  recorder.touch(0.0)
+  touch_at(edit recorder, 37, 0.0)
   _ = recorder.stop()
   expect recorder.curve().points[3..]
     == curve_of([(32, 100.0), (36, 70.0), (37, 0.0), (45, 45.0), (128, 128.0)]).points
@@ -86,8 +81,7 @@ test "a touch cuts a glide short" {
 test "two touches make one edit, which leaves the gap between them alone" {
   var recorder = holding()
   recorder.release()
-  recorder.advance(81)
-  recorder.touch(0.0)
+  touch_at(edit recorder, 81, 0.0)
   change = recorder.stop() else panic("no edit")
   expect recorder.curve().value_at(62) == 62.0 and recorder.curve().value_at(81) == 0.0
 
@@ -131,8 +125,7 @@ test "calls that make no sense are refused, and change nothing" {
 
 test "a line that one stroke has cut passes none of its rounding on to the next" {
   before = curve_of([(0, 0.0), (100, 1.0)])
-  var recorder = Recorder.new(before, settings)
-  recorder.play()
+  var recorder = playing(settings, before)
   for start in 3..90 by 13 {
     recorder.advance(start)
     expect recorder.value() == before.value_at(start)

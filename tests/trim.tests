@@ -1,5 +1,6 @@
 import automation { Curve, Recorder, Settings }
 import ../helpers { curve_of, diagonal }
+import ./playing { loop_at, playing, release_at, touch_at }
 
 const settings = Settings { mode: :trim, glide: 8, smoothing: 0, tolerance: 0.0 }
 
@@ -17,8 +18,7 @@ test "a trim adds the control's movement to the curve, and fades out along its s
   var recorder = raised(curve_of([(0, 0.0), (16, 0.0), (24, 8.0), (32, 0.0), (36, 4.0), (40, 0.0)]))
   recorder.advance(20)
   expect recorder.value() == 14.0
-  recorder.advance(32)
-  recorder.release()
+  release_at(edit recorder, 32)
   recorder.advance(36)
   expect recorder.value() == 9.0
   _ = recorder.stop()
@@ -38,8 +38,7 @@ test "a trim that's held through a loop doesn't add up" {
   var recorder = raised(diagonal())
   for _ in 0..5 {
     expect recorder.value() == 26.0
-    recorder.advance(32)
-    _ = recorder.loop_to(16)
+    _ = loop_at(edit recorder, 32, start: 16)
   }
 
   expect recorder.curve().value_at(16) == 26.0
@@ -47,8 +46,7 @@ test "a trim that's held through a loop doesn't add up" {
 
 test "a new touch trims what the last pass wrote" {
   var recorder = raised(diagonal())
-  recorder.advance(32)
-  recorder.release()
+  release_at(edit recorder, 32)
   _ = recorder.loop_to(16)
   recorder.touch(0.0)
   recorder.move(10.0)
@@ -57,10 +55,8 @@ test "a new touch trims what the last pass wrote" {
 
 test "a touch during a glide takes over the offset that's left" {
   var recorder = raised(diagonal())
-  recorder.advance(32)
-  recorder.release()
-  recorder.advance(36)
-  recorder.touch(-3.0)
+  release_at(edit recorder, 32)
+  touch_at(edit recorder, 36, -3.0)
   expect recorder.value() == 41.0
   recorder.advance(64)
   expect recorder.value() == 69.0
@@ -68,8 +64,7 @@ test "a touch during a glide takes over the offset that's left" {
 
 test "a trim follows a move of any size up to its limit" {
   distance = each(1.0, -1.0) * 10.0.powi(each(-300..290))
-  var recorder = Recorder.new(Curve.new([]), settings)
-  recorder.play()
+  var recorder = playing(settings, Curve.new([]))
   recorder.touch(-distance)
   recorder.move(distance)
   expect recorder.value() == 2.0 * distance
@@ -89,8 +84,7 @@ test "a trim can't make a value infinite" {
 
 test "a trim that's let go on a later lap closes its gap to what the last lap wrote" {
   var recorder = raised(curve_of([(16, 0.0), (20, 8.0), (24, 0.0)]))
-  recorder.advance(32)
-  _ = recorder.loop_to(16)
+  _ = loop_at(edit recorder, 32, start: 16)
   recorder.move(514.0)
   recorder.release()
   for (time, value) in [(16, 14.0), (18, 17.0), (20, 20.0), (24, 10.0)] {
@@ -101,10 +95,8 @@ test "a trim that's let go on a later lap closes its gap to what the last lap wr
 
 test "a trim that interrupts its glide replaces the stroke before it on the next lap" {
   var recorder = raised(diagonal())
-  recorder.advance(32)
-  recorder.release()
-  recorder.advance(36)
-  recorder.touch(0.0)
+  release_at(edit recorder, 32)
+  touch_at(edit recorder, 36, 0.0)
   _ = recorder.loop_to(16)
   expect recorder.value() == 16.0 + 5.0
 }

@@ -233,6 +233,16 @@ test "a slope leaves what was performed before it, whatever the glide" {
   )
 }
 
+test "a slope reaches back no further than the glide of a trim that rested" {
+  var recorder = playing(Settings { ..settings, mode: :trim, lead: 0 })
+  touch_at(edit recorder, 1000, 0.5)
+  release_at(edit recorder, 2000)
+  recorder.advance(2600)
+  recorder.configure(Settings { ..settings, lead: 1000 })
+  recorder.touch(0.9)
+  expect_shape(stop_at(edit recorder, 3000), [(2000, 0.2), (2600, 0.9), (3000, 0.9), (3500, 0.2)])
+}
+
 test "a slope leaves a value that was let go on the tick of its touch" {
   var recorder = playing(settings)
   touch_at(edit recorder, 1000, 0.7)

@@ -296,6 +296,40 @@ test "a trim never adds to itself" (
   }
 }
 
+test "no session of resting trims writes anything" (
+  pairs: List<(Tick, Notch)>,
+  glide: Short,
+  smoothing: Short,
+  lead: Short,
+  seed: Int,
+) {
+  curve = centered_curve(pairs)
+  settings = Settings { mode: :trim, glide, smoothing, tolerance: 0.0, lead }
+  var session = Session.new(curve, settings, seed, uses_punch: each(false, true))
+
+  // Each touch may find the control somewhere else, but it stays there until it's let go.
+  var resting_at: F64? = none
+  for _ in 0..Length.brief.steps {
+    step = match session.next_step() {
+      :touch(value) => Step.touch(resting_at else value)
+      :move(value) => Step.move(resting_at else value)
+      :configure(next) => Step.configure(Settings { ..next, mode: :trim })
+      other => other
+    }
+
+    if step is :touch(value) { resting_at = value }
+    if step is :release { resting_at = none }
+
+    // With nothing written, only a control that's in use is a reason to refuse a range.
+    is_in_use = session.recorder.is_overriding() or session.recorder.is_waiting()
+    if step is :set_punch(_) and is_in_use { continue }
+
+    expect session.perform(step) is none
+    expect session.recorder.preview() == curve
+    expect session.recorder.value().is_near(curve.value_at(session.recorder.playhead), 1e-12)
+  }
+}
+
 test "a slope changes nothing that's heard during its pass" (
   pairs: List<(Tick, Notch)>,
   mode: Mode,

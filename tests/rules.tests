@@ -1,86 +1,12 @@
 // Checks the rules in NOTES.md on generated sessions, with thinning and smoothing turned on.
 
-import automation { Curve, Mode, Punch, Recorder, Settings }
+import automation { Curve, Edit, Mode, Punch, Recorder, Settings }
 import random
 import ../helpers { Notch, Tick, curve_of }
+import ./passes { Pass, rounding }
 import ./sessions { Length, Session, Short, Step, centered_curve }
 
-const rounding = 1e-9
-
-// What the listener got during one pass.
-type Pass {
-  before: Curve,
-
-  // The ticks that the control or a glide decided.
-  written: Set<Int> = Set(),
-
-  // Those of them where a trim left the value as it was.
-  rested: Set<Int> = Set(),
-
-  // The live value at each tick where the control was touched or moved, and how far off it may be.
-  samples: Map<Int, (F64, F64)> = Map(),
-
-  // The same for every tick that was overridden as it played, unless smoothing may have changed it.
-  heard: Map<Int, (F64, F64)> = Map(),
-
-  // Where the pass began, or the end of the last run of ticks that the control itself decided.
-  free_from: Int,
-
-  // The tick of each touch that may have a slope, and the earliest tick where that may begin.
-  slopes: Map<Int, Int> = Map(),
-}
-
-fn Pass.new(recorder: Recorder) -> Pass {
-  Pass { before: recorder.curve(), free_from: recorder.playhead }
-}
-
-// Returns the ticks that a slope may have changed. A touch that wrote nothing has none.
-fn Pass.sloped(self) -> Set<Int> {
-  var ticks = Set<Int>()
-  for touched_at, start in @slopes {
-    if not @written.has(touched_at) { continue }
-    for time in start + 1..touched_at { ticks.add(time) }
-  }
-
-  ticks
-}
-
-fn Pass.check(self, after: Curve, reach: Int) {
-  sloped = @sloped()
-  span = @written.union(sloped)
-  for time in -reach - 3..reach + 12 {
-    if not span.has(time) {
-      expect after.value_at(time).is_near(@before.value_at(time), rounding)
-    } else if @written.has(time) and @samples.get(time) is some((value, allowed)) {
-      expect after.value_at(time).is_near(value, allowed)
-    } else if not sloped.has(time) and @heard.get(time) is some((value, allowed)) {
-      expect after.value_at(time).is_near(value, allowed)
-    }
-  }
-
-  expect @before.points.all(point => span.has(point.time) or after.points.has(point))
-  expect after.points.all(
-    point => span.has(point.time) or point.value == @before.value_at(point.time)
-  )
-
-  // A new point is part of a stroke or its slope, or pins the old curve on the tick beside one.
-  expect after.points.all(
-    point => [-1, 0, 1].any(step => span.has(point.time + step)) or @before.points.has(point)
-  )
-}
-
-// Whatever happened during the pass, it has left the curve alone outside the range.
-fn Pass.check_outside(self, after: Curve, punch: Punch, reach: Int) {
-  for time in -reach - 3..reach + 12 {
-    if time < punch.start or time >= punch.end {
-      expect after.value_at(time).is_near(@before.value_at(time), rounding)
-    }
-  }
-
-  expect @before.points.all(
-    point => punch.start <= point.time < punch.end or after.points.has(point)
-  )
-}
+// ## Every session
 
 test "every session keeps the rules" (
   pairs: List<(Tick, Notch)>,
@@ -110,90 +36,143 @@ test "every session keeps the rules" (
     earlier = session.recorder
     (step, change) = session.take_step()
     recorder = session.recorder
-    if not recorder.is_overriding() {
-      expect recorder.value() == recorder.curve().value_at(recorder.playhead)
-    }
+    pass.note(step, earlier, recorder, change)
 
-    // Even a trim from an earlier lap starts from the curve as it is now.
-    if recorder.punch?.start == recorder.playhead
-        and recorder.is_playing()
-        and recorder.settings.glide > 0 {
-      expect recorder.value().is_near(recorder.curve().value_at(recorder.playhead), rounding)
-    }
+    check_curve_is_heard(recorder)
+    check_glide_in_starts_on_curve(recorder)
+    check_letting_go_does_not_jump(step, earlier, recorder)
+    check_waiting_changes_nothing(step, earlier, recorder)
+    check_stop_leaves_preview(step, earlier, recorder)
+    check_choice_is_kept(step, recorder)
 
-    match step {
-      :touch(_) | :move(_) if recorder.is_waiting() => {
-        expect recorder.value() == earlier.value() and recorder.preview() == earlier.preview()
+    if step.ends_pass() {
+      check_only_span_changed(pass, recorder.curve(), length)
+      check_performance_plays_back(pass, recorder.curve())
+      check_range_protects_rest(pass, recorder, length)
+      check_edit_means_change(pass, recorder.curve(), change)
+      if change is not none {
+        versions.truncate(session.done.size)
+        versions.push(recorder.curve())
       }
-      :touch(_) | :move(_) => {
-        // Only adding a trim's offset may round a value out of the tolerance.
-        extra = if recorder.settings.mode is :trim { rounding } else { 0.0 }
-        pass.samples[recorder.playhead] = (recorder.value(), recorder.settings.tolerance + extra)
-        for time in recorder.playhead - recorder.settings.smoothing + 1..recorder.playhead {
-          _ = pass.heard.swap_remove(time)
-        }
 
-        if recorder.settings.mode is not :trim {
-          pass.slopes[recorder.playhead] =
-            max(recorder.playhead - recorder.settings.lead, pass.free_from)
-        }
-      }
-      :release | :unlatch => {
-        if recorder.is_playing() and recorder.settings.glide > 0 {
-          expect recorder.value() == earlier.value()
-        }
-      }
-      :advance(to) => {
-        for (time, value) in overridden_ticks(earlier, to) {
-          pass.written.add(time)
-          if recorder.settings.mode is :trim
-              and value.is_near(pass.before.value_at(time), rounding) {
-            pass.rested.add(time)
-          }
-
-          pass.heard[time] = (value, recorder.settings.tolerance + rounding)
-        }
-
-        if earlier.playhead < to and is_performing(recorder) { pass.free_from = to }
-      }
-      :stop | :seek(_) | :loop_to(_) => {
-        if step is :stop {
-          expect recorder.curve() == earlier.preview()
-          if earlier.is_overriding() and change is not none {
-            for time in earlier.playhead..earlier.playhead + earlier.settings.glide {
-              pass.written.add(time)
-            }
-          }
-        }
-
-        pass.check(recorder.curve(), length.reach)
-        if recorder.punch is some(punch) {
-          pass.check_outside(recorder.curve(), punch, length.reach)
-        }
-
-        expect (change is none) == (recorder.curve() == pass.before)
-        if change is not none {
-          versions.truncate(session.done.size)
-          versions.push(recorder.curve())
-        }
-
-        pass = Pass.new(recorder)
-      }
-      :undo | :redo => {
-        expect recorder.curve() == versions[session.done.size]
-        expect pass.written == pass.rested and earlier.preview() == earlier.curve()
-        pass = Pass { ..Pass.new(recorder), free_from: pass.free_from }
-      }
-      :configure(chosen) => expect recorder.settings == chosen
-      :set_punch(chosen) => expect recorder.punch == chosen
-
-      // A value from before the pass isn't heard in it if the control then waits or glides in.
-      :play => if not earlier.is_playing() and recorder.punch is some(punch) {
-        if recorder.is_waiting() or recorder.playhead == punch.start { pass.samples.clear() }
-      }
+      pass = Pass.new(recorder)
+    } else if step is :undo | :redo {
+      check_undo_is_exact(session, versions)
+      check_nothing_was_written(pass, earlier)
+      pass = Pass { ..Pass.new(recorder), free_from: pass.free_from }
     }
   }
 
+  check_every_edit_reverses(session, versions)
+}
+
+// Unless it's overridden, the live value is the curve's.
+fn check_curve_is_heard(recorder: Recorder) {
+  if not recorder.is_overriding() {
+    expect recorder.value() == recorder.curve().value_at(recorder.playhead)
+  }
+}
+
+// Rule 5, at the start of a range. Even a trim from an earlier lap starts from the curve as it is
+// now.
+fn check_glide_in_starts_on_curve(recorder: Recorder) {
+  if recorder.punch?.start == recorder.playhead
+      and recorder.is_playing()
+      and recorder.settings.glide > 0 {
+    expect recorder.value().is_near(recorder.curve().value_at(recorder.playhead), rounding)
+  }
+}
+
+// Rule 5, at a release or an unlatch.
+fn check_letting_go_does_not_jump(step: Step, earlier: Recorder, recorder: Recorder) {
+  if step is :release | :unlatch and recorder.is_playing() and recorder.settings.glide > 0 {
+    expect recorder.value() == earlier.value()
+  }
+}
+
+// A control that waits is neither heard nor written.
+fn check_waiting_changes_nothing(step: Step, earlier: Recorder, recorder: Recorder) {
+  if step is :touch(_) | :move(_) and recorder.is_waiting() {
+    expect recorder.value() == earlier.value() and recorder.preview() == earlier.preview()
+  }
+}
+
+// Rule 6.
+fn check_stop_leaves_preview(step: Step, earlier: Recorder, recorder: Recorder) {
+  if step is :stop { expect recorder.curve() == earlier.preview() }
+}
+
+// Settings or a range that were accepted are the ones in use.
+fn check_choice_is_kept(step: Step, recorder: Recorder) {
+  if step is :configure(chosen) { expect recorder.settings == chosen }
+  if step is :set_punch(chosen) { expect recorder.punch == chosen }
+}
+
+// Rules 1 and 3, and the length of a slope in rule 8.
+fn check_only_span_changed(pass: Pass, after: Curve, length: Length) {
+  span = pass.span()
+  before = pass.before
+  for time in -length.reach - 3..length.reach + 12 {
+    if not span.has(time) {
+      expect after.value_at(time).is_near(before.value_at(time), rounding)
+    }
+  }
+
+  expect before.points.all(point => span.has(point.time) or after.points.has(point))
+  expect after.points.all(
+    point => span.has(point.time) or point.value == before.value_at(point.time)
+  )
+
+  // A new point is part of a stroke or its slope, or pins the old curve on the tick beside one.
+  expect after.points.all(
+    point => [-1, 0, 1].any(step => span.has(point.time + step)) or before.points.has(point)
+  )
+}
+
+// Rule 2, at each touch or move, and at any other tick that no ramp or slope has replaced.
+fn check_performance_plays_back(pass: Pass, after: Curve) {
+  sloped = pass.sloped()
+  for time in pass.written {
+    if pass.samples.get(time) is some((value, allowed)) {
+      expect after.value_at(time).is_near(value, allowed)
+    } else if not sloped.has(time) and pass.heard.get(time) is some((value, allowed)) {
+      expect after.value_at(time).is_near(value, allowed)
+    }
+  }
+}
+
+// Rule 7.
+fn check_range_protects_rest(pass: Pass, recorder: Recorder, length: Length) {
+  punch = recorder.punch else return
+  after = recorder.curve()
+  for time in -length.reach - 3..length.reach + 12 {
+    if time < punch.start or time >= punch.end {
+      expect after.value_at(time).is_near(pass.before.value_at(time), rounding)
+    }
+  }
+
+  expect pass.before.points.all(
+    point => punch.start <= point.time < punch.end or after.points.has(point)
+  )
+}
+
+// A pass makes an edit just if it changed the curve.
+fn check_edit_means_change(pass: Pass, after: Curve, change: Edit?) {
+  expect (change is none) == (after == pass.before)
+}
+
+// Rule 4, after an undo or a redo.
+fn check_undo_is_exact(session: Session, versions: [Curve]) {
+  expect session.recorder.curve() == versions[session.done.size]
+}
+
+// An undo or a redo is only accepted in a pass that has nothing to write.
+fn check_nothing_was_written(pass: Pass, earlier: Recorder) {
+  expect pass.written == pass.rested and earlier.preview() == earlier.curve()
+}
+
+// Rule 4, on a host's own copy of the curve, all the way back to the first.
+fn check_every_edit_reverses(session: Session, versions: [Curve]) {
   var curve = copy session.recorder.curve()
   for index, change in reverse session.done {
     curve.apply(change.reversed())
@@ -201,24 +180,7 @@ test "every session keeps the rules" (
   }
 }
 
-// Plays a copy of the recorder a tick at a time, and lists each tick that it overrides, with the
-// live value there.
-fn overridden_ticks(take recorder: Recorder, to: Int) -> List<(Int, F64)> {
-  var ticks = List<(Int, F64)>()
-  for time in recorder.playhead..to {
-    recorder.advance(time)
-    if recorder.is_overriding() { ticks.push((time, recorder.value())) }
-  }
-
-  ticks
-}
-
-// Whether the control itself decides the live value, in which case that outlasts a glide.
-fn is_performing(take recorder: Recorder) -> Bool {
-  if not recorder.is_overriding() { return false }
-  recorder.advance(recorder.playhead + recorder.settings.glide)
-  recorder.is_overriding()
-}
+// ## Trims
 
 // What a hand has asked of a trim, from its first touch to its landing.
 type Ride {
@@ -287,7 +249,7 @@ test "a trim never adds to itself" (
       for time in -reach - 3..reach + 12 { expect ride.allows(time, preview.value_at(time)) }
     }
 
-    if step is :stop | :seek(_) | :loop_to(_) and next.take() is some(ride) {
+    if step.ends_pass() and next.take() is some(ride) {
       current = Ride { ..ride, under: recorder.curve() }
     }
 
@@ -330,6 +292,8 @@ test "no session of resting trims writes anything" (
   }
 }
 
+// ## Slopes and the punch range
+
 test "a slope changes nothing that's heard during its pass" (
   pairs: List<(Tick, Notch)>,
   mode: Mode,
@@ -344,7 +308,7 @@ test "a slope changes nothing that's heard during its pass" (
     (step, _) = session.take_step()
 
     // The next pass does hear the slopes, so the two start afresh from the same curve.
-    if step is :stop | :seek(_) | :loop_to(_) {
+    if step.ends_pass() {
       for next in [Step.release, Step.stop] { _ = session.perform(next) }
       plain = without_lead(session)
       continue
@@ -398,6 +362,8 @@ test "nothing jumps at the range's edges, on any lap" (
     }
   }
 }
+
+// ## Whatever the host does
 
 test "how often the playhead is reported makes no difference" (mode: Mode, seed: Int) {
   settings = Settings { mode, glide: 3, smoothing: 2, tolerance: 0.3, lead: each(0, 5) }

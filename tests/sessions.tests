@@ -77,6 +77,8 @@ pub fn centered_curve(pairs: [(Tick, Notch)], length: Length = :brief) -> Curve 
 // Whether the recorder may refuse a generated step, because of what the pass is doing.
 pub fn Step.may_be_refused(self) -> Bool { self is :undo | :redo | :set_punch(_) }
 
+pub fn Step.ends_pass(self) -> Bool { self is :stop | :seek(_) | :loop_to(_) }
+
 // Picks a step that makes sense just now. Most sessions spend most of their time recording.
 pub fn Session.next_step(edit self) -> Step {
   reach = @length.reach

@@ -10,6 +10,7 @@ const reach = Length.brief.reach
 const tape_start = -reach - 3
 const tape_size = 2 * reach + 15
 
+// Every tick here is an index into the values, apart from the punch range's.
 type Tape {
   settings: Settings,
   punch: Punch?,
@@ -18,149 +19,200 @@ type Tape {
   // The values after each edit, and which of those the last pass, undo or redo left.
   versions: List<List<F64>>,
   version: Int = 0,
-
-  // The playhead, as an index.
-  now: Int = -reach - tape_start,
+  now: Int = index_of(-reach),
   is_playing: Bool = false,
-  has_played: Bool = false,
-
-  // The times that this pass has overridden. Those of a trim's stroke only count once it has moved.
-  written: List<Int> = [],
-  rested: List<Int> = [],
-  is_held: Bool = false,
-  is_latched: Bool = false,
+  hand: Hand = :off,
   control: F64 = 0.0,
 
-  // The tick where the control got its value, and the tick and value before that in this stroke.
-  moved_at: Int = 0,
+  // The latest of each. Each is made afresh as it begins, so nothing in one needs to be reset.
+  pass: Pass = Pass.new(index_of(-reach)),
+  stroke: Stroke = Stroke.new(index_of(-reach)),
+  trim: Trim? = none,
+  glide: Glide = Glide {},
+}
+
+type Hand = off | held | latched
+
+type Pass {
+  start: Int,
+
+  // The first tick where a slope may begin.
+  free_from: Int,
+  written: List<Int> = [],
+}
+
+type Stroke {
+  start: Int,
+
+  // The tick where the control got its value, and the tick and value before that.
+  moved_at: Int,
   earlier: (Int, F64)? = none,
-
-  // In a trim, the curve that the offset is added to, and the control's value for an offset of 0.
-  under: List<F64> = [],
-  zero: F64 = 0.0,
-
-  // Whether the trim's offset has only ever been 0, and whether that was so as its glide began.
-  is_resting: Bool = false,
-  returns_resting: Bool = false,
-
-  // Whether the control has waited ever since its touch, in this pass.
-  was_touched_waiting: Bool = false,
 
   // While gliding in, where the line is aimed from, and the tick where it arrives.
   rising: (Int, F64, Int)? = none,
-
-  // The glide's values, from the playhead on.
-  returning: List<F64> = [],
-
-  // The first tick where a slope may begin, and where one does if there was a touch on this tick.
-  free_from: Int = -reach - tape_start,
-  slope_start: Int? = none,
 }
 
+type Trim {
+  // The control's value for an offset of 0.
+  zero: F64,
+
+  // The tape as it was when the trim first took effect.
+  under: List<F64>? = none,
+  has_moved: Bool = false,
+}
+
+// A glide back, with its values from the playhead on.
+type Glide { values: List<F64> = [], is_resting: Bool = false }
+
+fn index_of(time: Int) -> Int { time - tape_start }
+
+fn Pass.new(start: Int) -> Pass { Pass { start, free_from: start } }
+
+fn Stroke.new(start: Int) -> Stroke { Stroke { start, moved_at: start } }
+
+// ## What's heard
+
 fn Tape.live(self) -> F64 {
-  if not @is_writing() { return @returning.first() else @values[@now] }
-  @with_control(@now, @reached())
+  if @is_performing() { return @with_control(@now, @reached()) }
+  @glide.values.first() else @values[@now]
 }
 
 // The control's value, or as much of it as has glided in.
 fn Tape.reached(self) -> F64 {
-  (from_at, from, arrival) = @rising else return @control
+  (from_at, from, arrival) = @stroke.rising else return @control
   from + (@control - from) * F64(@now - from_at) / F64(arrival - from_at)
+}
+
+fn Tape.with_control(self, index: Int, control: F64) -> F64 {
+  if @trim is some(trim) { @under_trim(index) + control - trim.zero } else { control }
+}
+
+fn Tape.under_trim(self, index: Int) -> F64 {
+  if @trim is some(trim) and trim.under is some(under) { return under[index] }
+  panic("no trim has taken effect")
 }
 
 fn Tape.takes_effect(self) -> Bool {
   punch = @punch else return true
-  not @is_playing or punch.start <= tape_start + @now < punch.end - @settings.glide
+  not @is_playing or index_of(punch.start) <= @now < index_of(punch.end) - @settings.glide
 }
 
-fn Tape.is_writing(self) -> Bool { (@is_held or @is_latched) and @takes_effect() }
+fn Tape.is_on_start(self) -> Bool { @punch is some(punch) and index_of(punch.start) == @now }
 
-fn Tape.is_waiting(self) -> Bool { @is_held and not @takes_effect() }
+fn Tape.is_performing(self) -> Bool { @hand is not :off and @takes_effect() }
 
-fn Tape.is_on_start(self) -> Bool { @punch?.start == tape_start + @now }
+fn Tape.is_waiting(self) -> Bool { @hand is :held and not @takes_effect() }
 
-fn Tape.begin_stroke(edit self) {
-  @moved_at = @now
-  @earlier = none
-  @rising = none
-  @rested = []
-  if @is_on_start() and @is_playing and @settings.glide > 0 {
-    from = if @settings.mode is :trim { @zero } else { @values[@now] }
-    @rising = (@now, from, @now + @settings.glide)
-  }
-}
+fn Tape.is_gliding(self) -> Bool { not @glide.values.is_empty() }
 
-// Goes back over the ticks before a touch, once its own tick has been written.
-fn Tape.lead_up(edit self) {
-  start = @slope_start else return
-  for index in start..@now {
-    done = F64(index - start) / F64(@now - start)
-    @values[index] = @values[start] + (@values[@now] - @values[start]) * done
-    @written.push(tape_start + index)
-  }
+fn Tape.is_overriding(self) -> Bool { @is_performing() or @is_gliding() }
 
-  // The touch was performed, even if it's let go at once.
-  @free_from = @now
-}
+fn Tape.is_resting(self) -> Bool { @trim is some(trim) and not trim.has_moved }
 
-fn Tape.play_tick(edit self) {
-  was_writing = @is_writing()
-  @values[@now] = @live()
-  if @is_overriding() { @lead_up() }
-  if was_writing and @is_resting {
-    @rested.push(tape_start + @now)
-  } else if was_writing or (not @returning.is_empty() and not @returns_resting) {
-    @written.push(tape_start + @now)
-  }
-
-  // A slope leaves what was performed alone.
-  if was_writing { @free_from = @now + 1 }
-  @slope_start = none
-  if not @returning.is_empty() { @returning.remove(0) }
-  @now += 1
-  @has_played = true
-
-  if @rising is some((_, _, arrival)) and @now == arrival {
-    @rising = none
-    @moved_at = @now
-  }
-
-  if @is_on_start() {
-    @begin_stroke()
-    @was_touched_waiting = false
-  }
-
-  if was_writing and not @takes_effect() {
-    @let_go()
-    @is_latched = false
-  }
-}
+// ## The host's calls
 
 fn Tape.refuses(self, step: Step) -> Bool {
   is_in_use = @is_overriding() or @is_waiting()
   match step {
-    :undo | :redo => is_in_use or not @written.is_empty()
-    :set_punch(range) => is_in_use
-      or (range is some(punch) and @written.any(time => time < punch.start or time >= punch.end))
+    :undo | :redo => is_in_use or not @pass.written.is_empty()
+    :set_punch(range) => is_in_use or (range is some(punch) and @has_written_outside(punch))
     _ => false
   }
 }
 
-fn Tape.with_control(self, index: Int, control: F64) -> F64 {
-  if @settings.mode is :trim { @under[index] + control - @zero } else { control }
+fn Tape.has_written_outside(self, punch: Punch) -> Bool {
+  @pass.written.any(index => index < index_of(punch.start) or index >= index_of(punch.end))
 }
 
-// Goes back over the ticks just before a move, and makes them a ramp that leads up to it.
-fn Tape.smooth(edit self) {
-  (earlier_at, from) = @earlier else return
-  start = max(earlier_at, @now - @settings.smoothing)
-  for index in start + 1..@now {
-    done = F64(index - start) / F64(@now - start)
-    @values[index] = @with_control(index, from + (@control - from) * done)
+fn Tape.perform(edit self, step: Step) {
+  match step {
+    :play => @play()
+    :advance(time) => while @now < index_of(time) { @play_tick() }
+    :seek(time) => @seek(index_of(time))
+    :loop_to(time) => @begin_pass(index_of(time))
+    :stop => @stop()
+    :touch(value) => if @hand is :off { @touch(value) } else { @move(value) }
+    :move(value) => @move(value)
+    :release => @release()
+    :unlatch => @unlatch()
+    :configure(settings) => @settings = settings
+    :set_punch(punch) => @punch = punch
+    :undo => @go_to_version(@version - 1)
+    :redo => @go_to_version(@version + 1)
   }
 }
 
-fn Tape.is_overriding(self) -> Bool { @is_writing() or not @returning.is_empty() }
+fn Tape.play(edit self) {
+  if @is_playing { return }
+  @is_playing = true
+  @begin_pass(@now)
+}
+
+// A seek ends a latch, which a loop doesn't.
+fn Tape.seek(edit self, to: Int) {
+  @end_latch()
+  @begin_pass(to)
+}
+
+// A stop writes the whole glide, unless the pass has played nothing.
+fn Tape.stop(edit self) {
+  if @is_performing() { @begin_glide() }
+  if @is_gliding() and @pass.start < @now {
+    for ahead, value in copy @glide.values { @values[@now + ahead] = value }
+    @lead_up()
+  }
+
+  @is_playing = false
+  @end_latch()
+  @begin_pass(@now)
+}
+
+// A touch cuts a glide short, unless it has to wait.
+fn Tape.touch(edit self, value: F64) {
+  @trim = if @settings.mode is :trim { @trim_touched_at(value) } else { none }
+  @control = value
+  @hand = :held
+  if @takes_effect() { @begin_stroke() }
+}
+
+// A touch that cuts a trim's glide short carries it on, from the offset that's left.
+fn Tape.trim_touched_at(self, value: F64) -> Trim {
+  if @is_gliding() and @takes_effect() and @trim is some(trim) {
+    return Trim { ..trim, zero: value - (@live() - @under_trim(@now)) }
+  }
+
+  Trim { zero: value }
+}
+
+fn Tape.move(edit self, value: F64) {
+  if value != @control { @end_rest() }
+  if @is_performing() { @record_move(value) }
+  @control = value
+  @hand = :held
+}
+
+// Only a control that's being recorded latches or glides back.
+fn Tape.release(edit self) {
+  if @hand is not :held { return }
+  if not @is_playing or @is_waiting() {
+    @hand = :off
+  } else if @settings.mode is :latch {
+    @hand = :latched
+  } else {
+    @begin_glide()
+    @hand = :off
+  }
+}
+
+fn Tape.unlatch(edit self) {
+  if @hand is :latched { @begin_glide() }
+  @end_latch()
+}
+
+fn Tape.go_to_version(edit self, version: Int) {
+  @version = version
+  @values = @versions[version]
+}
 
 fn Tape.keep_version(edit self) {
   @version += 1
@@ -168,114 +220,122 @@ fn Tape.keep_version(edit self) {
   @versions.push(@values)
 }
 
-fn Tape.let_go(edit self) {
-  @returns_resting = @is_resting
+// ## Playing and writing
+
+fn Tape.play_tick(edit self) {
+  was_performing = @is_performing()
+  @write_tick()
+  if @is_gliding() { @glide.values.remove(0) }
+  @now += 1
+
+  if @stroke.rising is some((_, _, arrival)) and @now == arrival {
+    @stroke.rising = none
+    @stroke.moved_at = @now
+  }
+
+  // These are the start of the range and the punch-out.
+  if @is_on_start() and @is_performing() { @begin_stroke() }
+  if was_performing and not @takes_effect() {
+    @begin_glide()
+    @end_latch()
+  }
+}
+
+// The tape takes what's heard. A resting trim doesn't count as writing.
+fn Tape.write_tick(edit self) {
+  if not @is_overriding() { return }
+  @values[@now] = @live()
+  @lead_up()
+
+  is_resting = if @is_performing() { @is_resting() } else { @glide.is_resting }
+  if not is_resting { @pass.written.push(@now) }
+
+  // A later slope leaves what was performed alone, even a touch that was let go at once.
+  if @is_performing() {
+    @pass.free_from = @now + 1
+  } else if @stroke.start == @now {
+    @pass.free_from = @now
+  }
+}
+
+// Once a stroke's first tick has been written, a slope leads up to it. A trim has none.
+fn Tape.lead_up(edit self) {
+  if @stroke.start != @now or @settings.mode is :trim { return }
+  var start = max(@now - @settings.lead, @pass.free_from)
+  if @punch is some(punch) { start = max(start, index_of(punch.start)) }
+  for index in start..@now {
+    done = F64(index - start) / F64(@now - start)
+    @values[index] = @values[start] + (@values[@now] - @values[start]) * done
+    @pass.written.push(index)
+  }
+}
+
+// A move aims a glide in afresh. Otherwise, the ticks just before it become a ramp.
+fn Tape.record_move(edit self, value: F64) {
+  if @stroke.rising is some((_, _, arrival)) {
+    @stroke.rising = (@now, @reached(), arrival)
+  } else if @stroke.moved_at < @now {
+    @stroke.earlier = (@stroke.moved_at, @control)
+  }
+
+  @stroke.moved_at = @now
+  (earlier_at, from) = @stroke.earlier else return
+  start = max(earlier_at, @now - @settings.smoothing)
+  for index in start + 1..@now {
+    done = F64(index - start) / F64(@now - start)
+    @values[index] = @with_control(index, from + (value - from) * done)
+  }
+}
+
+// Once a trim moves, the stroke that it's in counts as written from its beginning.
+fn Tape.end_rest(edit self) {
+  if @is_resting() and @is_performing() {
+    for index in @stroke.start..@now { @pass.written.push(index) }
+  }
+
+  if edit @trim is some(trim) { trim.has_moved = true }
+}
+
+// A new pass cuts off any glide. The control goes on writing where it can, and elsewhere a latch
+// is over.
+fn Tape.begin_pass(edit self, start: Int) {
+  @now = start
+  @pass = Pass.new(start)
+  @glide = Glide {}
+  if not @takes_effect() { @end_latch() }
+  if @is_performing() { @begin_stroke() }
+}
+
+// A stroke that begins on the start of the range glides in.
+fn Tape.begin_stroke(edit self) {
+  @stroke = Stroke.new(@now)
+  @glide = Glide {}
+  if edit @trim is some(trim) and trim.under is none { trim.under = @values }
+  if @is_on_start() and @is_playing and @settings.glide > 0 {
+    @stroke.rising = (@now, @trim?.zero else @values[@now], @now + @settings.glide)
+  }
+}
+
+// The value runs straight back to the tape. In a trim, it's the offset that runs straight.
+fn Tape.begin_glide(edit self) {
   live = @with_control(@now, @reached())
   landing = @now + @settings.glide
-  @returning = List.filled_by(@settings.glide, step => {
+  values = List.filled_by(@settings.glide, step => {
     left = 1.0 - F64(step) / F64(@settings.glide)
     if @settings.mode is :trim {
-      first_offset = live - @under[@now]
-      last_offset = @values[landing] - @under[landing]
-      @under[@now + step] + first_offset * left + last_offset * (1.0 - left)
+      first_offset = live - @under_trim(@now)
+      last_offset = @values[landing] - @under_trim(landing)
+      @under_trim(@now + step) + first_offset * left + last_offset * (1.0 - left)
     } else {
       live * left + @values[landing] * (1.0 - left)
     }
   })
+
+  @glide = Glide { values, is_resting: @is_resting() }
 }
 
-fn Tape.perform(edit self, step: Step) {
-  match step {
-    :play => if not @is_playing {
-      @is_playing = true
-      @begin_stroke()
-    }
-    :advance(time) => while @now < time - tape_start { @play_tick() }
-    :seek(time) | :loop_to(time) => {
-      @now = time - tape_start
-      @begin_stroke()
-      @has_played = false
-      @written = []
-      @returning = []
-      @free_from = @now
-      @slope_start = none
-      if step is :seek(_) or not @takes_effect() { @is_latched = false }
-      if @was_touched_waiting { @under = @values }
-      @was_touched_waiting = false
-    }
-    :stop => {
-      if @is_writing() { @let_go() }
-      if @has_played {
-        for ahead, value in copy @returning { @values[@now + ahead] = value }
-        if not @returning.is_empty() { @lead_up() }
-      }
-
-      @is_playing = false
-      @perform(:seek(tape_start + @now))
-    }
-    :touch(value) | :move(value) if not @takes_effect() => {
-      if not @is_held {
-        @zero = value
-        @under = @values
-        @was_touched_waiting = true
-        @is_resting = @settings.mode is :trim
-      } else if value != @control {
-        @is_resting = false
-      }
-
-      @control = value
-      @is_held = true
-    }
-    :touch(value) | :move(value) => {
-      if @is_held and @is_resting and value != @control {
-        @is_resting = false
-        @written.extend(@rested)
-      }
-
-      if not @is_held and not @is_latched {
-        if @returning.is_empty() {
-          @under = @values
-          @is_resting = @settings.mode is :trim
-        }
-
-        @zero = value - (@live() - @under[@now])
-        @begin_stroke()
-        range_start = if @punch is some(punch) { punch.start - tape_start } else { 0 }
-        start = max(@now - @settings.lead, max(@free_from, range_start))
-        @slope_start = if @settings.mode is :trim { @now } else { start }
-      } else if @rising is some((_, _, arrival)) {
-        @rising = (@now, @reached(), arrival)
-      } else if @moved_at < @now {
-        @earlier = (@moved_at, @control)
-      }
-
-      @control = value
-      @moved_at = @now
-      @smooth()
-      @is_held = true
-      @is_latched = false
-      @returning = []
-    }
-    :release => if @is_held {
-      if @is_playing and not @is_waiting() {
-        @is_latched = @settings.mode is :latch
-        if not @is_latched { @let_go() }
-      }
-
-      @is_held = false
-      @was_touched_waiting = false
-    }
-    :unlatch => if @is_latched {
-      @let_go()
-      @is_latched = false
-    }
-    :configure(settings) => @settings = settings
-    :set_punch(punch) => @punch = punch
-    :undo | :redo => {
-      @version += if step is :undo { -1 } else { 1 }
-      @values = @versions[@version]
-    }
-  }
+fn Tape.end_latch(edit self) {
+  if @hand is :latched { @hand = :off }
 }
 
 test "the recorder agrees with a tape" (
@@ -305,7 +365,7 @@ test "the recorder agrees with a tape" (
     expect session.recorder.is_overriding() == tape.is_overriding()
     expect session.recorder.is_waiting() == tape.is_waiting()
     expect session.recorder.value().is_near(tape.live(), 1e-9)
-    if step is :seek(_) | :loop_to(_) | :stop | :undo | :redo {
+    if step.ends_pass() or step is :undo | :redo {
       for index, value in tape.values {
         expect session.recorder.curve().value_at(tape_start + index).is_near(value, 1e-9)
       }

@@ -29,7 +29,7 @@ These are the ones that neither SPEC.md nor README.md gives.
 - A pass that played no ticks writes nothing, not even a glide. So a stop on the tick of a loop writes none.
 - A stop's glide may run past the end of a loop. One that would run past the last possible tick lands on that tick, as any glide does.
 - With no glide, a touch that ends on the tick where it began writes nothing.
-- A touch cuts a glide short, unless it waits. Any touch on the very tick of a landing, even a resting trim's, ends the stroke before it with one more point, which changes no value.
+- A touch cuts a glide short, unless it waits. Any touch on the very tick of a landing, even a resting trim's, ends the glide before it with one more point, which changes no value.
 
 ### Trims
 - A trim doesn't stop at the ends of the control's range, so the caller limits the value where it uses it. Only an offset beyond 1e290 is refused, since it could make a value infinite.
@@ -41,7 +41,7 @@ These are the ones that neither SPEC.md nor README.md gives.
 ### The lead
 - A slope runs to the last value on the tick of its touch, even if the control is let go and touched again there. It isn't thinned.
 - A touch with a seek or a loop on its own tick writes nothing, and so has no slope.
-- The last glide limits a slope even if it took no time, or was a resting trim's. The slope then reaches back as far as that release.
+- The last glide limits a slope even if it took no time, or was a resting trim's. The slope then reaches back no further than that release. A touch that overrode no tick sets no such limit.
 - Whatever the lead, a jump is recorded for a touch on the tick of a release or the next, for a control that's held before play begins, and for a pause during a glide in, which resumes at the control's value.
 
 ### The punch range
